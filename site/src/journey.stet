@@ -1,0 +1,87 @@
+// A journey is one try at a wager: the scenes that have been played, from the start of the road.
+import ./mind { Choice, Mind }
+import ./reasons
+import ./scene { Scene }
+import ./stop { Stop }
+import ./wager { Wager }
+import ./weather { Weather }
+
+pub type Verdict = won | lost
+
+pub type Journey { pub readonly wager: Wager, pub readonly scenes: List<Scene> }
+  // There's a scene for each leg of the road, and then one more, which is always calm.
+  claim @scenes.size <= @wager.road.size + 1
+  claim if @scenes.size > @wager.road.size { @scenes[@wager.road.size].weather == Weather {} }
+  // Nothing changes a traveler's mind between scenes.
+  claim every i in 0..@scenes.size {
+    @scenes[i].before == (if i == 0 { @wager.mind } else { @scenes[i - 1].after })
+  }
+
+pub fn Journey.new(take wager: Wager) -> Journey { Journey { wager, scenes: [] } }
+
+pub fn Journey.mind(self) -> read Mind {
+  if @scenes.last() is some(scene) { scene.after } else { @wager.mind }
+}
+
+// The stop where a scene was played, or where the next one will be.
+pub fn Journey.stop_at(self, position: Size) -> read Stop {
+  require position <= @scenes.size
+
+  @wager.stop_at(position, if position == 0 { :habit } else { @scenes[position - 1].kept })
+}
+
+pub fn Journey.is_over(self) -> Bool { @scenes.size > @wager.road.size }
+
+// Plays the next scene. At the last stop, the player's weather is ignored.
+pub fn Journey.play(edit self, weather: Weather) {
+  spec played = old @scenes.size
+  claim @wager == old @wager
+  claim if old @is_over() { identical(self, old self) }
+  claim if not old @is_over() {
+    @scenes.size == played + 1 and @scenes[..played] == old @scenes
+  }
+
+  claim if played < @wager.road.size { @scenes[played].weather == weather }
+
+  // The last choice rests on the traveler's beliefs alone.
+  claim if played == @wager.road.size {
+    @scenes[played].choice
+      == reasons.choose(@wager.last_stop, (old self).mind().beliefs, Weather {})
+  }
+
+  if @is_over() { return }
+  allowed = if @scenes.size < @wager.road.size { weather } else { Weather {} }
+  scene = Scene(@stop_at(@scenes.size), @mind(), allowed)
+  @scenes.push(scene)
+}
+
+// Forgets every scene from a position on, so that it can be played again.
+pub fn Journey.rewind(edit self, position: Size) {
+  claim @wager == old @wager and @scenes == (old @scenes)[..min(position, old @scenes.size)]
+
+  @scenes.truncate(position)
+}
+
+pub fn Journey.verdict(self) -> Verdict? {
+  // There's a verdict just when the whole road has been walked, and a calm scene has followed.
+  claim (result is not none) == (@scenes.size == @wager.road.size + 1)
+  claim if result is some(verdict) {
+    last = @scenes[@scenes.size - 1]
+    last.weather.is_calm() and (verdict == :won) == (last.choice == :change)
+  }
+
+  calm_scene = try @scenes.get(@wager.road.size)
+  if calm_scene.choice == :change { :won } else { :lost }
+}
+
+pub fn Journey.breath(self) -> Int { @scenes.sum(scene => scene.weather.breath()) }
+
+// However a traveler has been blown about, they believe what they did at the start until they've
+// taken the credit for something.
+pub proof fn beliefs_need_credit(journey: Journey, count: Size) {
+  require 0 < count <= journey.scenes.size
+  require every i in 0..count { journey.scenes[i].reason != :character }
+  claim journey.scenes[count - 1].after.beliefs == journey.wager.mind.beliefs
+
+  if count > 1 { beliefs_need_credit(journey, count - 1) }
+}

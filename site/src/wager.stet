@@ -1,0 +1,26 @@
+// A wager is a traveler, a road, and the change that the wind and the sun have bet on.
+import ./mind { Choice, Mind, Trait }
+import ./stop { Stop }
+
+// At a fork, the choice that the traveler kept at the last stop decides which way they go.
+pub type Leg = single(Stop) | fork(after_habit: Stop, after_change: Stop)
+
+pub data Wager {
+  mind: Mind,
+  road: List<Leg>,
+  // The wager is won if the traveler chooses the change here, in calm weather.
+  last_stop: Stop,
+}
+
+// The stop at a position on the road, for a traveler who has just kept a certain choice.
+pub fn Wager.stop_at(self, position: Size, last_kept: Choice) -> read Stop {
+  if position >= @road.size { return @last_stop }
+  match @road[position] {
+    :single(stop) => stop
+    :fork(after_habit, after_change) => if last_kept == :change {
+      after_change
+    } else {
+      after_habit
+    }
+  }
+}
