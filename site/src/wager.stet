@@ -6,6 +6,15 @@ import ./stop { Stop }
 pub type Leg = single(Stop) | fork(after_habit: Stop, after_change: Stop)
 
 pub data Wager {
+  title: Text = "",
+  traveler: Text = "",
+  goal: Text = "",
+  // The wind sets each wager, and the sun answers with a piece of advice.
+  challenge: Text = "",
+  advice: Text = "",
+  // The last words, for a win and for a loss.
+  moral: Text = "",
+  regret: Text = "",
   mind: Mind,
   road: List<Leg>,
   // The wager is won if the traveler chooses the change here, in calm weather.
