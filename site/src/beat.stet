@@ -1,0 +1,28 @@
+// The beats in which the page tells a journey, which the player waits through or moves on from.
+
+pub type Beat =
+  | prologue
+  | walking
+  | choosing
+  // The lull opens the last scene, where the player can only watch.
+  | lull
+  | acting
+  | explaining
+  | settled
+  | judged
+
+// How long a beat lasts, or none if it waits for the player.
+pub table length(beat: Beat) -> Duration? {
+  :walking    => 2400ms
+  :lull       => 2500ms
+  :acting     => 1500ms
+  :explaining => 2500ms
+  else        => none
+}
+
+// Whether the scene at this stop has been played.
+pub fn Beat.follows_act(self) -> Bool { self is :acting | :explaining | :settled | :judged }
+
+pub fn Beat.shows_reason(self) -> Bool { self is :explaining | :settled | :judged }
+
+pub fn Beat.shows_outcome(self) -> Bool { self is :settled | :judged }

@@ -1,0 +1,66 @@
+// The state of play, and everything that the player can do to it.
+import ./beat { Beat }
+import ./journey { Journey }
+import ./scene { Scene }
+import ./tales/coat
+import ./weather { Element, Strength, Weather }
+
+pub var trip = Journey(coat.tale)
+pub var now = Beat.prologue
+
+// The weather that the player has called up for this stop.
+pub var sky = Weather {}
+
+pub live position = @trip.scenes.size - (if @now.follows_act() { 1 } else { 0 })
+pub live here = @trip.stop_at(@position)
+pub live is_last_stop = @position == @trip.wager.road.size
+pub live played: Scene? = @trip.scenes.get(@position)
+pub live can_set_weather = @now is :walking | :choosing and not @is_last_stop
+
+// A scene is worked out all at once, but its effect on the traveler isn't shown until it ends.
+pub live shown_mind = match @played {
+  some(scene) if not @now.shows_outcome() => scene.before
+  else => @trip.mind()
+}
+
+task keep_time {
+  restart on @now, @position
+
+  await sleep(beat.length(@now) else return)
+  match @now {
+    :walking => @now = if @is_last_stop { :lull } else { :choosing }
+    :lull => play_scene()
+    :acting => @now = :explaining
+    else => settle()
+  }
+}
+
+fn play_scene() {
+  @trip.play(@sky)
+  @now = :acting
+}
+
+fn settle() {
+  @sky = Weather {}
+  @now = if @trip.is_over() { :judged } else { :settled }
+}
+
+pub fn set_weather(element: Element, strength: Strength) {
+  if @can_set_weather { @sky.set(element, strength) }
+}
+
+// Does whatever the main button offers. Nothing can hurry a beat that ends by itself.
+pub fn go_on() {
+  match @now {
+    :prologue | :settled => @now = :walking
+    :choosing => play_scene()
+    :judged => start_over()
+    else => return
+  }
+}
+
+pub fn start_over() {
+  @trip.rewind(0)
+  @sky = Weather {}
+  @now = :prologue
+}

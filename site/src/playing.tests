@@ -1,0 +1,35 @@
+// Steps that the page's tests share.
+import test_tabs { BrowserTab, css, open_tab, wait }
+
+// Every frame has to be run, so the tests get by on few.
+pub fn open_game() -> BrowserTab {
+  tab = open_tab("/")
+  tab.set_frame_rate(2)
+  tab
+}
+
+pub fn walk_on(tab: BrowserTab) {
+  tab.click(css("#go-on"))
+  wait(2500ms)
+}
+
+// Presses some of the weather's buttons, and waits until the scene is over.
+pub fn play_stop(tab: BrowserTab, buttons: [Str]) {
+  for button in buttons { tab.click(button) }
+  tab.click(css("#go-on"))
+  wait(4100ms)
+}
+
+// Plays a whole wager from its prologue to its verdict.
+pub fn play_wager(tab: BrowserTab, stops: [List<Text>]) {
+  for buttons in stops {
+    walk_on(tab)
+    for button in buttons { tab.click(button) }
+    play_stop(tab, [])
+  }
+
+  walk_on(tab)
+  wait(6600ms)
+}
+
+pub const light_coat: List<List<Text>> = [["Gentle warmth"], ["Gentle gust"], ["Firm shade"]]

@@ -1,0 +1,60 @@
+// The words of the tale, and the button that moves it on.
+import ./beat
+import ./game
+import ./wording
+
+pub view Story() {
+  <section class="story" aria-label="The story" aria-live="polite">
+    wager = game.trip.wager
+    if game.now == :prologue {
+      <h2>{wager.title}</h2>
+      <p class="goal">{wager.goal}</p>
+    } else {
+      <h2>{game.here.name}</h2>
+      if game.played is some(scene) {
+        <p class="deed">{game.here.act(scene.choice).deed}</p>
+        if game.now == :settled {
+          <p class="outcome">{wording.outcome(wager.traveler, game.here, scene)}</p>
+        }
+      } else {
+        <p>{game.here.setting}</p>
+      }
+    }
+  </section>
+}
+
+// One button stays in place through every beat, so that it keeps the keyboard's focus.
+pub view MainButton() {
+  live label = match game.now {
+    :prologue => "Take the wager"
+    :walking => "Walking…"
+    :choosing => "Let {game.trip.wager.traveler} choose"
+    :lull | :acting | :explaining => "Watching…"
+    :settled => "Walk on"
+    :judged => "Try again"
+  }
+
+  <button
+    id="go-on"
+    class="primary"
+    autofocus
+    aria-disabled={beat.length(game.now) is not none}
+    on.click={game.go_on()}
+  >
+    {@label}
+  </button>
+}
+
+pub view Verdict() {
+  wager = game.trip.wager
+  is_won = game.trip.verdict() == some(:won)
+
+  <section class="verdict" class.won={is_won} role="status">
+    <h2>
+      if is_won { "The wager is won" } else { "The wager is lost" }
+    </h2>
+    <p>
+      if is_won { {wager.moral} } else { {wager.regret} }
+    </p>
+  </section>
+}

@@ -1,0 +1,51 @@
+// Puts a scene into words.
+import ./mind { Conviction, Trait }
+import ./reasons { Cause }
+import ./scene { Scene }
+import ./stop { Stop }
+import ./weather { Strength }
+
+pub table strength_name(strength: Strength) -> Str {
+  0    => "No"
+  1    => "Gentle"
+  2    => "Firm"
+  else => "Fierce"
+}
+
+pub fn cause_name(stop: Stop, cause: Cause) -> Text {
+  match cause {
+    :character => "Own character"
+    :weather(element) => "The {element.name}"
+    :rival => stop.rival?.name else panic("only a stop with a rival can name one")
+  }
+}
+
+// The reason that the traveler gives, in their own voice.
+pub fn thought(stop: Stop, scene: Scene) -> Text {
+  words = match scene.reason {
+    :character => some(stop.act(scene.choice).boast)
+    :weather(element) => stop.nudge(element)?.excuse
+    :rival => stop.rival?.excuse
+  }
+
+  words else panic("a reason always fits its stop")
+}
+
+pub fn outcome(traveler: Str, stop: Stop, scene: Scene) -> Text {
+  if scene.reason == :character {
+    side = if scene.choice == :change { stop.about.change } else { stop.about.habit }
+    return "{traveler} takes the credit, and it sticks: “{side}.”"
+  }
+
+  blame = "{traveler} puts it down to {cause_name(stop, scene.reason).lower_ascii()}"
+  if scene.is_undone() {
+    return "{blame}, so it doesn’t last. {stop.act(scene.choice).undoing}"
+  }
+
+  "{blame}, and thinks no more about it."
+}
+
+pub fn belief(about: Trait, conviction: Conviction) -> Text {
+  if conviction == 0 { return "Undecided" }
+  "{if conviction > 0 { about.change } else { about.habit }}, {conviction.abs()} of {mind.firmest}"
+}
