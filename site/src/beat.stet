@@ -11,9 +11,11 @@ pub type Beat =
   | settled
   | judged
 
+pub const walk_time = 2400ms
+
 // How long a beat lasts, or none if it waits for the player.
 pub table length(beat: Beat) -> Duration? {
-  :walking    => 2400ms
+  :walking    => walk_time
   :lull       => 2500ms
   :acting     => 1500ms
   :explaining => 2500ms
