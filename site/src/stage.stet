@@ -2,11 +2,17 @@
 import browser
 import ./beat
 import ./game
+import ./picture/costume { Costume }
+import ./picture/figure { Figure }
 import ./picture/frame { Bounds, Frame, stop_spacing, verge }
 import ./picture/land
 import ./picture/light
 import ./picture/pen { Pen }
+import ./picture/pose { Pose }
 import ./picture/sky
+import ./staging
+
+live wanted_pose = staging.traveler_pose(game.trip, game.position, game.now)
 
 pub view Stage(children: view()) {
   <div class="stage">
@@ -18,13 +24,16 @@ pub view Stage(children: view()) {
 fn animate(canvas: HTMLCanvasElement) {
   pen = Pen { context: canvas.get_context("2d") else return }
   var moment = Frame { distance: destination() }
+  var stance = @wanted_pose
   var last_time = await Window.next_frame()
   loop {
     time = await Window.next_frame()
-    advance(edit moment, (time - last_time) / 1000)
+    seconds = (time - last_time) / 1000
+    advance(edit moment, seconds)
+    stance = stance.toward(@wanted_pose, 1 - (-4 * seconds).exp())
     last_time = time
     moment.bounds = fit(canvas, pen) else continue
-    paint(pen, moment)
+    paint(pen, moment, stance)
   }
 }
 
@@ -73,9 +82,10 @@ fn advance(edit moment: Frame, seconds: F64) {
   moment.blown += seconds * (0.6 + 4 * moment.air.gust)
 }
 
-fn paint(pen: Pen, moment: Frame) {
+fn paint(pen: Pen, moment: Frame, stance: Pose) {
   sky.draw_sky(pen, moment)
   land.draw_land(pen, moment)
+  Figure { costume: Costume.of(game.trip.wager.person), pose: stance }.draw(pen, moment)
   land.draw_verge(pen, moment, _ => true)
   light.draw_light(pen, moment)
   sky.draw_faces(pen, moment, game.is_last_stop)

@@ -1,4 +1,5 @@
 // A stop is a place on the road where the traveler has a choice to make.
+import ./cast { Gesture }
 import ./mind { Choice, Trait }
 import ./weather { Element, Weather }
 
@@ -25,6 +26,7 @@ pub data Rival {
 pub data Act {
   label: Text = "",
   deed: Text = "",
+  gesture: Gesture = :stand,
   // What the traveler says on taking the credit.
   boast: Text = "",
   // How the traveler goes back on it.

@@ -1,4 +1,5 @@
 // A wager is a traveler, a road, and the change that the wind and the sun have bet on.
+import ./cast { Person }
 import ./mind { Choice, Mind, Trait }
 import ./stop { Stop }
 
@@ -8,6 +9,7 @@ pub type Leg = single(Stop) | fork(after_habit: Stop, after_change: Stop)
 pub data Wager {
   title: Text = "",
   traveler: Text = "",
+  person: Person = :barnaby,
   goal: Text = "",
   // The wind sets each wager, and the sun answers with a piece of advice.
   challenge: Text = "",

@@ -23,7 +23,7 @@ pub fn Bounds.fitting(width: F64, height: F64) -> Bounds {
 
 // Where an element's face is in the sky.
 pub fn Bounds.seat(self, element: Element) -> Point {
-  reach = min(@right - 75, 500.0)
+  reach = min(@right - 88, 500.0)
   match element {
     :gust => (-reach, @top + 88)
     :shade => (reach - 175, @top + 66)

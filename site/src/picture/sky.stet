@@ -26,7 +26,7 @@ pub fn draw_sky(pen: Pen, frame: Frame) {
   wash.add_color_stop(
     0,
     high
-      .toward(rgb(244, 200, 120), air.warmth * 0.55)
+      .toward(rgb(226, 236, 206), air.warmth * 0.8)
       .toward(rgb(84, 98, 128), air.shade * 0.7)
       .css(),
   )
@@ -44,11 +44,9 @@ pub fn draw_sky(pen: Pen, frame: Frame) {
   drifted.along(260, 1, (i, x) => {
     y = blend(bounds.top + 40, -185, scatter(i))
     width = 50 + 50 * scatter(i + 50)
-    pen.faded(0.35, () => {
-      pen.blob(
-        [(x - width, y + 8), (x - 20, y - 12), (x + 12, y - 22), (x + width, y + 8), (x, y + 10)],
-        "#fff",
-      )
+    pen.faded(0.3, () => {
+      pen.box(x - width, y, 2 * width, 11, "#fff", rounding: 6)
+      pen.box(x - width * 0.3, y - 13, width * 1.6, 10, "#fff", rounding: 6)
     })
   })
 }

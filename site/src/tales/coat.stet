@@ -6,6 +6,7 @@ import ../wager { Wager }
 pub const tale = Wager {
   title: "The Coat",
   traveler: "Barnaby",
+  person: :barnaby,
   goal: "Get Barnaby to hang up his coat.",
   challenge: "You only won last time because you roasted the man. He had that coat back on by teatime.",
   advice: "Then let’s do it properly. Be so gentle that he thinks it’s his own idea.",
@@ -24,12 +25,14 @@ const hayfield = Stop {
   habit: Act {
     label: "Stay buttoned",
     deed: "He does the top button up tighter.",
+    gesture: :huddle,
     boast: "I’m a man who keeps himself buttoned.",
     undoing: "He opens the coat after all.",
   },
   change: Act {
     label: "Unbutton",
     deed: "He undoes his buttons, one by one.",
+    gesture: :unbutton,
     boast: "I suppose I’m not one to fuss about buttons.",
     undoing: "He does every button up again.",
   },
@@ -58,12 +61,14 @@ const bridge = Stop {
   habit: Act {
     label: "Keep the hat on",
     deed: "He pulls the brim down and crosses.",
+    gesture: :huddle,
     boast: "A hat belongs on a head. I’ve always said so.",
     undoing: "He takes the hat off after all.",
   },
   change: Act {
     label: "Go bareheaded",
     deed: "He sweeps off his hat and shakes out his hair.",
+    gesture: :doff,
     boast: "I do like a bit of air. I always have.",
     undoing: "He jams the hat back on.",
   },
@@ -93,12 +98,14 @@ const orchard = Stop {
   habit: Act {
     label: "March on",
     deed: "He wraps the coat around him and keeps his eyes on the road.",
+    gesture: :huddle,
     boast: "I’m not the sort to loll about in shirtsleeves.",
     undoing: "He slips the coat off and lies down after all.",
   },
   change: Act {
     label: "Rest on the coat",
     deed: "He slips off the coat, and sits down on it in the grass.",
+    gesture: :rest_on_coat,
     boast: "What an easygoing fellow I turn out to be.",
     undoing: "He scrambles up and puts the coat back on.",
   },
@@ -128,11 +135,13 @@ const inn = Stop {
   habit: Act {
     label: "Keep the coat on",
     deed: "He turns up his collar and orders his supper through it.",
+    gesture: :huddle,
     boast: "This coat and I will never be parted.",
   },
   change: Act {
     label: "Hang it up",
-    deed: "He shrugs off the coat and hangs it on the peg, whistling.",
+    deed: "He hangs the coat on the peg, whistling.",
+    gesture: :hang_coat,
     boast: "I can’t think why I brought it. I’m really not a coat person.",
   },
 }

@@ -1,0 +1,82 @@
+// How a person stands, as numbers that can be blended from one gesture to the next.
+import ../cast { Gesture }
+import ./pen { Point, blend }
+
+// Hands are placed from the shoulders. Most other parts go from 0 to 1.
+pub data Pose {
+  near_hand: Point = (2.0, 40.0),
+  far_hand: Point = (8.0, 39.0),
+  lean: F64 = 0.0,
+  nod: F64 = 0.0,
+  smile: F64 = 0.0,
+  sitting: F64 = 0.0,
+  // How far they've stepped along the road, and which way they face.
+  step: F64 = 0.0,
+  facing: F64 = 1.0,
+  coat_open: F64 = 0.0,
+  coat_off: F64 = 0.0,
+  hat_off: F64 = 0.0,
+  // How much their legs are swinging.
+  pace: F64 = 0.0,
+}
+
+// The pose for a gesture, made by someone who's dressed as this pose is.
+pub fn Pose.making(self, gesture: Gesture) -> Pose {
+  base = Pose { coat_open: @coat_open, coat_off: @coat_off, hat_off: @hat_off }
+  match gesture {
+    :stand => base
+    :huddle => Pose {
+      ..base,
+      near_hand: (16, 6),
+      far_hand: (20, 12),
+      lean: 0.14,
+      nod: 0.25,
+      smile: -1,
+    }
+    :unbutton => Pose {
+      ..base,
+      near_hand: (-20, 30),
+      far_hand: (32, 24),
+      lean: -0.07,
+      smile: 1,
+      coat_open: 1,
+    }
+    :doff => Pose { ..base, near_hand: (-30, -16), lean: -0.08, nod: -0.2, smile: 1, hat_off: 1 }
+    :rest_on_coat => Pose {
+      ..base,
+      near_hand: (-16, 38),
+      far_hand: (28, 26),
+      lean: -0.25,
+      smile: 1,
+      sitting: 1,
+      coat_off: 1,
+    }
+    :hang_coat => Pose { ..base, far_hand: (38, -12), step: 62, nod: -0.15, smile: 1, coat_off: 1 }
+  }
+}
+
+pub fn Pose.toward(self, other: Pose, amount: F64) -> Pose {
+  Pose {
+    near_hand: between(@near_hand, other.near_hand, amount),
+    far_hand: between(@far_hand, other.far_hand, amount),
+    lean: blend(@lean, other.lean, amount),
+    nod: blend(@nod, other.nod, amount),
+    smile: blend(@smile, other.smile, amount),
+    sitting: blend(@sitting, other.sitting, amount),
+    step: blend(@step, other.step, amount),
+    facing: blend(@facing, other.facing, min(2 * amount, 1.0)),
+    coat_open: blend(@coat_open, other.coat_open, amount),
+    coat_off: blend(@coat_off, other.coat_off, amount),
+    hat_off: blend(@hat_off, other.hat_off, amount),
+    // Anyone who has somewhere to step to walks there.
+    pace: blend(
+      @pace,
+      max(other.pace, min((other.step - @step).abs() / 20, 1.0)),
+      min(3 * amount, 1.0),
+    ),
+  }
+}
+
+pub fn between(from: Point, to: Point, amount: F64) -> Point {
+  (blend(from.0, to.0, amount), blend(from.1, to.1, amount))
+}
