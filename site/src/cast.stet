@@ -1,4 +1,7 @@
-// The people and gestures that a tale can ask the picture for. None of them affects the rules.
+// The places, people and gestures that a tale can ask the picture for. None of them affects the
+// rules.
+
+pub type Place = milestone | hayfield | orchard | bridge | inn
 
 pub type Person = barnaby
 

@@ -30,6 +30,18 @@ pub fn Journey.stop_at(self, position: Size) -> read Stop {
   @wager.stop_at(position, if position == 0 { :habit } else { @scenes[position - 1].kept })
 }
 
+// Every stop from the first to the last, with none for one that's past a fork that's still to come.
+pub fn Journey.itinerary(self) -> List<Stop?> {
+  List.filled_by(@wager.road.size + 1, position => {
+    if position <= @scenes.size { return some(@stop_at(position)) }
+    if @wager.road.get(position) is some(:fork(_, _)) {
+      none
+    } else {
+      some(@wager.stop_at(position, :habit))
+    }
+  })
+}
+
 pub fn Journey.is_over(self) -> Bool { @scenes.size > @wager.road.size }
 
 // Plays the next scene. At the last stop, the player's weather is ignored.

@@ -8,10 +8,12 @@ import ./picture/frame { Bounds, Frame, stop_spacing, verge }
 import ./picture/land
 import ./picture/light
 import ./picture/pen { Pen }
+import ./picture/places
 import ./picture/pose { Pose }
 import ./picture/sky
 import ./staging
 
+live sites = staging.sites(game.trip)
 live wanted_pose = staging.traveler_pose(game.trip, game.position, game.now)
 
 pub view Stage(children: view()) {
@@ -85,8 +87,8 @@ fn advance(edit moment: Frame, seconds: F64) {
 fn paint(pen: Pen, moment: Frame, stance: Pose) {
   sky.draw_sky(pen, moment)
   land.draw_land(pen, moment)
+  places.draw_sites(pen, moment, @sites)
   Figure { costume: Costume.of(game.trip.wager.person), pose: stance }.draw(pen, moment)
-  land.draw_verge(pen, moment, _ => true)
   light.draw_light(pen, moment)
   sky.draw_faces(pen, moment, game.is_last_stop)
 }

@@ -1,5 +1,5 @@
 // A stop is a place on the road where the traveler has a choice to make.
-import ./cast { Gesture }
+import ./cast { Gesture, Place }
 import ./mind { Choice, Trait }
 import ./weather { Element, Weather }
 
@@ -35,6 +35,7 @@ pub data Act {
 
 pub data Stop {
   name: Text = "",
+  place: Place = :milestone,
   setting: Text = "",
   // The trait that the choice here says something about.
   about: Trait,

@@ -19,6 +19,7 @@ pub const tale = Wager {
 
 const hayfield = Stop {
   name: "The hayfield",
+  place: :hayfield,
   setting: "Barnaby has worn this coat since Michaelmas. His hand strays to the top button.",
   about: :ease,
   reluctance: -1,
@@ -55,6 +56,7 @@ const hayfield = Stop {
 
 const bridge = Stop {
   name: "The old bridge",
+  place: :bridge,
   setting: "His hat is jammed down to his ears. The air over the river smells of mint.",
   about: :ease,
   reluctance: 0,
@@ -92,6 +94,7 @@ const bridge = Stop {
 
 const orchard = Stop {
   name: "The orchard",
+  place: :orchard,
   setting: "There’s long grass under the apple trees, and a folded coat would make a fine pillow.",
   about: :ease,
   reluctance: 2,
@@ -129,6 +132,7 @@ const orchard = Stop {
 
 const inn = Stop {
   name: "The Peg and Pint",
+  place: :inn,
   setting: "By the inn door is a row of pegs, and one of them is empty.",
   about: :ease,
   reluctance: 0,

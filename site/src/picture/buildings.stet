@@ -1,0 +1,74 @@
+// The stops that have a building. Each is drawn around the spot where the traveler stands.
+import ./countryside { draw_fence, draw_tree, timber }
+import ./frame { Frame }
+import ./pen { Pen }
+
+const plaster = "#f6ead0"
+
+// Buildings stand at the back edge of the road.
+const footing = -18.0
+
+// Lamps are lit as the sky darkens.
+fn draw_window(pen: Pen, frame: Frame, x: F64, y: F64) {
+  gloom = min(frame.air.shade * 1.6 + frame.air.dusk, 1.0)
+  pen.box(x - 16, y - 17, 32, 34, timber, rounding: 2)
+  pen.box(x - 13, y - 14, 26, 28, "#8fb0bd")
+  pen.faded(gloom, () => pen.box(x - 13, y - 14, 26, 28, "#ffe08a"))
+  pen.glow(x, y, 40, "255 220 120", 0.45 * gloom)
+  pen.line([(x, y - 14), (x, y + 14)], 2, timber)
+  pen.line([(x - 13, y), (x + 13, y)], 2, timber)
+}
+
+fn draw_door(pen: Pen, x: F64, color: Str) {
+  pen.box(x - 22, footing - 86, 44, 70, color, rounding: 20)
+  pen.box(x - 22, footing - 40, 44, 42, color)
+  pen.disc(x + 13, footing - 38, 2.5, "#e9b949")
+}
+
+fn draw_chimney(pen: Pen, frame: Frame, x: F64, top: F64) {
+  for i in 0..7 {
+    age = (frame.seconds * 0.2 + F64(i) / 7).floor_mod(1.0)
+    (across, up) = (age * (14 + 170 * frame.air.gust), age * (75 - 55 * frame.air.gust))
+    pen.faded(0.55 * (1 - age), () => pen.disc(x + across, top - up, 6 + 13 * age, "#f4f1ea"))
+  }
+
+  pen.box(x - 10, top, 20, 52, "#a3644a")
+  pen.box(x - 13, top - 2, 26, 7, "#864f3a", rounding: 2)
+}
+
+fn draw_roof(pen: Pen, left: F64, right: F64, eaves: F64, color: Str) {
+  pen.shape(
+    [(left - 16, eaves), (left + 26, eaves - 54), (right - 26, eaves - 54), (right + 16, eaves)],
+    color,
+  )
+  for row in 1..=4 {
+    (inset, y) = (10 * F64(4 - row) - 12, eaves - 13 * F64(4 - row) - 2)
+    pen.line([(left + inset, y), (right - inset, y)], 2, "rgb(50 25 15 / 0.18)")
+  }
+}
+
+pub fn draw_inn(pen: Pen, frame: Frame) {
+  draw_tree(pen, frame, -220, -28, 1.1)
+  draw_fence(pen, -150, 4)
+  draw_chimney(pen, frame, 250, -250)
+  pen.box(70, -178, 270, 178 + footing, plaster)
+  for x in [72.0, 160.0, 250.0, 338.0] { pen.line([(x, -176), (x, footing - 2)], 6, timber) }
+  pen.line([(70, -116), (340, -116)], 7, timber)
+  draw_roof(pen, 70, 340, -174, "#a8543a")
+  for x in [116.0, 205.0, 294.0] { draw_window(pen, frame, x, -146) }
+  draw_window(pen, frame, 294, -72)
+  draw_door(pen, 205, "#3f6656")
+  pen.line([(92, -98), (148, -98)], 5, "#8a6a48")
+  for x in [98.0, 118.0, 140.0] { pen.disc(x, -98, 3.2, timber) }
+  pen.box(348, -56, 32, 40, "#96703f", rounding: 10)
+  for y in [-46.0, -26.0] { pen.line([(349, y), (379, y)], 2, timber) }
+
+  pen.line([(340, -160), (398, -160)], 4, timber)
+  pen.at(374, -160, turn: -0.6 * frame.sway(2), () => {
+    for x in [-12.0, 12.0] { pen.line([(x, 0), (x, 10)], 1.5, timber) }
+    pen.box(-21, 9, 42, 38, "#3f6656", rounding: 4)
+    pen.box(-10, 20, 16, 20, "#e9b949", rounding: 2)
+    pen.curve((6, 24), (17, 29), (6, 35), 2.5, "#e9b949")
+    pen.oval(-2, 19, 10, 4, plaster)
+  })
+}

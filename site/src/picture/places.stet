@@ -1,0 +1,36 @@
+// Puts each place beside the road.
+import ../cast { Place }
+import ./buildings
+import ./countryside
+import ./frame { Frame, stop_spacing }
+import ./land
+import ./pen { Pen }
+
+// A place, and its position among the stops.
+pub data Site { position: Int, place: Place }
+
+pub fn Site.x(self, frame: Frame) -> F64 { F64(@position) * stop_spacing - frame.distance }
+
+pub fn draw_sites(pen: Pen, frame: Frame, sites: [Site]) {
+  for site in sites {
+    x = site.x(frame)
+    if x.abs() > frame.bounds.right + stop_spacing * 0.6 { continue }
+    pen.at(x, 0, () => draw_place(pen, frame, site.place))
+  }
+
+  land.draw_verge(pen, frame, x => {
+    not sites.any(
+      site => site.place == :bridge and (site.x(frame) - x).abs() < countryside.river_reach + 10
+    )
+  })
+}
+
+fn draw_place(pen: Pen, frame: Frame, place: Place) {
+  match place {
+    :milestone => countryside.draw_milestone(pen, frame)
+    :hayfield => countryside.draw_hayfield(pen, frame)
+    :orchard => countryside.draw_orchard(pen, frame)
+    :bridge => countryside.draw_bridge(pen, frame)
+    :inn => buildings.draw_inn(pen, frame)
+  }
+}
