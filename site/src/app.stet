@@ -1,21 +1,33 @@
+import ./beliefs { Beliefs }
+import ./bubbles { Bubbles }
 import ./dials { Dials }
 import ./game
+import ./ledger { Ledger }
 import ./stage { Stage }
 import ./story { MainButton, Story, Verdict }
-import ./wording
 
 view Page() {
   <main>
     <header><h1>"Reasons of Their Own"</h1></header>
     <Stage>
-      if game.now.shows_reason() and game.played is some(scene) {
-        <p class="thought">{wording.thought(game.here, scene)}</p>
-      }
+      <Bubbles/>
+      <Beliefs/>
     </Stage>
     <div class="desk">
       <Story/>
-      if game.can_set_weather { <Dials/> } else if game.now == :judged { <Verdict/> }
+      <Workings/>
     </div>
     <footer><MainButton/></footer>
   </main>
+}
+
+// The panel beside the story.
+view Workings() {
+  if game.can_set_weather {
+    <Dials/>
+  } else if game.now == :judged {
+    <Verdict/>
+  } else if game.now.shows_reason() and game.played is some(scene) {
+    <Ledger scene={scene}/>
+  }
 }

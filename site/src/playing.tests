@@ -4,7 +4,7 @@ import test_tabs { BrowserTab, css, open_tab, wait }
 // Every frame has to be run, so the tests get by on few.
 pub fn open_game() -> BrowserTab {
   tab = open_tab("/")
-  tab.set_frame_rate(2)
+  tab.set_frame_rate(1)
   tab
 }
 

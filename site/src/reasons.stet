@@ -86,3 +86,14 @@ pub fn explain(stop: Stop, mind: Mind, weather: Weather, choice: Choice) -> Caus
 
   reason
 }
+
+// The causes that were there to be noticed, whether or not they were.
+pub fn present(stop: Stop, weather: Weather) -> List<Cause> {
+  var found: List<Cause> = [:character]
+  for element in Element.all {
+    if weather.strength(element) > 0 { found.push(:weather(element)) }
+  }
+
+  if stop.rival is not none { found.push(:rival) }
+  found
+}

@@ -19,7 +19,7 @@ live wanted_pose = staging.traveler_pose(game.trip, game.position, game.now)
 pub view Stage(children: view()) {
   <div class="stage">
     <canvas role="img" aria-label="A country road" on.mount={await animate(element)}></canvas>
-    children()
+    <div class="overlay">children()</div>
   </div>
 }
 

@@ -35,3 +35,22 @@ pub fn Wager.stop_at(self, position: Size, last_kept: Choice) -> read Stop {
     }
   }
 }
+
+// Every stop, on either side of every fork.
+pub fn Wager.stops(self) -> List<Stop> {
+  var found = List<Stop>()
+  for leg in @road {
+    match leg {
+      :single(stop) => found.push(stop)
+      :fork(after_habit, after_change) => found.extend([after_habit, after_change])
+    }
+  }
+
+  found + [@last_stop]
+}
+
+// The traits that this road puts to the test.
+pub fn Wager.traits(self) -> List<Trait> {
+  stops = @stops()
+  Trait.all.filter(about => stops.any(stop => stop.about == about))
+}

@@ -49,3 +49,20 @@ pub fn belief(about: Trait, conviction: Conviction) -> Text {
   if conviction == 0 { return "Undecided" }
   "{if conviction > 0 { about.change } else { about.habit }}, {conviction.abs()} of {mind.firmest}"
 }
+
+// How far the weather would have to shift for the traveler to choose the other way.
+pub fn margin(leaning: Int) -> Text {
+  notches = if leaning > 0 { leaning } else { 1 - leaning }
+  "{notches.with_noun("notch", "notches")} from tipping {if leaning > 0 { "back" } else { "over" }}"
+}
+
+// What the traveler made of one possible cause.
+pub fn finding(stop: Stop, scene: Scene, cause: Cause) -> Text {
+  if cause == scene.reason { return "Gets the credit" }
+  if not scene.noticed.has(cause) { return "Went unnoticed" }
+  if reasons.fits(stop, cause, scene.choice) {
+    "Noticed, but passed over"
+  } else {
+    "Noticed, but pushed the other way"
+  }
+}

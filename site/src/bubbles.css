@@ -1,0 +1,82 @@
+.bubble, .speech {
+  border: 2px solid var(--ink);
+  background: var(--card-paper);
+  animation: appear 0.35s ease-out;
+}
+
+@keyframes appear { from { opacity: 0; translate: 0 0.5rem } }
+
+/* This sits just above the traveler's head. */
+.mind {
+  position: absolute;
+  bottom: calc(262 * var(--unit));
+  left: 50%;
+  width: max-content;
+  max-width: 22rem;
+  translate: -58% 0;
+  text-align: center;
+}
+
+.bubble { position: relative; padding: 0.55rem 1.1rem; border-radius: 1.6rem }
+
+.bubble::before, .bubble::after {
+  content: "";
+  position: absolute;
+  top: calc(100% + 4px);
+  left: 42%;
+  width: 14px;
+  aspect-ratio: 1;
+  border: inherit;
+  border-radius: 50%;
+  background: inherit;
+}
+
+.bubble::after { top: calc(100% + 19px); left: 47%; width: 9px }
+
+.thought { font-size: 1.1rem; font-style: italic; line-height: 1.25; text-wrap: balance }
+.thought.owned { background: #fff0bf; box-shadow: 0 0 1.6rem #ffe08a }
+.hush { color: white; font-size: 1.3rem; font-style: italic; text-shadow: 0 1px 8px #3b2a50 }
+
+.balance { width: 20rem; padding-block: 0.45rem 0.2rem; --side: var(--slate) }
+.leans-change { --side: var(--gold-ink) }
+.options { display: flex; justify-content: space-between; color: var(--faint-ink); font-size: 0.92rem }
+.favorite { color: var(--side); font-weight: 700 }
+
+.track {
+  position: relative;
+  height: 0.6rem;
+  margin-block: 0.3rem 0.1rem;
+  background:
+    linear-gradient(90deg, var(--card-paper) 1px, transparent 0 calc(100% - 1px), var(--card-paper) 0) 0 / calc(100% / 12),
+    linear-gradient(90deg, #c3c8d9 50%, #f3cf7a 0);
+}
+
+.track i {
+  position: absolute;
+  top: 50%;
+  width: 1rem;
+  aspect-ratio: 1;
+  border-radius: 50%;
+  background: var(--side);
+  translate: -50% -50%;
+  transition: left 0.35s, background 0.35s;
+}
+
+.speech {
+  position: absolute;
+  top: calc(24 * var(--unit));
+  width: min(19rem, 27cqw);
+  padding: 0.5rem 0.85rem 0.6rem;
+  border-radius: 0.9rem;
+  line-height: 1.25;
+}
+
+.speech b { display: block; font-size: 0.8rem; letter-spacing: 0.06em; text-transform: uppercase }
+.wind { left: calc(50% - var(--seat) + 58 * var(--unit)); border-bottom-left-radius: 0; color: #1d4f59 }
+
+.sun {
+  top: calc(128 * var(--unit));
+  right: calc(50% - var(--seat) + 48 * var(--unit));
+  border-top-right-radius: 0;
+  color: #6d3a0c;
+}
