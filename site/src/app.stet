@@ -4,7 +4,8 @@ import ./dials { Dials }
 import ./game
 import ./ledger { Ledger }
 import ./stage { Stage }
-import ./story { MainButton, Story, Verdict }
+import ./story { Story, Verdict }
+import ./toolbar { Toolbar }
 
 view Page() {
   <main>
@@ -17,7 +18,7 @@ view Page() {
       <Story/>
       <Workings/>
     </div>
-    <footer><MainButton/></footer>
+    <footer><Toolbar/></footer>
   </main>
 }
 

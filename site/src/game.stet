@@ -1,21 +1,25 @@
 // The state of play, and everything that the player can do to it.
 import ./beat { Beat }
 import ./journey { Journey }
+import ./planner
 import ./scene { Scene }
 import ./tales/coat
 import ./weather { Element, Strength, Weather }
+import ./wording
 
 pub var trip = Journey(coat.tale)
 pub var now = Beat.prologue
 
 // The weather that the player has called up for this stop.
 pub var sky = Weather {}
+pub var hint: Text? = none
 
 pub live position = @trip.scenes.size - (if @now.follows_act() { 1 } else { 0 })
 pub live here = @trip.stop_at(@position)
 pub live is_last_stop = @position == @trip.wager.road.size
 pub live played: Scene? = @trip.scenes.get(@position)
 pub live can_set_weather = @now is :walking | :choosing and not @is_last_stop
+pub live can_step_back = not @trip.scenes.is_empty()
 
 // A scene is worked out all at once, but its effect on the traveler isn't shown until it ends.
 pub live shown_mind = match @played {
@@ -37,6 +41,7 @@ task keep_time {
 
 fn play_scene() {
   @trip.play(@sky)
+  @hint = none
   @now = :acting
 }
 
@@ -62,5 +67,22 @@ pub fn go_on() {
 pub fn start_over() {
   @trip.rewind(0)
   @sky = Weather {}
+  @hint = none
   @now = :prologue
+}
+
+// Takes back the last weather that the player made, and leaves it on the dials to be changed.
+pub fn step_back() {
+  if not @can_step_back { return }
+  last = min(@trip.scenes.size, @trip.wager.road.size) - 1
+  @sky = @trip.scenes[last].weather
+  @trip.rewind(last)
+  @hint = none
+  @now = :choosing
+}
+
+pub fn ask_for_hint() {
+  if @can_set_weather {
+    @hint = wording.hint(planner.lightest_win(@trip).map(plan => plan.weathers[0]))
+  }
 }

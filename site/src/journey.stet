@@ -34,11 +34,7 @@ pub fn Journey.stop_at(self, position: Size) -> read Stop {
 pub fn Journey.itinerary(self) -> List<Stop?> {
   List.filled_by(@wager.road.size + 1, position => {
     if position <= @scenes.size { return some(@stop_at(position)) }
-    if @wager.road.get(position) is some(:fork(_, _)) {
-      none
-    } else {
-      some(@wager.stop_at(position, :habit))
-    }
+    if @wager.forks_at(position) { none } else { some(@wager.stop_at(position, :habit)) }
   })
 }
 

@@ -18,6 +18,7 @@ pub view Story() {
         }
       } else {
         <p>{game.here.setting}</p>
+        if game.hint is some(hint) { <p class="hint">{hint}</p> }
       }
     }
   </section>

@@ -36,6 +36,8 @@ pub fn Wager.stop_at(self, position: Size, last_kept: Choice) -> read Stop {
   }
 }
 
+pub fn Wager.forks_at(self, position: Size) -> Bool { @road.get(position) is some(:fork(_, _)) }
+
 // Every stop, on either side of every fork.
 pub fn Wager.stops(self) -> List<Stop> {
   var found = List<Stop>()

@@ -3,7 +3,7 @@ import ./mind { Conviction, Trait }
 import ./reasons { Cause }
 import ./scene { Scene }
 import ./stop { Stop }
-import ./weather { Strength }
+import ./weather { Element, Strength, Weather }
 
 pub table strength_name(strength: Strength) -> Str {
   0    => "No"
@@ -65,4 +65,14 @@ pub fn finding(stop: Stop, scene: Scene, cause: Cause) -> Text {
   } else {
     "Noticed, but pushed the other way"
   }
+}
+
+// Takes the weather that starts the lightest win from here, if there is a win.
+pub fn hint(best: Weather?) -> Text {
+  weather = best else return "The wager can’t be won from here. Step back, or start over."
+  if weather.is_calm() { return "Leave the weather alone here." }
+  used = Element.all.filter(element => weather.strength(element) > 0)
+  names =
+    used.map(element => "{strength_name(weather.strength(element)).lower_ascii()} {element.name}")
+  "Try {names.join(" with ")}."
 }

@@ -1,0 +1,68 @@
+// The bar along the bottom: ways to go back, the road so far, and the way on.
+import icons { Icon }
+import ./game
+import ./scene { Scene }
+import ./story { MainButton }
+
+pub view Toolbar() {
+  <Tool
+    label="Step back"
+    icon={icons.undo_2}
+    is_off={not game.can_step_back}
+    on.use={game.step_back()}
+  />
+  <Tool
+    label="Start over"
+    icon={icons.rotate_ccw}
+    is_off={game.now == :prologue}
+    on.use={game.start_over()}
+  />
+  <Tool
+    label="Hint"
+    icon={icons.feather}
+    is_off={not game.can_set_weather}
+    on.use={game.ask_for_hint()}
+  />
+  <Route/>
+  <MainButton/>
+}
+
+// A tool that has been used may be disabled next, so it hands the focus to the main button.
+view Tool(label: Str, icon: icons.Drawing, is_off: Bool, on.use) {
+  <button
+    class="ghost"
+    aria-label={label}
+    disabled={is_off}
+    on.click={
+      on.use()
+      Window.focus("go-on")
+    }
+  >
+    <Icon name={icon}/>
+    <span class="wide-only">{label}</span>
+  </button>
+}
+
+view Route() {
+  <ol class="route" aria-label="The road">
+    for i, stop in game.trip.itinerary() key i {
+      is_done = i < game.position or (i == game.position and game.now.shows_outcome())
+      is_known = i <= game.position or game.now.shows_outcome() or not game.trip.wager.forks_at(i)
+      <li
+        class={if is_done { mark_of(game.trip.scenes[i]) } else { "ahead" }}
+        aria-current={
+          if i == game.position and game.now != :prologue { some("step") } else { none }
+        }
+      >
+        <span>
+          if is_known and stop is some(known) { {known.place.name} } else { "fork" }
+        </span>
+      </li>
+    }
+  </ol>
+}
+
+fn mark_of(scene: Scene) -> Literal {
+  if scene.reason != :character { return "disowned" }
+  if scene.choice == :change { "changed" } else { "hardened" }
+}

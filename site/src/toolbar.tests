@@ -1,0 +1,64 @@
+import test_tabs { css, wait }
+import ./playing { light_coat, open_game, play_stop, play_wager, walk_on }
+
+with test_tabs
+
+test "stepping back restores the stop, with its dials as they were left" {
+  tab = open_game()
+  walk_on(tab)
+  expect tab.is_disabled("Step back")
+  play_stop(tab, ["Gentle gust"])
+  walk_on(tab)
+  tab.click("Fierce shade")
+  tab.click("Step back")
+  expect tab.is_visible("The hayfield") and tab.is_focused("Let Barnaby choose")
+  expect tab.texts(css(".dial [aria-pressed=true]")) == ["Gentle", "None", "None"]
+  expect tab.attribute(css(".belief"), "aria-label") == some("Buttoned up, 1 of 3")
+  expect tab.count(css(".watched")) == 0
+}
+
+test "stepping back or starting over in the middle of a scene stops it" {
+  tab = open_game()
+  walk_on(tab)
+  tab.click("Let Barnaby choose")
+  wait(1s)
+  tab.click("Step back")
+  wait(6s)
+  expect tab.is_visible("Let Barnaby choose")
+
+  tab.click("Let Barnaby choose")
+  wait(2s)
+  tab.click("Start over")
+  wait(6s)
+  expect tab.is_visible("Take the wager") and tab.count(css(".thought")) == 0
+}
+
+test "stepping back from the verdict goes to the last stop that had weather" {
+  tab = open_game()
+  play_wager(tab, light_coat)
+  tab.click("Step back")
+  expect tab.is_visible("The orchard") and tab.count(css(".verdict")) == 0
+}
+
+test "a hint is for one stop, and says when there's no way left to win" {
+  tab = open_game()
+  walk_on(tab)
+  tab.click("Hint")
+  expect tab.texts(css(".hint")) == ["Try gentle warmth."]
+  play_stop(tab, [])
+  walk_on(tab)
+  expect tab.count(css(".hint")) == 0
+  tab.click("Hint")
+  expect tab.texts(css(".hint")) == ["The wager can’t be won from here. Step back, or start over."]
+}
+
+test "the road marks how each stop went" {
+  tab = open_game()
+  expect tab.texts(css(".route li")).map(name => name.lower_ascii())
+    == ["hayfield", "bridge", "orchard", "inn"]
+  play_wager(tab, [["Gentle warmth"], ["Fierce gust"], []])
+  marks = ["changed", "disowned", "hardened", "hardened"]
+  for i, mark in marks {
+    expect tab.count(css(".route li:nth-child({i + 1}).{mark}")) == 1
+  }
+}
