@@ -1,5 +1,6 @@
 import ./beliefs { Beliefs }
 import ./bubbles { Bubbles }
+import ./chapters { Chapters }
 import ./dials { Dials }
 import ./game
 import ./ledger { Ledger }
@@ -9,7 +10,10 @@ import ./toolbar { Toolbar }
 
 view Page() {
   <main>
-    <header><h1>"Reasons of Their Own"</h1></header>
+    <header>
+      <h1>"Reasons of Their Own"</h1>
+      <Chapters/>
+    </header>
     <Stage>
       <Bubbles/>
       <Beliefs/>

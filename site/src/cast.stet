@@ -1,8 +1,8 @@
 // The places, people and gestures that a tale can ask the picture for. None of them affects the
 // rules.
 
-pub type Place = milestone | hayfield | orchard | bridge | inn
+pub type Place = milestone | hayfield | orchard | bridge | inn | chapel | well
 
-pub type Person = barnaby
+pub type Person = barnaby | crake | boy | parson | widow | landlady | fiddler | stranger
 
-pub type Gesture = stand | huddle | unbutton | doff | rest_on_coat | hang_coat
+pub type Gesture = stand | huddle | unbutton | doff | rest_on_coat | hang_coat | spurn | offer

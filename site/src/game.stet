@@ -3,11 +3,12 @@ import ./beat { Beat }
 import ./journey { Journey }
 import ./planner
 import ./scene { Scene }
-import ./tales/coat
+import ./tales/all { wagers }
 import ./weather { Element, Strength, Weather }
 import ./wording
 
-pub var trip = Journey(coat.tale)
+pub var chapter = 0
+pub var trip = Journey(wagers[0])
 pub var now = Beat.prologue
 
 // The weather that the player has called up for this stop.
@@ -19,6 +20,7 @@ pub live here = @trip.stop_at(@position)
 pub live is_last_stop = @position == @trip.wager.road.size
 pub live played: Scene? = @trip.scenes.get(@position)
 pub live can_set_weather = @now is :walking | :choosing and not @is_last_stop
+pub live has_earned_next = @trip.verdict() == some(:won) and @chapter + 1 < wagers.size
 pub live can_step_back = not @trip.scenes.is_empty()
 
 // A scene is worked out all at once, but its effect on the traveler isn't shown until it ends.
@@ -59,13 +61,16 @@ pub fn go_on() {
   match @now {
     :prologue | :settled => @now = :walking
     :choosing => play_scene()
-    :judged => start_over()
+    :judged => open_chapter(if @has_earned_next { @chapter + 1 } else { @chapter })
     else => return
   }
 }
 
-pub fn start_over() {
-  @trip.rewind(0)
+pub fn start_over() { open_chapter(@chapter) }
+
+pub fn open_chapter(index: Int) {
+  @chapter = index
+  @trip = Journey(wagers[index])
   @sky = Weather {}
   @hint = none
   @now = :prologue

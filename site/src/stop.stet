@@ -1,5 +1,5 @@
 // A stop is a place on the road where the traveler has a choice to make.
-import ./cast { Gesture, Place }
+import ./cast { Gesture, Person, Place }
 import ./mind { Choice, Trait }
 import ./weather { Element, Weather }
 
@@ -13,9 +13,10 @@ pub data Nudge {
   cover: Text? = none,
 }
 
-// Someone or something at a stop that would explain one choice, unless the weather hides it.
+// An onlooker who would explain one choice, unless the weather gets them out of sight.
 pub data Rival {
   name: Text = "",
+  person: Person = :stranger,
   explains: Choice,
   hidden_by: Element,
   clue: Text = "",
@@ -36,6 +37,8 @@ pub data Act {
 pub data Stop {
   name: Text = "",
   place: Place = :milestone,
+  // Whoever the traveler meets here.
+  company: Person? = none,
   setting: Text = "",
   // The trait that the choice here says something about.
   about: Trait,

@@ -32,7 +32,8 @@ pub view MainButton() {
     :choosing => "Let {game.trip.wager.traveler} choose"
     :lull | :acting | :explaining => "Watching…"
     :settled => "Walk on"
-    :judged => "Try again"
+    :judged if game.has_earned_next => "Next wager"
+    :judged => if game.trip.verdict() == some(:won) { "Play again" } else { "Try again" }
   }
 
   <button

@@ -1,5 +1,5 @@
 // The stops that have a building. Each is drawn around the spot where the traveler stands.
-import ./countryside { draw_fence, draw_tree, timber }
+import ./countryside { dark_stone, draw_fence, draw_tree, stone, timber }
 import ./frame { Frame }
 import ./pen { Pen }
 
@@ -71,4 +71,51 @@ pub fn draw_inn(pen: Pen, frame: Frame) {
     pen.curve((6, 24), (17, 29), (6, 35), 2.5, "#e9b949")
     pen.oval(-2, 19, 10, 4, plaster)
   })
+}
+
+pub fn draw_chapel(pen: Pen, frame: Frame) {
+  for (x, height) in [(-235.0, 70.0), (-180.0, 92.0), (392.0, 76.0)] {
+    pen.at(x, -26, turn: 0.08 * frame.sway(x), () => {
+      pen.blob([(-38, 6), (-30, -height), (0, -2.3 * height), (30, -height), (38, 6)], "#365c48")
+    })
+  }
+
+  for x in [-118.0, -72.0] {
+    pen.box(x - 12, -62, 24, 40, dark_stone, rounding: 10)
+    pen.line([(x, -53), (x, -38)], 2, stone)
+    pen.line([(x - 5, -48), (x + 5, -48)], 2, stone)
+  }
+
+  pen.box(180, -118, 170, 118 + footing, stone)
+  draw_roof(pen, 160, 350, -116, "#66707f")
+  pen.box(112, -200, 80, 200 + footing, "#c9c0b0")
+  pen.shape([(104, -198), (152, -262), (200, -198)], "#66707f")
+  pen.box(137, -186, 30, 44, "#4a4450", rounding: 14)
+  pen.at(152, -180, turn: 0.5 * frame.sway(4), () => {
+    pen.blob([(-15, 27), (-7, 16), (-7, 2), (7, 2), (7, 16), (15, 27)], "#e9b949")
+  })
+
+  draw_door(pen, 152, "#7a4a35")
+  for x in [232.0, 304.0] { draw_window(pen, frame, x, -72) }
+  pen.line([(66, footing), (66, -56)], 5, timber)
+  pen.box(52, -76, 28, 22, "#8a6a48", rounding: 2)
+  pen.line([(60, -70), (72, -70)], 2, "#33271f")
+}
+
+pub fn draw_well(pen: Pen, frame: Frame) {
+  draw_tree(pen, frame, -190, -26, 1.2)
+  draw_fence(pen, 270, 4)
+  for x in [170.0, 234.0] { pen.line([(x, -60), (x, -132)], 6, timber) }
+  pen.line([(164, -108), (246, -108), (246, -96)], 4, "#8a6a48")
+  pen.at(202, -108, turn: -0.5 * frame.sway(3), () => {
+    pen.line([(0, 0), (0, 20)], 1.5, timber)
+    pen.shape([(-10, 19), (10, 19), (8, 36), (-8, 36)], "#96703f")
+  })
+
+  pen.shape([(148, -124), (202, -166), (256, -124)], "#a8543a")
+  pen.box(162, -62, 80, 62 + footing, stone, rounding: 4)
+  pen.box(158, -66, 88, 9, dark_stone, rounding: 4)
+  for (x, y) in [(170.0, -48.0), (204.0, -50.0), (186.0, -34.0), (218.0, -36.0)] {
+    pen.box(x, y, 18, 7, dark_stone, rounding: 3)
+  }
 }

@@ -42,6 +42,7 @@ fn Figure.draw_body(self, pen: Pen, frame: Frame, swing: F64) {
   wind = frame.sway(0) * @pose.facing
 
   @draw_arm(pen, far_hand)
+  pen.disc(far_hand.0 + 4, far_hand.1 - 8, 7 * @pose.gift, "#e58a2b")
   pen.at(0, 0, facing: @costume.girth, () => @draw_clothes(pen, wind))
   @draw_scarf(pen, frame, wind)
   pen.at(3, -46, turn: @pose.nod, () => {

@@ -31,6 +31,8 @@ fn draw_place(pen: Pen, frame: Frame, place: Place) {
     :hayfield => countryside.draw_hayfield(pen, frame)
     :orchard => countryside.draw_orchard(pen, frame)
     :bridge => countryside.draw_bridge(pen, frame)
+    :chapel => buildings.draw_chapel(pen, frame)
+    :well => buildings.draw_well(pen, frame)
     :inn => buildings.draw_inn(pen, frame)
   }
 }

@@ -16,6 +16,8 @@ pub data Pose {
   coat_open: F64 = 0.0,
   coat_off: F64 = 0.0,
   hat_off: F64 = 0.0,
+  // Whether they hold out something small, such as a coin.
+  gift: F64 = 0.0,
   // How much their legs are swinging.
   pace: F64 = 0.0,
 }
@@ -25,6 +27,17 @@ pub fn Pose.making(self, gesture: Gesture) -> Pose {
   base = Pose { coat_open: @coat_open, coat_off: @coat_off, hat_off: @hat_off }
   match gesture {
     :stand => base
+    :spurn => Pose {
+      ..base,
+      near_hand: (14, 18),
+      far_hand: (16, 15),
+      lean: -0.08,
+      nod: -0.3,
+      smile: -1,
+      step: -22,
+      facing: -1,
+    }
+    :offer => Pose { ..base, far_hand: (39, 12), lean: 0.1, smile: 1, step: 16, gift: 1 }
     :huddle => Pose {
       ..base,
       near_hand: (16, 6),
@@ -68,6 +81,7 @@ pub fn Pose.toward(self, other: Pose, amount: F64) -> Pose {
     coat_open: blend(@coat_open, other.coat_open, amount),
     coat_off: blend(@coat_off, other.coat_off, amount),
     hat_off: blend(@hat_off, other.hat_off, amount),
+    gift: blend(@gift, other.gift, amount),
     // Anyone who has somewhere to step to walks there.
     pace: blend(
       @pace,

@@ -1,0 +1,6 @@
+// The wagers, from the easiest to the hardest.
+import ../wager { Wager }
+import ./coat
+import ./miser
+
+pub const wagers: List<Wager> = [coat.tale, miser.tale]

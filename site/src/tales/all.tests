@@ -1,0 +1,53 @@
+import ../journey { Journey, Verdict }
+import ../planner
+import ../weather { Element, Weather }
+
+fn walk(wager: Wager, weathers: [Weather]) -> Journey {
+  var journey = Journey(wager)
+  for weather in weathers { journey.play(weather) }
+
+  journey.play(Weather {})
+  journey
+}
+
+// These were worked out by hand, in the order of the wagers.
+const lightest_wins: List<List<Weather>> = [
+  [Weather { warmth: 1 }, Weather { gust: 1 }, Weather { shade: 2 }],
+  [
+    Weather { gust: 1, warmth: 1 },
+    Weather { gust: 1, shade: 2 },
+    Weather { gust: 1, warmth: 1 },
+    Weather { gust: 1 },
+  ],
+]
+
+test "each wager can be won, and the planner agrees about the least breath" {
+  expect lightest_wins.size == wagers.size
+  for i, wager in wagers {
+    journey = walk(wager, lightest_wins[i])
+    expect journey.verdict() == some(:won)
+    expect planner.lightest_win(Journey(wager))?.breath == journey.breath()
+  }
+}
+
+test "no wager is won by keeping the same weather all day" (weather: Weather) {
+  for wager in wagers[1..] {
+    expect walk(wager, List.filled(wager.road.size, weather)).verdict() == some(:lost)
+  }
+}
+
+test "every stop on the road has all of its words, and the last has nothing to blame" {
+  for wager in wagers {
+    for stop in wager.stops() {
+      is_last = stop == wager.last_stop
+      for act in [stop.habit, stop.change] {
+        expect [act.label, act.deed, act.boast].all(words => not words.is_blank())
+        expect act.undoing.is_blank() == is_last
+      }
+
+      for element in Element.all { expect (stop.nudge(element) is none) == is_last }
+    }
+
+    expect wager.last_stop.rival is none
+  }
+}
