@@ -27,9 +27,9 @@ test "the dials say what each element does, what has cover and what's watched fo
   play_stop(tab, ["Gentle warmth"])
   walk_on(tab)
   expect tab.texts(css(".toward")) == ["→ Go bareheaded", "→ Keep the hat on", "→ Go bareheaded"]
-  expect tab.texts(css(".gust .tag")) == ["Cover: Bridges are always breezy."]
+  expect tab.texts(css(".gust .tag")) == ["Seems a notch weaker. Bridges are always breezy."]
   expect tab.texts(css(".shade .tag")).is_empty()
-  expect tab.texts(css(".warmth .tag")) == ["Watched for: it was noticed before."]
+  expect tab.texts(css(".warmth .tag")) == ["Seems a notch stronger. Barnaby noticed it before."]
   expect tab.texts(css(".dial [aria-pressed=true]")) == ["None", "None", "None"]
 }
 
@@ -69,4 +69,23 @@ test "a double click on the main button doesn't use up a stop" {
   tab.double_click(css("#go-on"))
   wait(10s)
   expect tab.is_visible("Walk on") and tab.is_visible("The hayfield")
+}
+
+test "the parson gets the credit for Crake's penny, unless a gust sends him away" {
+  tab = open_game()
+  tab.click("The Miser")
+  walk_on(tab)
+  play_stop(tab, ["Gentle gust", "Gentle warmth"])
+  walk_on(tab)
+  expect tab.is_visible("The parson is watching.")
+  play_stop(tab, ["Firm shade"])
+  expect tab.texts(css(".thought")) == ["Well, the parson was looking straight at me."]
+  expect tab.texts(css(".credited .cause")) == ["The parson"]
+
+  tab.click("Step back")
+  tab.click("Gentle gust")
+  expect tab.is_visible("The parson is out of sight.")
+  play_stop(tab, [])
+  expect tab.texts(css(".credited .cause")) == ["Own character"]
+  expect tab.texts(css(".rival .finding")) == ["Went unnoticed"]
 }

@@ -39,9 +39,13 @@ view Dial(element: Element) {
         <span class="toward {nudge.toward.name}">"→ {game.here.act(nudge.toward).label}"</span>
       </p>
       <p class="tags">
-        if nudge.cover is some(cover) { <span class="tag cover"><b>"Cover: "</b>{cover}</span> }
+        if nudge.cover is some(cover) {
+          <span class="tag cover"><b>"Seems a notch weaker. "</b>{cover}</span>
+        }
         if game.shown_mind.watching.has(element) {
-          <span class="tag watched"><b>"Watched for: "</b>"it was noticed before."</span>
+          <span class="tag watched">
+            <b>"Seems a notch stronger. "</b>"{game.trip.wager.traveler} noticed it before."
+          </span>
         }
       </p>
     }

@@ -2,19 +2,17 @@
 import browser
 import ./beat
 import ./game
-import ./picture/costume { Costume }
-import ./picture/figure { Figure }
 import ./picture/frame { Bounds, Frame, stop_spacing, verge }
-import ./picture/land
-import ./picture/light
 import ./picture/pen { Pen }
-import ./picture/places
-import ./picture/pose { Pose }
-import ./picture/sky
+import ./picture/tableau { Tableau }
 import ./staging
 
-live sites = staging.sites(game.trip)
-live wanted_pose = staging.traveler_pose(game.trip, game.position, game.now)
+live wanted = Tableau {
+  traveler: game.trip.wager.person,
+  pose: staging.traveler_pose(game.trip, game.position, game.now),
+  sites: staging.sites(game.trip, game.position, game.now, game.sky),
+  is_sky_asleep: game.is_last_stop,
+}
 
 pub view Stage(children: view()) {
   <div class="stage">
@@ -26,16 +24,16 @@ pub view Stage(children: view()) {
 fn animate(canvas: HTMLCanvasElement) {
   pen = Pen { context: canvas.get_context("2d") else return }
   var moment = Frame { distance: destination() }
-  var stance = @wanted_pose
+  var shown = @wanted
   var last_time = await Window.next_frame()
   loop {
     time = await Window.next_frame()
     seconds = (time - last_time) / 1000
     advance(edit moment, seconds)
-    stance = stance.toward(@wanted_pose, 1 - (-4 * seconds).exp())
+    shown = shown.toward(@wanted, seconds)
     last_time = time
     moment.bounds = fit(canvas, pen) else continue
-    paint(pen, moment, stance)
+    shown.paint(pen, moment)
   }
 }
 
@@ -82,13 +80,4 @@ fn advance(edit moment: Frame, seconds: F64) {
   if is_still { return }
   moment.seconds += seconds
   moment.blown += seconds * (0.6 + 4 * moment.air.gust)
-}
-
-fn paint(pen: Pen, moment: Frame, stance: Pose) {
-  sky.draw_sky(pen, moment)
-  land.draw_land(pen, moment)
-  places.draw_sites(pen, moment, @sites)
-  Figure { costume: Costume.of(game.trip.wager.person), pose: stance }.draw(pen, moment)
-  light.draw_light(pen, moment)
-  sky.draw_faces(pen, moment, game.is_last_stop)
 }

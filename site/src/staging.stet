@@ -2,8 +2,11 @@
 import ./beat { Beat }
 import ./cast { Gesture }
 import ./journey { Journey }
+import ./mind { Choice }
 import ./picture/places { Site }
 import ./picture/pose { Pose }
+import ./reasons
+import ./weather { Weather }
 
 // The traveler makes the gesture of the act, and then that of whichever act is kept.
 pub fn traveler_pose(trip: Journey, position: Size, now: Beat) -> Pose {
@@ -12,19 +15,33 @@ pub fn traveler_pose(trip: Journey, position: Size, now: Beat) -> Pose {
     dressed = dressed.making(trip.stop_at(i).act(trip.scenes[i].kept).gesture)
   }
 
-  scene = trip.scenes.get(position)
+  shown = shown_choice(trip, position, now.shows_outcome())
     else return Pose { ..dressed.making(Gesture.stand), pace: if now == :walking { 1 } else { 0 } }
 
-  shown = if now.shows_outcome() { scene.kept } else { scene.choice }
   dressed.making(trip.stop_at(position).act(shown).gesture)
 }
 
 // The places along the road, leaving out any that's past a fork that hasn't been taken.
-pub fn sites(trip: Journey) -> List<Site> {
+pub fn sites(trip: Journey, position: Size, now: Beat, sky: Weather) -> List<Site> {
   var found: List<Site> = [Site { position: -1, place: :milestone }]
-  for position, stop in trip.itinerary() {
-    if stop is some(known) { found.push(Site { position, place: known.place }) }
+  for i, known in trip.itinerary() {
+    stop = known else continue
+    weather = trip.scenes.get(i)?.weather else (if i == position { sky } else { Weather {} })
+    found.push(Site {
+      position: i,
+      place: stop.place,
+      company: stop.company,
+      is_company_pleased: shown_choice(trip, i, i < position or now.shows_outcome())
+        == some(:change),
+      rival: stop.rival?.person,
+      rival_gone: if reasons.is_rival_in_sight(stop, weather) { 0 } else { 1 },
+    })
   }
 
   found
+}
+
+fn shown_choice(trip: Journey, position: Size, is_over: Bool) -> Choice? {
+  scene = try trip.scenes.get(position)
+  if is_over { scene.kept } else { scene.choice }
 }

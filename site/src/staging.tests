@@ -1,5 +1,5 @@
 import ./tales/coat
-import ./weather { Weather }
+import ./tales/miser
 
 test "a coat that's opened by choice stays open down the road" {
   var trip = Journey(coat.tale)
@@ -14,4 +14,20 @@ test "a coat that's opened by force is closed again when the weather passes" {
   expect traveler_pose(trip, 0, :explaining).coat_open == 1
   expect traveler_pose(trip, 0, :settled).coat_open == 0
   expect traveler_pose(trip, 1, :walking).coat_open == 0
+}
+
+test "a rival leaves as soon as the weather hides them, and doesn't come back" {
+  var trip = Journey(miser.tale)
+  trip.play(Weather {})
+  expect sites(trip, 1, :choosing, Weather { shade: 3 })[2].rival_gone == 0
+  expect sites(trip, 1, :choosing, Weather { gust: 1 })[2].rival_gone == 1
+  trip.play(Weather { gust: 1 })
+  expect sites(trip, 1, :settled, Weather {})[2].rival_gone == 1
+}
+
+test "the boy is pleased with an apple until it's taken back" {
+  var trip = Journey(miser.tale)
+  trip.play(Weather { gust: 3 })
+  expect sites(trip, 0, :explaining, Weather {})[1].is_company_pleased
+  expect not sites(trip, 0, :settled, Weather {})[1].is_company_pleased
 }

@@ -1,6 +1,7 @@
 // The words of the tale, and the button that moves it on.
 import ./beat
 import ./game
+import ./reasons
 import ./wording
 
 pub view Story() {
@@ -18,6 +19,16 @@ pub view Story() {
         }
       } else {
         <p>{game.here.setting}</p>
+        if game.here.rival is some(rival) {
+          <p class="rival" class.gone={not reasons.is_rival_in_sight(game.here, game.sky)}>
+            if reasons.is_rival_in_sight(game.here, game.sky) {
+              <b>"{rival.name} is watching. "</b>
+              {rival.clue}
+            } else {
+              "{rival.name} is out of sight."
+            }
+          </p>
+        }
         if game.hint is some(hint) { <p class="hint">{hint}</p> }
       }
     }

@@ -1,13 +1,22 @@
 // Puts each place beside the road.
-import ../cast { Place }
+import ../cast { Person, Place }
 import ./buildings
 import ./countryside
 import ./frame { Frame, stop_spacing }
 import ./land
 import ./pen { Pen }
+import ./people
 
-// A place, and its position among the stops.
-pub data Site { position: Int, place: Place }
+// A place, its position among the stops, and whoever is there.
+pub data Site {
+  position: Int,
+  place: Place,
+  company: Person? = none,
+  is_company_pleased: Bool = false,
+  rival: Person? = none,
+  // This goes from 0 to 1 as the rival leaves.
+  rival_gone: F64 = 0.0,
+}
 
 pub fn Site.x(self, frame: Frame) -> F64 { F64(@position) * stop_spacing - frame.distance }
 
@@ -15,7 +24,13 @@ pub fn draw_sites(pen: Pen, frame: Frame, sites: [Site]) {
   for site in sites {
     x = site.x(frame)
     if x.abs() > frame.bounds.right + stop_spacing * 0.6 { continue }
-    pen.at(x, 0, () => draw_place(pen, frame, site.place))
+    pen.at(x, 0, () => {
+      draw_place(pen, frame, site.place)
+      if site.rival is some(person) { people.draw_rival(pen, frame, person, site.rival_gone) }
+      if site.company is some(person) {
+        people.draw_company(pen, frame, person, site.is_company_pleased)
+      }
+    })
   }
 
   land.draw_verge(pen, frame, x => {

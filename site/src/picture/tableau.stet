@@ -1,0 +1,35 @@
+// Everything that stands on the road, and the painting of a whole frame.
+import ../cast { Person }
+import ./costume { Costume }
+import ./figure { Figure }
+import ./frame { Frame }
+import ./land
+import ./light
+import ./pen { Pen }
+import ./places { Site }
+import ./pose { Pose }
+import ./sky
+
+pub data Tableau { traveler: Person, pose: Pose, sites: List<Site>, is_sky_asleep: Bool }
+
+// What this looks like after some seconds spent moving toward another tableau.
+pub fn Tableau.toward(self, wanted: Tableau, seconds: F64) -> Tableau {
+  var next = wanted
+  next.pose = @pose.toward(wanted.pose, 1 - (-4 * seconds).exp())
+  for edit site in next.sites {
+    was = @sites.first_where(other => other.position == site.position and other.rival == site.rival)
+      else continue
+    site.rival_gone = min(site.rival_gone, was.rival_gone + seconds)
+  }
+
+  next
+}
+
+pub fn Tableau.paint(self, pen: Pen, frame: Frame) {
+  sky.draw_sky(pen, frame)
+  land.draw_land(pen, frame)
+  places.draw_sites(pen, frame, @sites)
+  Figure { costume: Costume.of(@traveler), pose: @pose }.draw(pen, frame)
+  light.draw_light(pen, frame)
+  sky.draw_faces(pen, frame, @is_sky_asleep)
+}
