@@ -5,6 +5,7 @@ h2 { font-size: 1.3rem }
 .hint { background: #fff0bf; font-weight: 700 }
 .rival { background: #f3dde4; color: #6d2543 }
 .rival.gone { background: #e2eed3; color: #31521f }
+.helped { color: var(--faint-ink); font-size: 0.85rem; font-style: italic }
 .outcome { font-weight: 600 }
 
 #go-on { min-width: 12.5rem; margin-left: auto; font-size: 1.05rem }

@@ -19,6 +19,11 @@ pub view Story() {
         }
       } else {
         <p>{game.here.setting}</p>
+        if game.here.helped_by is some(other) {
+          <p class="helped">
+            "Two beliefs count here: “{game.here.about.change}” and “{other.change}.”"
+          </p>
+        }
         if game.here.rival is some(rival) {
           <p class="rival" class.gone={not reasons.is_rival_in_sight(game.here, game.sky)}>
             if reasons.is_rival_in_sight(game.here, game.sky) {

@@ -62,3 +62,16 @@ test "the road marks how each stop went" {
     expect tab.count(css(".route li:nth-child({i + 1}).{mark}")) == 1
   }
 }
+
+test "the map keeps a fork's secret until the scene before it is over" {
+  tab = open_game()
+  tab.click("The Runaway")
+  walk_on(tab)
+  tab.click("Gentle gust")
+  tab.click("Let Wren choose")
+  expect tab.texts(css(".route li"))[1].lower_ascii() == "fork"
+  wait(5s)
+  expect tab.texts(css(".route li"))[1].lower_ascii() == "inn"
+  expect tab.attribute(css(".belief:first-child"), "aria-label") == some("Undecided")
+  expect tab.attribute(css(".belief:last-child"), "aria-label") == some("Never going back, 1 of 3")
+}

@@ -119,3 +119,20 @@ pub fn draw_well(pen: Pen, frame: Frame) {
     pen.box(x, y, 18, 7, dark_stone, rounding: 3)
   }
 }
+
+// Home is behind the traveler, a long way off on a hill.
+pub fn draw_hilltop(pen: Pen, frame: Frame) {
+  pen.blob([(-440, -20), (-300, -100), (-170, -112), (-10, -20), (-200, -20)], "#86ab60")
+  pen.curve((-90, -17), (-150, -70), (-218, -92), 7, "#e6d0a0")
+  draw_tree(pen, frame, -292, -78, 0.45)
+  pen.at(-218, -86, size: 0.5, () => {
+    draw_chimney(pen, frame, 40, -186)
+    pen.box(-90, -112, 180, 112 + footing, plaster)
+    draw_roof(pen, -90, 90, -108, "#cfa54c")
+    for x in [-56.0, 56.0] { draw_window(pen, frame, x, -68) }
+    draw_door(pen, 0, "#4f7fa6")
+  })
+
+  draw_tree(pen, frame, 215, -26, 1.2)
+  draw_fence(pen, 70, 3)
+}

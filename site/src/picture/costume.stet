@@ -29,6 +29,31 @@ pub fn Costume.of(person: Person) -> Costume {
       girth: 0.85,
       has_spectacles: true,
     }
+    :wren => Costume {
+      coat: "#2f7f9c",
+      hat: :cap,
+      felt: "#d9a036",
+      scarf: "#e2604a",
+      skin: "#c98f66",
+      hair: "#33231c",
+      size: 0.82,
+      girth: 0.9,
+      has_skirt: true,
+    }
+    :carrier => Costume {
+      coat: "#a9814a",
+      hat: :round,
+      felt: "#6b5a3a",
+      girth: 1.2,
+      has_whiskers: true,
+    }
+    :constable => Costume {
+      coat: "#2f4372",
+      hat: :tall,
+      felt: "#22304f",
+      girth: 1.15,
+      has_whiskers: true,
+    }
     :boy => Costume { coat: "#5f8bb0", hat: :cap, felt: "#8a6a48", hair: "#c8682c", size: 0.66 }
     :parson => Costume {
       coat: "#2e2b36",

@@ -145,3 +145,54 @@ pub fn draw_bridge(pen: Pen, frame: Frame) {
     pen.disc(x, -66, 9, stone)
   }
 }
+
+pub fn draw_crossroads(pen: Pen, frame: Frame) {
+  pen.blob(
+    [
+      (110, -12), (110, -12), (200, -48), (150, -72), (250, -84), (176, -70), (262, -50),
+      (220, -12), (220, -12),
+    ],
+    "#e6d0a0",
+  )
+  draw_tree(pen, frame, -200, -26, 1.1)
+  draw_fence(pen, 285, 3)
+  pen.at(88, -18, turn: 0.04 * frame.sway(1), () => {
+    pen.line([(0, 0), (0, -134)], 7, timber)
+    for (y, facing) in [(-118.0, 1.0), (-92.0, -1.0)] {
+      pen.at(0, y, turn: -0.08, facing: facing, () => {
+        pen.shape([(-12, -10), (42, -10), (54, 0), (42, 10), (-12, 10)], "#f6ead0")
+        pen.line([(2, 0), (36, 0)], 2.5, "#8a6a48")
+      })
+    }
+  })
+}
+
+pub fn draw_wood(pen: Pen, frame: Frame) {
+  for row, color in ["#527a63", "#3d6550", "#2c5140"] {
+    for i in -4..=4 {
+      x = 78 * F64(i) + 26 * F64(row - 1) + 20 * scatter(i + 9 * row)
+      if row == 2 and x.abs() < 90 { continue }
+      size = 0.85 + 0.2 * F64(row) + 0.3 * scatter(i + row) - 0.06 * F64(i.abs())
+      pen.at(
+        x,
+        -48 + 13 * F64(row),
+        size: size,
+        turn: 0.07 * frame.sway(F64(i)),
+        () => draw_fir(pen, color),
+      )
+    }
+  }
+
+  for x in [-70.0, 84.0, 100.0] {
+    pen.line([(x, -16), (x, -25)], 4, "#f6ead0")
+    pen.oval(x, -27, 8, 4.5, "#d9482f")
+  }
+}
+
+fn draw_fir(pen: Pen, color: Str) {
+  pen.box(-4, -30, 8, 30, timber)
+  for tier in 0..3 {
+    (width, base) = (42 - 10 * F64(tier), -22 - 36 * F64(tier))
+    pen.shape([(-width, base), (0, base - 64), (width, base)], color)
+  }
+}

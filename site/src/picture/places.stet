@@ -48,6 +48,9 @@ fn draw_place(pen: Pen, frame: Frame, place: Place) {
     :bridge => countryside.draw_bridge(pen, frame)
     :chapel => buildings.draw_chapel(pen, frame)
     :well => buildings.draw_well(pen, frame)
+    :crossroads => countryside.draw_crossroads(pen, frame)
+    :wood => countryside.draw_wood(pen, frame)
+    :hilltop => buildings.draw_hilltop(pen, frame)
     :inn => buildings.draw_inn(pen, frame)
   }
 }

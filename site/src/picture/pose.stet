@@ -27,6 +27,34 @@ pub fn Pose.making(self, gesture: Gesture) -> Pose {
   base = Pose { coat_open: @coat_open, coat_off: @coat_off, hat_off: @hat_off }
   match gesture {
     :stand => base
+    :stride => Pose {
+      ..base,
+      near_hand: (-18, 28),
+      far_hand: (24, 18),
+      lean: 0.1,
+      nod: -0.25,
+      smile: -1,
+      step: 44,
+    }
+    :wave => Pose { ..base, far_hand: (32, -28), nod: -0.1, smile: 1, step: 16 }
+    :bluster => Pose { ..base, near_hand: (-10, 24), far_hand: (30, -18), lean: 0.18, smile: -1.4 }
+    :gaze => Pose {
+      ..base,
+      near_hand: (10, 14),
+      far_hand: (36, 8),
+      lean: -0.1,
+      nod: -0.45,
+      smile: 1,
+    }
+    :sit => Pose { ..base, near_hand: (24, 22), far_hand: (28, 18), smile: 1, sitting: 1 }
+    :turn_back => Pose {
+      ..base,
+      far_hand: (32, -26),
+      lean: 0.12,
+      smile: 1.3,
+      step: -72,
+      facing: -1,
+    }
     :spurn => Pose {
       ..base,
       near_hand: (14, 18),

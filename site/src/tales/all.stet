@@ -2,5 +2,6 @@
 import ../wager { Wager }
 import ./coat
 import ./miser
+import ./runaway
 
-pub const wagers: List<Wager> = [coat.tale, miser.tale]
+pub const wagers: List<Wager> = [coat.tale, miser.tale, runaway.tale]

@@ -19,6 +19,12 @@ const lightest_wins: List<List<Weather>> = [
     Weather { gust: 1, warmth: 1 },
     Weather { gust: 1 },
   ],
+  [
+    Weather { gust: 1 },
+    Weather { shade: 1, warmth: 1 },
+    Weather { gust: 1, shade: 1 },
+    Weather { gust: 1 },
+  ],
 ]
 
 test "each wager can be won, and the planner agrees about the least breath" {
@@ -50,4 +56,11 @@ test "every stop on the road has all of its words, and the last has nothing to b
 
     expect wager.last_stop.rival is none
   }
+}
+
+test "the runaway can be brought home through the wood too, if she doesn't blame herself for it" {
+  rest = [Weather { shade: 1 }, Weather { gust: 1, shade: 2 }, Weather { gust: 1, warmth: 1 }]
+  excused = walk(runaway.tale, [Weather { warmth: 2 }] + rest)
+  expect excused.stop_at(1).place == :wood and excused.verdict() == some(:won)
+  expect walk(runaway.tale, [Weather {}] + rest).verdict() == some(:lost)
 }
