@@ -12,6 +12,7 @@ pub type Place =
   | crossroads
   | wood
   | hilltop
+  | forge
 
 pub type Person =
   | barnaby
@@ -25,6 +26,12 @@ pub type Person =
   | wren
   | carrier
   | constable
+  | captain
+  | smith
+  | goose_girl
+  | major
+  | lady
+  | lieutenant
 
 pub type Gesture =
   | stand
@@ -41,3 +48,7 @@ pub type Gesture =
   | gaze
   | sit
   | turn_back
+  | bow
+
+// Whether a gesture changes how someone is dressed for the rest of the road.
+pub fn Gesture.is_lasting(self) -> Bool { self is :unbutton | :doff | :rest_on_coat }

@@ -12,7 +12,8 @@ import ./weather { Weather }
 pub fn traveler_pose(trip: Journey, position: Size, now: Beat) -> Pose {
   var dressed = Pose {}
   for i in 0..position {
-    dressed = dressed.making(trip.stop_at(i).act(trip.scenes[i].kept).gesture)
+    kept = trip.stop_at(i).act(trip.scenes[i].kept).gesture
+    if kept.is_lasting() { dressed = dressed.making(kept) }
   }
 
   shown = shown_choice(trip, position, now.shows_outcome())

@@ -6,7 +6,7 @@ import ./pen { Pen }
 const plaster = "#f6ead0"
 
 // Buildings stand at the back edge of the road.
-const footing = -18.0
+pub const footing = -18.0
 
 // Lamps are lit as the sky darkens.
 fn draw_window(pen: Pen, frame: Frame, x: F64, y: F64) {
@@ -25,7 +25,7 @@ fn draw_door(pen: Pen, x: F64, color: Str) {
   pen.disc(x + 13, footing - 38, 2.5, "#e9b949")
 }
 
-fn draw_chimney(pen: Pen, frame: Frame, x: F64, top: F64) {
+pub fn draw_chimney(pen: Pen, frame: Frame, x: F64, top: F64) {
   for i in 0..7 {
     age = (frame.seconds * 0.2 + F64(i) / 7).floor_mod(1.0)
     (across, up) = (age * (14 + 170 * frame.air.gust), age * (75 - 55 * frame.air.gust))
@@ -36,7 +36,7 @@ fn draw_chimney(pen: Pen, frame: Frame, x: F64, top: F64) {
   pen.box(x - 13, top - 2, 26, 7, "#864f3a", rounding: 2)
 }
 
-fn draw_roof(pen: Pen, left: F64, right: F64, eaves: F64, color: Str) {
+pub fn draw_roof(pen: Pen, left: F64, right: F64, eaves: F64, color: Str) {
   pen.shape(
     [(left - 16, eaves), (left + 26, eaves - 54), (right - 26, eaves - 54), (right + 16, eaves)],
     color,

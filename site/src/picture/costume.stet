@@ -54,6 +54,52 @@ pub fn Costume.of(person: Person) -> Costume {
       girth: 1.15,
       has_whiskers: true,
     }
+    :captain => Costume {
+      coat: "#27477f",
+      legs: "#efe6d0",
+      hat: :cocked,
+      hair: "#a8481f",
+      size: 1.04,
+      girth: 1.3,
+      has_whiskers: true,
+    }
+    :smith => Costume {
+      coat: "#6b4a35",
+      scarf: "#b5402f",
+      skin: "#8f5d3f",
+      hair: "#241a16",
+      girth: 1.35,
+      has_whiskers: true,
+    }
+    :goose_girl => Costume {
+      coat: "#7f9c4f",
+      hat: :bonnet,
+      felt: "#fbf3df",
+      hair: "#d9a036",
+      size: 0.78,
+      has_skirt: true,
+    }
+    :major => Costume {
+      coat: "#a83232",
+      hat: :cocked,
+      hair: "#e8e4dc",
+      girth: 1.45,
+      has_whiskers: true,
+    }
+    :lady => Costume {
+      coat: "#b48ac4",
+      hat: :bonnet,
+      felt: "#f3d3dc",
+      scarf: "#fbf3df",
+      has_skirt: true,
+    }
+    :lieutenant => Costume {
+      coat: "#a83232",
+      legs: "#efe6d0",
+      hat: :cocked,
+      size: 0.88,
+      girth: 0.8,
+    }
     :boy => Costume { coat: "#5f8bb0", hat: :cap, felt: "#8a6a48", hair: "#c8682c", size: 0.66 }
     :parson => Costume {
       coat: "#2e2b36",

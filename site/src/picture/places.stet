@@ -6,6 +6,7 @@ import ./frame { Frame, stop_spacing }
 import ./land
 import ./pen { Pen }
 import ./people
+import ./workplaces
 
 // A place, its position among the stops, and whoever is there.
 pub data Site {
@@ -51,6 +52,7 @@ fn draw_place(pen: Pen, frame: Frame, place: Place) {
     :crossroads => countryside.draw_crossroads(pen, frame)
     :wood => countryside.draw_wood(pen, frame)
     :hilltop => buildings.draw_hilltop(pen, frame)
+    :forge => workplaces.draw_forge(pen, frame)
     :inn => buildings.draw_inn(pen, frame)
   }
 }

@@ -27,6 +27,15 @@ pub fn Pose.making(self, gesture: Gesture) -> Pose {
   base = Pose { coat_open: @coat_open, coat_off: @coat_off, hat_off: @hat_off }
   match gesture {
     :stand => base
+    :bow => Pose {
+      ..base,
+      near_hand: (24, 24),
+      far_hand: (-26, 22),
+      lean: 0.42,
+      nod: 0.15,
+      smile: 0.6,
+      hat_off: 1,
+    }
     :stride => Pose {
       ..base,
       near_hand: (-18, 28),

@@ -1,7 +1,8 @@
 // The wagers, from the easiest to the hardest.
 import ../wager { Wager }
 import ./coat
+import ./duelist
 import ./miser
 import ./runaway
 
-pub const wagers: List<Wager> = [coat.tale, miser.tale, runaway.tale]
+pub const wagers: List<Wager> = [coat.tale, miser.tale, runaway.tale, duelist.tale]

@@ -25,6 +25,13 @@ const lightest_wins: List<List<Weather>> = [
     Weather { gust: 1, shade: 1 },
     Weather { gust: 1 },
   ],
+  [
+    Weather { warmth: 3 },
+    Weather { gust: 2 },
+    Weather {},
+    Weather { gust: 1, shade: 2 },
+    Weather { shade: 1, warmth: 1 },
+  ],
 ]
 
 test "each wager can be won, and the planner agrees about the least breath" {
@@ -63,4 +70,10 @@ test "the runaway can be brought home through the wood too, if she doesn't blame
   excused = walk(runaway.tale, [Weather { warmth: 2 }] + rest)
   expect excused.stop_at(1).place == :wood and excused.verdict() == some(:won)
   expect walk(runaway.tale, [Weather {}] + rest).verdict() == some(:lost)
+}
+
+test "the duelist is lost unless he's given an excuse at the forge" (weather: Weather) {
+  var journey = Journey(duelist.tale)
+  journey.play(weather)
+  if journey.scenes[0].reason == :character { expect planner.lightest_win(journey) is none }
 }
