@@ -13,6 +13,8 @@ pub type Place =
   | wood
   | hilltop
   | forge
+  | mill
+  | fair
 
 pub type Person =
   | barnaby
@@ -32,6 +34,8 @@ pub type Person =
   | major
   | lady
   | lieutenant
+  | doctor
+  | publisher
 
 pub type Gesture =
   | stand
@@ -49,6 +53,8 @@ pub type Gesture =
   | sit
   | turn_back
   | bow
+  | take_notes
+  | dance
 
 // Whether a gesture changes how someone is dressed for the rest of the road.
 pub fn Gesture.is_lasting(self) -> Bool { self is :unbutton | :doff | :rest_on_coat }

@@ -19,7 +19,7 @@ fn draw_window(pen: Pen, frame: Frame, x: F64, y: F64) {
   pen.line([(x - 13, y), (x + 13, y)], 2, timber)
 }
 
-fn draw_door(pen: Pen, x: F64, color: Str) {
+pub fn draw_door(pen: Pen, x: F64, color: Str) {
   pen.box(x - 22, footing - 86, 44, 70, color, rounding: 20)
   pen.box(x - 22, footing - 40, 44, 42, color)
   pen.disc(x + 13, footing - 38, 2.5, "#e9b949")

@@ -100,6 +100,16 @@ pub fn Costume.of(person: Person) -> Costume {
       size: 0.88,
       girth: 0.8,
     }
+    :doctor => Costume {
+      coat: "#6a3f78",
+      scarf: "#8fd0c0",
+      skin: "#dba880",
+      hair: "#8d8a92",
+      girth: 0.92,
+      has_skirt: true,
+      has_spectacles: true,
+    }
+    :publisher => Costume { coat: "#4f5f48", hat: :tall, girth: 1.4, has_spectacles: true }
     :boy => Costume { coat: "#5f8bb0", hat: :cap, felt: "#8a6a48", hair: "#c8682c", size: 0.66 }
     :parson => Costume {
       coat: "#2e2b36",

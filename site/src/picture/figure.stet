@@ -53,6 +53,11 @@ fn Figure.draw_body(self, pen: Pen, frame: Frame, swing: F64) {
   })
 
   pen.faded(@pose.coat_off - @pose.sitting, () => @draw_carried_coat(pen, far_hand, wind))
+  pen.at(far_hand.0, far_hand.1, size: @pose.notebook, turn: -0.5, () => {
+    pen.box(-10, -7, 28, 7, "#fffaf0")
+    pen.box(-11, -1, 30, 3, "#7a4a35")
+  })
+
   @draw_arm(pen, near_hand)
   if @pose.hat_off >= 0.02 {
     (x, y) = between(brow, (near_hand.0 - 8, near_hand.1 + 10), @pose.hat_off)

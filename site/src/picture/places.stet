@@ -53,6 +53,8 @@ fn draw_place(pen: Pen, frame: Frame, place: Place) {
     :wood => countryside.draw_wood(pen, frame)
     :hilltop => buildings.draw_hilltop(pen, frame)
     :forge => workplaces.draw_forge(pen, frame)
+    :mill => workplaces.draw_mill(pen, frame)
+    :fair => workplaces.draw_fair(pen, frame)
     :inn => buildings.draw_inn(pen, frame)
   }
 }

@@ -18,6 +18,7 @@ pub data Pose {
   hat_off: F64 = 0.0,
   // Whether they hold out something small, such as a coin.
   gift: F64 = 0.0,
+  notebook: F64 = 0.0,
   // How much their legs are swinging.
   pace: F64 = 0.0,
 }
@@ -27,6 +28,23 @@ pub fn Pose.making(self, gesture: Gesture) -> Pose {
   base = Pose { coat_open: @coat_open, coat_off: @coat_off, hat_off: @hat_off }
   match gesture {
     :stand => base
+    :take_notes => Pose {
+      ..base,
+      near_hand: (22, 12),
+      far_hand: (28, 18),
+      nod: 0.3,
+      smile: -0.5,
+      notebook: 1,
+    }
+    :dance => Pose {
+      ..base,
+      near_hand: (-32, -18),
+      far_hand: (34, -22),
+      lean: -0.12,
+      nod: -0.25,
+      smile: 1.4,
+      pace: 0.8,
+    }
     :bow => Pose {
       ..base,
       near_hand: (24, 24),
@@ -119,6 +137,7 @@ pub fn Pose.toward(self, other: Pose, amount: F64) -> Pose {
     coat_off: blend(@coat_off, other.coat_off, amount),
     hat_off: blend(@hat_off, other.hat_off, amount),
     gift: blend(@gift, other.gift, amount),
+    notebook: blend(@notebook, other.notebook, amount),
     // Anyone who has somewhere to step to walks there.
     pace: blend(
       @pace,

@@ -4,5 +4,6 @@ import ./coat
 import ./duelist
 import ./miser
 import ./runaway
+import ./skeptic
 
-pub const wagers: List<Wager> = [coat.tale, miser.tale, runaway.tale, duelist.tale]
+pub const wagers: List<Wager> = [coat.tale, miser.tale, runaway.tale, duelist.tale, skeptic.tale]

@@ -32,6 +32,13 @@ const lightest_wins: List<List<Weather>> = [
     Weather { gust: 1, shade: 2 },
     Weather { shade: 1, warmth: 1 },
   ],
+  [
+    Weather { gust: 1 },
+    Weather { shade: 1 },
+    Weather { gust: 1, shade: 1 },
+    Weather { warmth: 2 },
+    Weather { gust: 1, shade: 1 },
+  ],
 ]
 
 test "each wager can be won, and the planner agrees about the least breath" {
