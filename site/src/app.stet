@@ -5,8 +5,9 @@ import ./dials { Dials }
 import ./game
 import ./ledger { Ledger }
 import ./stage { Stage }
-import ./story { Story, Verdict }
+import ./story { Story }
 import ./toolbar { Toolbar }
+import ./verdict { Verdict }
 
 view Page() {
   <main>

@@ -1,4 +1,5 @@
 // The row of wagers to choose from.
+import icons { Icon }
 import ./game
 import ./tales/all { wagers }
 
@@ -14,6 +15,13 @@ pub view Chapters() {
         }
       >
         {wager.title}
+        if game.best_wins.best(wager.title) is some(breath) {
+          if breath <= wager.par {
+            <Icon name={icons.feather} aria-label="won with the lightest touch"/>
+          } else {
+            <Icon name={icons.check} aria-label="won"/>
+          }
+        }
       </button>
     }
   </nav>

@@ -1,7 +1,9 @@
 // The state of play, and everything that the player can do to it.
+import storage
 import ./beat { Beat }
 import ./journey { Journey }
 import ./planner
+import ./records { Records }
 import ./scene { Scene }
 import ./tales/all { wagers }
 import ./weather { Element, Strength, Weather }
@@ -15,12 +17,16 @@ pub var now = Beat.prologue
 pub var sky = Weather {}
 pub var hint: Text? = none
 
+live saved = storage.slot("records", Records())
+pub live best_wins = @saved.value
+
 pub live position = @trip.scenes.size - (if @now.follows_act() { 1 } else { 0 })
 pub live here = @trip.stop_at(@position)
 pub live is_last_stop = @position == @trip.wager.road.size
 pub live played: Scene? = @trip.scenes.get(@position)
 pub live can_set_weather = @now is :walking | :choosing and not @is_last_stop
 pub live has_earned_next = @trip.verdict() == some(:won) and @chapter + 1 < wagers.size
+pub live breath = @trip.breath() + (if @now.follows_act() { 0 } else { @sky.breath() })
 pub live can_step_back = not @trip.scenes.is_empty()
 
 // A scene is worked out all at once, but its effect on the traveler isn't shown until it ends.
@@ -50,6 +56,10 @@ fn play_scene() {
 fn settle() {
   @sky = Weather {}
   @now = if @trip.is_over() { :judged } else { :settled }
+  if @trip.verdict() == some(:won) {
+    (title, spent) = (copy @trip.wager.title, @trip.breath())
+    @saved.change(it => it.add_win(title, spent))
+  }
 }
 
 pub fn set_weather(element: Element, strength: Strength) {

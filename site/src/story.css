@@ -1,4 +1,4 @@
-.story, .verdict { display: grid; align-content: start; gap: 0.45rem; line-height: 1.35 }
+.story { display: grid; align-content: start; gap: 0.45rem; line-height: 1.35 }
 h2 { font-size: 1.3rem }
 .goal { font-size: 1.1rem; font-style: italic }
 .hint, .rival { padding: 0.2rem 0.5rem; border-radius: 0.25rem; font-size: 0.85rem; line-height: 1.2 }

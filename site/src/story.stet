@@ -62,17 +62,3 @@ pub view MainButton() {
     {@label}
   </button>
 }
-
-pub view Verdict() {
-  wager = game.trip.wager
-  is_won = game.trip.verdict() == some(:won)
-
-  <section class="verdict" class.won={is_won} role="status">
-    <h2>
-      if is_won { "The wager is won" } else { "The wager is lost" }
-    </h2>
-    <p>
-      if is_won { {wager.moral} } else { {wager.regret} }
-    </p>
-  </section>
-}

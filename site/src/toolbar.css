@@ -30,3 +30,6 @@ li[aria-current]::before { outline: 3px solid #a8481f55 }
 .changed::before { background: var(--gold) }
 .hardened::before { background: var(--slate) }
 .disowned::before { background: linear-gradient(135deg, transparent 40%, var(--faint-ink) 0 60%, transparent 0) }
+
+.breath { margin-inline: 0.6rem; color: var(--faint-ink); font-size: 0.9rem; white-space: nowrap }
+.breath b { color: var(--ink) }

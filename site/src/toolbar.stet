@@ -1,8 +1,8 @@
 // The bar along the bottom: ways to go back, the road so far, and the way on.
 import icons { Icon }
 import ./game
-import ./scene { Scene }
 import ./story { MainButton }
+import ./wording
 
 pub view Toolbar() {
   <Tool
@@ -24,6 +24,9 @@ pub view Toolbar() {
     on.use={game.ask_for_hint()}
   />
   <Route/>
+  <p class="breath" title="Each notch of weather takes one breath.">
+    "Breath " <b>{game.breath}</b> ", par {game.trip.wager.par}"
+  </p>
   <MainButton/>
 }
 
@@ -49,7 +52,7 @@ view Route() {
       is_done = i < game.position or (i == game.position and game.now.shows_outcome())
       is_known = i <= game.position or game.now.shows_outcome() or not game.trip.wager.forks_at(i)
       <li
-        class={if is_done { mark_of(game.trip.scenes[i]) } else { "ahead" }}
+        class={if is_done { wording.mark(game.trip.scenes[i]) } else { "ahead" }}
         aria-current={
           if i == game.position and game.now != :prologue { some("step") } else { none }
         }
@@ -60,9 +63,4 @@ view Route() {
       </li>
     }
   </ol>
-}
-
-fn mark_of(scene: Scene) -> Literal {
-  if scene.reason != :character { return "disowned" }
-  if scene.choice == :change { "changed" } else { "hardened" }
 }

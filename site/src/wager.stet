@@ -17,6 +17,8 @@ pub data Wager {
   // The last words, for a win and for a loss.
   moral: Text = "",
   regret: Text = "",
+  // The least breath that it can be won with.
+  par: Int = 0,
   mind: Mind,
   road: List<Leg>,
   // The wager is won if the traveler chooses the change here, in calm weather.

@@ -76,3 +76,18 @@ pub fn hint(best: Weather?) -> Text {
     used.map(element => "{strength_name(weather.strength(element)).lower_ascii()} {element.name}")
   "Try {names.join(" with ")}."
 }
+
+pub fn score(breath: Int, par: Int) -> Text {
+  spent = breath.with_noun("breath", "breaths")
+  if breath == par {
+    "{spent}: the lightest touch there is."
+  } else {
+    "{spent}. It can be done in {par}."
+  }
+}
+
+// A class that says what a scene did to the traveler.
+pub fn mark(scene: Scene) -> Literal {
+  if scene.reason != :character { return "disowned" }
+  if scene.choice == :change { "changed" } else { "hardened" }
+}

@@ -41,11 +41,11 @@ const lightest_wins: List<List<Weather>> = [
   ],
 ]
 
-test "each wager can be won, and the planner agrees about the least breath" {
+test "each wager can be won at par, and the planner finds nothing lighter" {
   expect lightest_wins.size == wagers.size
   for i, wager in wagers {
     journey = walk(wager, lightest_wins[i])
-    expect journey.verdict() == some(:won)
+    expect journey.verdict() == some(:won) and journey.breath() == wager.par
     expect planner.lightest_win(Journey(wager))?.breath == journey.breath()
   }
 }

@@ -12,6 +12,7 @@ pub const tale = Wager {
   advice: "Then let’s do it properly. Be so gentle that he thinks it’s his own idea.",
   moral: "Barnaby leaves the coat on its peg all summer. He tells everyone that he never felt the cold.",
   regret: "Barnaby sleeps in the coat. All he learned today is that the weather can’t be trusted.",
+  par: 4,
   mind: Mind { beliefs: Beliefs([(:ease, -1)]) },
   road: [:single(hayfield), :single(bridge), :single(orchard)],
   last_stop: inn,

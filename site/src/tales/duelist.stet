@@ -12,6 +12,7 @@ pub const tale = Wager {
   advice: "Sometimes he’ll behave badly whatever we do. Give him something to blame, or he’ll think that it’s who he is.",
   moral: "The duel is called off for supper. The Captain is now insufferably proud of his humility.",
   regret: "They both miss, and agree to meet again on Thursday.",
+  par: 10,
   mind: Mind { beliefs: Beliefs([(:humility, -1)]) },
   road: [:single(forge), :single(bridge), :single(inn), :single(chapel), :single(orchard)],
   last_stop: hayfield,

@@ -12,6 +12,7 @@ pub const tale = Wager {
   advice: "Two gentle things push as hard as one firm one. And he mustn’t think that he gave because he was watched.",
   moral: "Crake still counts his peas, but now it’s to make sure that the helpings are even.",
   regret: "Crake eats alone behind the well, and saves the crumbs for Sunday.",
+  par: 8,
   mind: Mind { beliefs: Beliefs([(:generosity, -2)]) },
   road: [:single(orchard), :single(chapel), :single(bridge), :single(inn)],
   last_stop: well,

@@ -12,6 +12,7 @@ pub const tale = Wager {
   advice: "And she’d leave again by one. Think a stop ahead: any weather that she notices, she’ll be watching for.",
   moral: "Wren is home before the lamp burns down. She only went for a walk, she says, and she believes it.",
   regret: "Wren walks on into the dusk. Behind her, somebody leaves a lamp in the window anyway.",
+  par: 6,
   mind: Mind { beliefs: Beliefs([(:trust, -1), (:belonging, -1)]) },
   road: [:single(crossroads), :fork(wood, inn), :single(orchard), :single(bridge)],
   last_stop: hilltop,

@@ -12,6 +12,7 @@ pub const tale = Wager {
   advice: "Whatever she notices, she’ll watch for all day. Stay under cover, and spend each of us carefully.",
   moral: "Next year’s almanac proves that the weather has no influence on anyone. The wind and the sun have it framed.",
   regret: "Dr. Quill records the dancing, to two decimal places. There’s a footnote about the two of you.",
+  par: 8,
   mind: Mind { beliefs: Beliefs([(:whimsy, -2)]), memory: :long },
   road: [:single(mill), :single(well), :single(orchard), :single(forge), :single(bridge)],
   last_stop: fair,

@@ -1,0 +1,19 @@
+// The player's best wins, which are kept in the browser.
+import json { Json }
+
+// The least breath that each wager has been won with, by its title.
+pub type Records { least_breath: Map<Text, Int> = Map() }
+pub Records is Json
+
+pub fn Records.new() -> Records { Records {} }
+
+pub fn Records.best(self, title: Str) -> Int? { @least_breath.get(title) }
+
+pub fn Records.add_win(edit self, title: Str, breath: Int) {
+  claim @best(title) == some(min(breath, (old self).best(title) else breath))
+
+  // No record is ever lost, or replaced by a worse one.
+  claim every other, before in old @least_breath { @best(other) is some(after) and after <= before }
+
+  @least_breath[title] = min(breath, @best(title) else breath)
+}

@@ -1,0 +1,40 @@
+// How a wager ended, and the story that the traveler now tells about the day.
+import icons { Icon }
+import ./game
+import ./wording
+
+pub view Verdict() {
+  wager = game.trip.wager
+  is_won = game.trip.verdict() == some(:won)
+
+  <section class="verdict" class.won={is_won}>
+    <div role="status">
+      <h2>
+        if is_won { "The wager is won" } else { "The wager is lost" }
+      </h2>
+      <p>
+        if is_won { {wager.moral} } else { {wager.regret} }
+      </p>
+      <p class="score">
+        if is_won {
+          <Icon name={if game.trip.breath() == wager.par { icons.feather } else { icons.check }}/>
+          {wording.score(game.trip.breath(), wager.par)}
+        } else {
+          "In the calm, only beliefs count, and only an act that’s owned makes one."
+        }
+      </p>
+    </div>
+    <Memoir/>
+  </section>
+}
+
+view Memoir() {
+  <div class="memoir">
+    <h3>"The day, as {game.trip.wager.traveler} tells it"</h3>
+    <ol>
+      for i, scene in game.trip.scenes key i {
+        <li class={wording.mark(scene)}>{wording.thought(game.trip.stop_at(i), scene)}</li>
+      }
+    </ol>
+  </div>
+}

@@ -1,0 +1,69 @@
+import test_tabs { BrowserTab, css }
+import ./playing { light_coat, open_game, play_stop, play_wager, walk_on }
+
+with test_tabs
+
+const heavy_coat: List<List<Text>> = [
+  ["Gentle warmth"],
+  ["Firm gust"],
+  ["Firm shade", "Gentle warmth"],
+]
+
+fn coat_badge(tab: BrowserTab) -> Text? {
+  tab.attribute(css("nav button:first-child svg"), "aria-label")
+}
+
+test "a win is scored against par, and is remembered after a reload" {
+  tab = open_game()
+  play_wager(tab, heavy_coat)
+  expect tab.texts(css(".score")) == ["6 breaths. It can be done in 4."]
+  tab.reload()
+  expect coat_badge(tab) == some("won") and tab.count(css("nav svg")) == 1
+}
+
+test "a lighter win replaces a record, and a heavier one doesn't" {
+  set_time_limit(120s)
+  tab = open_game()
+  tab.store(:local, "records", `{"least_breath":{"The Coat":5}}`)
+  play_wager(tab, light_coat)
+  expect tab.texts(css(".score")) == ["4 breaths: the lightest touch there is."]
+  expect coat_badge(tab) == some("won with the lightest touch")
+
+  tab.click("Start over")
+  play_wager(tab, heavy_coat)
+  expect coat_badge(tab) == some("won with the lightest touch")
+}
+
+test "a loss leaves no record, and the traveler's account has one reason for each act" {
+  tab = open_game()
+  play_wager(tab, [["Gentle warmth"], ["Fierce gust"], []])
+  expect tab.count(css("nav svg")) == 0
+  expect tab.texts(css(".memoir li")) == [
+    "I suppose I’m not one to fuss about buttons.",
+    "It was that or lose it to the gale.",
+    "I’m not the sort to loll about in shirtsleeves.",
+    "This coat and I will never be parted.",
+  ]
+}
+
+test "the breath that's shown counts the dials once, before and after they're used" {
+  tab = open_game()
+  walk_on(tab)
+  tab.click("Firm warmth")
+  expect tab.texts(css(".breath")) == ["Breath 2, par 4"]
+  tab.click("Let Barnaby choose")
+  expect tab.texts(css(".breath")) == ["Breath 2, par 4"]
+  tab.click("Step back")
+  play_stop(tab, ["Gentle warmth"])
+  walk_on(tab)
+  tab.click("Firm gust")
+  expect tab.texts(css(".breath")) == ["Breath 3, par 4"]
+}
+
+test "records that can't be read don't stop the game" {
+  tab = open_game()
+  tab.store(:local, "records", "not json")
+  tab.reload()
+  walk_on(tab)
+  expect tab.is_visible("Let Barnaby choose")
+}
