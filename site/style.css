@@ -51,3 +51,5 @@ h1 { font-size: 1.35rem; font-style: italic; white-space: nowrap }
   min-height: 14rem;
   padding: 0.8rem var(--margin);
 }
+
+dialog { width: min(42rem, 100% - 1.5rem); max-width: none; background: var(--card-paper); color: var(--ink) }

@@ -1,8 +1,12 @@
+// A game about the wind, the sun, and the reasons that people give for what they do.
+import icons { Icon }
 import ./beliefs { Beliefs }
 import ./bubbles { Bubbles }
 import ./chapters { Chapters }
+import ./commands
 import ./dials { Dials }
 import ./game
+import ./guide { Guide, HandsOff, Primer }
 import ./ledger { Ledger }
 import ./stage { Stage }
 import ./story { Story }
@@ -10,10 +14,20 @@ import ./toolbar { Toolbar }
 import ./verdict { Verdict }
 
 view Page() {
-  <main>
+  var shows_guide = false
+
+  <main on.keydown={commands.hear(event)}>
     <header>
       <h1>"Reasons of Their Own"</h1>
       <Chapters/>
+      <button
+        class="ghost icon"
+        aria-label="How to play"
+        title="How to play"
+        on.click={@shows_guide = true}
+      >
+        <Icon name={icons.book_open}/>
+      </button>
     </header>
     <Stage>
       <Bubbles/>
@@ -24,16 +38,21 @@ view Page() {
       <Workings/>
     </div>
     <footer><Toolbar/></footer>
+    if @shows_guide { <Guide on.close={@shows_guide = false}/> }
   </main>
 }
 
 // The panel beside the story.
 view Workings() {
-  if game.can_set_weather {
-    <Dials/>
+  if game.now == :prologue {
+    <Primer/>
   } else if game.now == :judged {
     <Verdict/>
+  } else if game.is_last_stop {
+    <HandsOff traveler={game.trip.wager.traveler}/>
   } else if game.now.shows_reason() and game.played is some(scene) {
     <Ledger scene={scene}/>
+  } else {
+    <Dials/>
   }
 }

@@ -27,6 +27,7 @@ view Dial(element: Element) {
         <button
           aria-label="{name} {element.name}"
           aria-pressed={game.sky.strength(element) == strength}
+          disabled={not game.can_set_weather}
           on.click={game.set_weather(element, strength)}
         >
           if strength == 0 { "None" } else { {name} }

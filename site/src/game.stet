@@ -6,7 +6,7 @@ import ./planner
 import ./records { Records }
 import ./scene { Scene }
 import ./tales/all { wagers }
-import ./weather { Element, Strength, Weather }
+import ./weather { Element, Strength, Weather, fiercest }
 import ./wording
 
 pub var chapter = 0
@@ -64,6 +64,11 @@ fn settle() {
 
 pub fn set_weather(element: Element, strength: Strength) {
   if @can_set_weather { @sky.set(element, strength) }
+}
+
+// Turns an element up a notch, and from its fiercest back to nothing.
+pub fn stir(element: Element) {
+  set_weather(element, (@sky.strength(element) + 1) % (fiercest + 1))
 }
 
 // Does whatever the main button offers. Nothing can hurry a beat that ends by itself.

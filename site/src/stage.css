@@ -9,3 +9,5 @@ canvas { position: absolute; inset: 0; width: 100%; height: 100% }
   inset: 0;
   pointer-events: none;
 }
+
+.stirrable { cursor: pointer }

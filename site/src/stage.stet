@@ -6,6 +6,7 @@ import ./picture/frame { Bounds, Frame, stop_spacing, verge }
 import ./picture/pen { Pen }
 import ./picture/tableau { Tableau }
 import ./staging
+import ./weather { Element }
 
 live wanted = Tableau {
   traveler: game.trip.wager.person,
@@ -15,10 +16,23 @@ live wanted = Tableau {
 }
 
 pub view Stage(children: view()) {
+  var is_over_face = false
+
   <div class="stage">
-    <canvas role="img" aria-label="A country road" on.mount={await animate(element)}></canvas>
+    <canvas
+      role="img"
+      aria-label="{game.trip.wager.traveler} on a country road, under the wind, a cloud and the sun"
+      class.stirrable={@is_over_face and game.can_set_weather}
+      on.mount={await animate(element)}
+      on.pointermove={@is_over_face = face_under(event) is not none}
+      on.click={if face_under(event) is some(face) { game.stir(face) }}
+    ></canvas>
     <div class="overlay">children()</div>
   </div>
+}
+
+fn face_under(pointer: PointerEvent) -> Element? {
+  Bounds.fitting(pointer.width, pointer.height).face_at(pointer.x, pointer.y)
 }
 
 fn animate(canvas: HTMLCanvasElement) {

@@ -21,3 +21,22 @@ test "shade darkens the picture, and warmth turns it golden" {
   wait(2s)
   expect sky_color(tab).r > sky_color(tab).b + 30
 }
+
+test "pressing a face in the sky stirs its element, and pressing the road does nothing" {
+  tab = open_game()
+  walk_on(tab)
+  box = tab.bounding_box(css("canvas"))
+  unit = box.height / 420
+  for (x, y) in [
+    (88 * unit, 88 * unit),
+    (box.width - 88 * unit, 82 * unit),
+    (box.width - 88 * unit, 82 * unit),
+    (300.0, box.height - 60),
+  ] {
+    tab.point_at(css("canvas"), x, y)
+    tab.pointer_down()
+    tab.pointer_up()
+  }
+
+  expect tab.texts(css(".dial [aria-pressed=true]")) == ["Gentle", "None", "Firm"]
+}

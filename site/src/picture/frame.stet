@@ -31,6 +31,14 @@ pub fn Bounds.seat(self, element: Element) -> Point {
   }
 }
 
+// The element whose face is at a point, which is given in pixels from the canvas's top left corner.
+pub fn Bounds.face_at(self, x: F64, y: F64) -> Element? {
+  Element.all.first_where(element => {
+    (across, down) = @seat(element)
+    (x / @scale - @right - across).hypot(y / @scale + @top - down) < 70
+  })
+}
+
 // The weather as it's drawn, which follows the player's smoothly. Each amount is from 0 to 1.
 pub data Air { gust: F64 = 0.0, shade: F64 = 0.0, warmth: F64 = 0.0, dusk: F64 = 0.0 }
 
