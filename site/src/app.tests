@@ -9,7 +9,8 @@ test "a gentle sun lets Barnaby take the credit" {
   play_stop(tab, ["Gentle warmth"])
   expect tab.texts(css(".deed")) == ["He undoes his buttons, one by one."]
   expect tab.texts(css(".thought")) == ["I suppose I’m not one to fuss about buttons."]
-  expect tab.texts(css(".outcome")) == ["Barnaby takes the credit, and it sticks: “Easygoing.”"]
+  expect tab.texts(css(".outcome"))
+    == ["Barnaby takes the credit, and moves a step toward “Easygoing.”"]
 }
 
 test "a fierce sun gets the blame, and he buttons up again" {

@@ -12,7 +12,7 @@
   bottom: calc(262 * var(--unit));
   left: 50%;
   width: max-content;
-  max-width: 22rem;
+  max-width: 31rem;
   translate: -58% 0;
   text-align: center;
 }
@@ -34,7 +34,8 @@
 .bubble::after { top: calc(100% + 19px); left: 47%; width: 9px }
 
 .thought { font-size: 1.1rem; font-style: italic; line-height: 1.25; text-wrap: balance }
-.thought.owned { background: #fff0bf; box-shadow: 0 0 1.6rem #ffe08a }
+.thought.changed { background: #fff0bf; box-shadow: 0 0 1.6rem #ffe08a }
+.thought.hardened { background: #dfe3ef }
 .hush { color: white; font-size: 1.3rem; font-style: italic; text-shadow: 0 1px 8px #3b2a50 }
 
 .balance { width: 20rem; padding-block: 0.45rem 0.2rem; --side: var(--slate) }

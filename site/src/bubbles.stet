@@ -15,9 +15,7 @@ pub view Bubbles() {
     } else if game.now == :lull {
       <p class="hush">"The weather holds its breath."</p>
     } else if game.now.shows_reason() and game.played is some(scene) {
-      <p class="bubble thought" class.owned={scene.reason == :character}>
-        {wording.thought(game.here, scene)}
-      </p>
+      <p class="bubble thought {wording.mark(scene)}">{wording.thought(game.here, scene)}</p>
     }
   </div>
 }

@@ -12,6 +12,7 @@ live wanted = Tableau {
   traveler: game.trip.wager.person,
   pose: staging.traveler_pose(game.trip, game.position, game.now),
   sites: staging.sites(game.trip, game.position, game.now, game.sky),
+  credit: staging.credit_for(game.played, game.now),
   is_sky_asleep: game.is_last_stop,
 }
 

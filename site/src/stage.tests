@@ -1,5 +1,5 @@
 import test_tabs { BrowserTab, TestColor, css, wait }
-import ./playing { open_game, walk_on }
+import ./playing { open_game, play_stop, walk_on }
 
 with test_tabs
 
@@ -39,4 +39,34 @@ test "pressing a face in the sky stirs its element, and pressing the road does n
   }
 
   expect tab.texts(css(".dial [aria-pressed=true]")) == ["Gentle", "None", "Firm"]
+}
+
+// Whether the ring of blame is round the face that's so many units from an edge of the picture.
+fn is_ringed(tab: BrowserTab, from_left: Bool, down: F64) -> Bool {
+  box = tab.bounding_box(css("canvas"))
+  unit = box.height / 420
+  color = tab.color_at(
+    css("canvas"),
+    if from_left { 88 * unit } else { box.width - 88 * unit },
+    (down + 64) * unit,
+  )
+  (color.r, color.g, color.b) == (0xb5, 0x40, 0x2f)
+}
+
+test "the picture rings the face that was blamed, and no other" {
+  tab = open_game()
+  walk_on(tab)
+  play_stop(tab, ["Gentle gust", "Fierce warmth"])
+  wait(1s)
+  expect is_ringed(tab, false, 82) and not is_ringed(tab, true, 88)
+
+  tab.click("Step back")
+  play_stop(tab, ["Firm gust", "Gentle warmth"])
+  wait(1s)
+  expect is_ringed(tab, true, 88) and not is_ringed(tab, false, 82)
+
+  tab.click("Step back")
+  play_stop(tab, ["No gust"])
+  wait(1s)
+  expect not is_ringed(tab, true, 88) and not is_ringed(tab, false, 82)
 }

@@ -3,9 +3,11 @@ import ./beat { Beat }
 import ./cast { Gesture }
 import ./journey { Journey }
 import ./mind { Choice }
+import ./picture/credit { Credit }
 import ./picture/places { Site }
 import ./picture/pose { Pose }
 import ./reasons
+import ./scene { Scene }
 import ./weather { Weather }
 
 // The traveler makes the gesture of the act, and then that of whichever act is kept.
@@ -45,4 +47,9 @@ pub fn sites(trip: Journey, position: Size, now: Beat, sky: Weather) -> List<Sit
 fn shown_choice(trip: Journey, position: Size, is_over: Bool) -> Choice? {
   scene = try trip.scenes.get(position)
   if is_over { scene.kept } else { scene.choice }
+}
+
+pub fn credit_for(scene: Scene?, now: Beat) -> Credit? {
+  if not now.shows_reason() { return none }
+  scene.map(played => Credit { reason: played.reason, choice: played.choice })
 }

@@ -34,7 +34,8 @@ pub fn thought(stop: Stop, scene: Scene) -> Text {
 pub fn outcome(traveler: Str, stop: Stop, scene: Scene) -> Text {
   if scene.reason == :character {
     side = if scene.choice == :change { stop.about.change } else { stop.about.habit }
-    return "{traveler} takes the credit, and it sticks: “{side}.”"
+    has_moved = scene.after.beliefs != scene.before.beliefs
+    return "{traveler} takes the credit, and {if has_moved { "moves a step toward" } else { "is as sure as ever of" }} “{side}.”"
   }
 
   blame = "{traveler} puts it down to {cause_name(stop, scene.reason).lower_ascii()}"
