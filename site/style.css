@@ -48,7 +48,7 @@ h1 { font-size: 1.35rem; font-style: italic; white-space: nowrap }
   display: grid;
   grid-template-columns: minmax(0, 1fr) minmax(0, 2.7fr);
   gap: 1.25rem;
-  min-height: 14rem;
+  min-height: 14.6rem;
   padding: 0.8rem var(--margin);
 }
 

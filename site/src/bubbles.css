@@ -73,11 +73,39 @@
 }
 
 .speech b { display: block; font-size: 0.8rem; letter-spacing: 0.06em; text-transform: uppercase }
-.wind { left: calc(50% - var(--seat) + 58 * var(--unit)); border-bottom-left-radius: 0; color: #1d4f59 }
+.wind { left: calc(50% - var(--seat) + 58 * var(--unit)); color: #1d4f59 }
 
 .sun {
   top: calc(128 * var(--unit));
   right: calc(50% - var(--seat) + 48 * var(--unit));
-  border-top-right-radius: 0;
   color: #6d3a0c;
 }
+
+/* Each speech has a tail that points at its speaker. */
+.speech::before {
+  content: "";
+  position: absolute;
+  width: 16px;
+  height: 16px;
+  border: inherit;
+  border-width: 2px 0 0 2px;
+  background: inherit;
+}
+
+.wind::before { top: 65%; left: -10px; rotate: -45deg }
+.sun::before { top: -10px; right: 14px; transform: skewX(-30deg) rotate(45deg) }
+
+.aim {
+  position: absolute;
+  top: 0;
+  left: 50%;
+  width: max-content;
+  padding: 0.15rem 1rem 0.25rem;
+  border-radius: 0 0 0.6rem 0.6rem;
+  background: var(--ink);
+  color: var(--paper);
+  font-size: 0.9rem;
+  translate: -50% 0;
+}
+
+.aim small { margin-left: 0.6rem; color: #f6d365; font-size: inherit }

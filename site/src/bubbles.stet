@@ -8,6 +8,11 @@ pub view Bubbles() {
   if game.now == :prologue {
     <p class="speech wind"><b>"The wind"</b>{game.trip.wager.challenge}</p>
     <p class="speech sun"><b>"The sun"</b>{game.trip.wager.advice}</p>
+  } else if not game.is_last_stop {
+    <p class="aim">
+      {game.trip.wager.goal}
+      <small>{wording.progress(game.trip.wager.steps_to_go(game.shown_mind.beliefs))}</small>
+    </p>
   }
   <div class="mind" role="status">
     if game.now == :choosing {

@@ -63,3 +63,14 @@ test "a belief moves once the scene is over, and only if the traveler took the c
   play_stop(tab, ["Firm shade", "Gentle warmth"])
   expect belief(tab) == some("Easygoing, 1 of 3") and tab.count(css(".scale .change")) == 1
 }
+
+test "the goal counts the steps of belief that are still needed" {
+  tab = open_game()
+  walk_on(tab)
+  expect tab.texts(css(".aim small")) == ["2 steps of belief to go"]
+  play_stop(tab, ["Gentle warmth"])
+  expect tab.texts(css(".aim small")) == ["1 step of belief to go"]
+  walk_on(tab)
+  play_stop(tab, ["Gentle gust"])
+  expect tab.texts(css(".aim small")) == ["Enough belief, if it holds"]
+}

@@ -1,6 +1,8 @@
 .story { display: grid; align-content: start; gap: 0.45rem; line-height: 1.35 }
 h2 { font-size: 1.3rem }
-.goal { font-size: 1.1rem; font-style: italic }
+.title { font-size: 1.9rem; line-height: 1 }
+.count { color: var(--faint-ink); font-size: 0.8rem; letter-spacing: 0.08em; text-transform: uppercase }
+.goal { color: var(--primary-text); font-size: 1.1rem; font-weight: 700 }
 .hint, .rival { padding: 0.2rem 0.5rem; border-radius: 0.25rem; font-size: 0.85rem; line-height: 1.2 }
 .hint { background: #fff0bf; font-weight: 700 }
 .rival { background: #f3dde4; color: #6d2543 }

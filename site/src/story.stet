@@ -2,14 +2,19 @@
 import ./beat
 import ./game
 import ./reasons
+import ./tales/all { wagers }
 import ./wording
 
 pub view Story() {
   <section class="story" aria-label="The story" aria-live="polite">
     wager = game.trip.wager
     if game.now == :prologue {
-      <h2>{wager.title}</h2>
+      <p class="count">"Wager {game.chapter + 1} of {wagers.size}"</p>
+      <h2 class="title">{wager.title}</h2>
       <p class="goal">{wager.goal}</p>
+      <p>
+        "You are both the wind and the sun. Travelers keep a change only if they believe that it was their own idea."
+      </p>
     } else {
       <h2>{game.here.name}</h2>
       if game.played is some(scene) {

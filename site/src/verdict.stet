@@ -20,7 +20,8 @@ pub view Verdict() {
           <Icon name={if game.trip.breath() == wager.par { icons.feather } else { icons.check }}/>
           {wording.score(game.trip.breath(), wager.par)}
         } else {
-          "In the calm, only beliefs count, and only an act that’s owned makes one."
+          short = wager.steps_to_go(game.trip.scenes[wager.road.size].before.beliefs)
+          "{wager.traveler} reached the calm {short.with_noun("step", "steps")} of belief short."
         }
       </p>
     </div>

@@ -38,6 +38,7 @@ test "a loss leaves no record, and the traveler's account has one reason for eac
   tab = open_game()
   play_wager(tab, [["Gentle warmth"], ["Fierce gust"], []])
   expect tab.count(css("nav svg")) == 0
+  expect tab.texts(css(".score")) == ["Barnaby reached the calm 2 steps of belief short."]
   expect tab.texts(css(".memoir li")) == [
     "I suppose I’m not one to fuss about buttons.",
     "It was that or lose it to the gale.",

@@ -1,7 +1,9 @@
 // A wager is a traveler, a road, and the change that the wind and the sun have bet on.
 import ./cast { Person }
-import ./mind { Choice, Mind, Trait }
+import ./mind { Beliefs, Choice, Mind, Trait }
+import ./reasons
 import ./stop { Stop }
+import ./weather { Weather }
 
 // At a fork, the choice that the traveler kept at the last stop decides which way they go.
 pub type Leg = single(Stop) | fork(after_habit: Stop, after_change: Stop)
@@ -57,4 +59,11 @@ pub fn Wager.stops(self) -> List<Stop> {
 pub fn Wager.traits(self) -> List<Trait> {
   stops = @stops()
   Trait.all.filter(about => stops.any(stop => stop.about == about))
+}
+
+// How many more steps of belief a traveler needs, to make the last choice in the player's favor.
+pub fn Wager.steps_to_go(self, beliefs: Beliefs) -> Int {
+  claim (result == 0) == (reasons.choose(@last_stop, beliefs, Weather {}) == :change)
+
+  max(1 - reasons.leaning(@last_stop, beliefs, Weather {}), 0)
 }

@@ -92,3 +92,11 @@ pub fn mark(scene: Scene) -> Literal {
   if scene.reason != :character { return "disowned" }
   if scene.choice == :change { "changed" } else { "hardened" }
 }
+
+pub fn progress(steps_to_go: Int) -> Text {
+  if steps_to_go == 0 {
+    "Enough belief, if it holds"
+  } else {
+    "{steps_to_go.with_noun("step", "steps")} of belief to go"
+  }
+}

@@ -103,7 +103,7 @@ fn Figure.draw_scarf(self, pen: Pen, frame: Frame, wind: F64) {
 }
 
 fn Figure.draw_carried_coat(self, pen: Pen, hand: Point, wind: F64) {
-  pen.at(hand.0 + 6, hand.1, turn: -0.5 * wind, () => {
+  pen.at(hand.0 + 6, hand.1, size: 1.35, turn: -0.5 * wind, () => {
     pen.blob([(-3, -8), (9, -4), (17, 42), (0, 38), (-13, 42)], @costume.coat)
     for y in [10.0, 19.0, 28.0] { pen.disc(4, y, 1.7, @costume.scarf) }
   })

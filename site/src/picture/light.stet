@@ -24,7 +24,7 @@ fn draw_sunbeams(pen: Pen, frame: Frame) {
   for i in -2..=2 {
     x = 170 * F64(i) - 90 + 18 * (frame.seconds * 0.5 + F64(i)).sin()
     pen.faded(
-      0.26 * frame.air.warmth,
+      0.18 * frame.air.warmth,
       () => pen.shape([sun, (x - 48, verge), (x + 48, verge)], "#fff3b8"),
     )
   }
