@@ -90,3 +90,21 @@ test "the parson gets the credit for Crake's penny, unless a gust sends him away
   expect tab.texts(css(".credited .cause")) == ["Own character"]
   expect tab.texts(css(".rival .finding")) == ["Went unnoticed"]
 }
+
+test "on a phone, nothing runs off the side and the main button stays on the screen" {
+  tab = open_game()
+  tab.resize(360, 700)
+  tab.click("The Duelist")
+  expect tab.count(css(".banter")) == 2
+  walk_on(tab)
+  expect not tab.overflows_horizontally(css("html"))
+  button = tab.bounding_box(css("#go-on"))
+  expect button.y + button.height <= 700 and not tab.overflows_horizontally(css("#go-on"))
+  play_stop(tab, ["Fierce warmth"])
+  expect not tab.overflows_horizontally(css("html"))
+}
+
+test "the page stands up to being pressed at random" {
+  set_time_limit(120s)
+  open_game().run_random_steps(80)
+}

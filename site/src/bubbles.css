@@ -109,3 +109,12 @@
 }
 
 .aim small { margin-left: 0.6rem; color: #f6d365; font-size: inherit }
+
+@media (max-width: 56rem) {
+  .speech { display: none }
+  .mind { max-width: 92cqw; translate: -50% 0 }
+  .thought, .hush { font-size: 0.95rem }
+  .balance { width: 17rem; font-size: 0.85rem; line-height: 1.2 }
+  .options, .aim, .balance small { font-size: 0.75rem }
+  .aim { padding: 0 0.5rem }
+}

@@ -37,3 +37,11 @@ h3 { display: flex; align-items: center; gap: 0.4rem; color: var(--tone); font-s
 .tag { padding: 0.15rem 0.4rem; border-radius: 0.25rem }
 .cover { background: #e2eed3; color: #31521f }
 .watched { background: #f8dfd6; color: #84291a }
+
+@media (max-width: 40rem) {
+  .dials { grid-template-columns: minmax(0, 1fr); gap: 0.4rem }
+  .dial { grid-template-columns: 5.4rem minmax(0, 1fr); gap: 0.25rem; padding: 0.35rem 0.5rem }
+  h3 { font-size: 0.95rem }
+  .effect, .tags { grid-column: 1 / -1 }
+  .toward { display: inline; white-space: nowrap }
+}

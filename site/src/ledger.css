@@ -33,3 +33,8 @@ li:not(.credited) .finding { color: var(--faint-ink) }
 .bar::after { content: ""; position: absolute; inset: -0.45rem auto -0.45rem 37.5%; border-left: 2px dotted var(--ink) }
 
 @keyframes grow { from { width: 0 } }
+
+@media (max-width: 40rem) {
+  h3 small { display: block }
+  li { grid-template-columns: 6.2rem 1fr 6.5rem; gap: 0.4rem; font-size: 0.8rem; line-height: 1.15 }
+}

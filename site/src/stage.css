@@ -7,7 +7,10 @@ canvas { position: absolute; inset: 0; width: 100%; height: 100% }
   --seat: min(50cqw - 88 * var(--unit), 500 * var(--unit));
   position: absolute;
   inset: 0;
-  pointer-events: none;
 }
 
 .stirrable { cursor: pointer }
+
+@media (max-width: 56rem) and (min-height: 36rem) {
+  .stage { position: sticky; top: -4.5rem; z-index: 1 }
+}

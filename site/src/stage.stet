@@ -23,12 +23,18 @@ pub view Stage(children: view()) {
     <canvas
       role="img"
       aria-label="{game.trip.wager.traveler} on a country road, under the wind, a cloud and the sun"
-      class.stirrable={@is_over_face and game.can_set_weather}
       on.mount={await animate(element)}
+    ></canvas>
+    // Pressing a face is a shortcut for its dial, which is there for the keyboard.
+    <div
+      class="overlay"
+      role="presentation"
+      class.stirrable={@is_over_face and game.can_set_weather}
       on.pointermove={@is_over_face = face_under(event) is not none}
       on.click={if face_under(event) is some(face) { game.stir(face) }}
-    ></canvas>
-    <div class="overlay">children()</div>
+    >
+      children()
+    </div>
   </div>
 }
 

@@ -33,7 +33,7 @@ test "pressing a face in the sky stirs its element, and pressing the road does n
     (box.width - 88 * unit, 82 * unit),
     (300.0, box.height - 60),
   ] {
-    tab.point_at(css("canvas"), x, y)
+    tab.point_at(css(".overlay"), x, y)
     tab.pointer_down()
     tab.pointer_up()
   }

@@ -11,3 +11,11 @@ h2 { font-size: 1.3rem }
 .outcome { font-weight: 600 }
 
 #go-on { min-width: 12.5rem; margin-left: auto; font-size: 1.05rem }
+
+/* A narrow picture has no room for the wind's and the sun's words, so they're told here. */
+.banter { display: none; font-style: italic }
+
+@media (max-width: 56rem) {
+  .banter { display: block }
+  #go-on { flex: 1; min-width: 0; max-width: 16rem; padding-inline: 0.3rem; font-size: 0.9rem }
+}

@@ -12,6 +12,8 @@ pub view Story() {
       <p class="count">"Wager {game.chapter + 1} of {wagers.size}"</p>
       <h2 class="title">{wager.title}</h2>
       <p class="goal">{wager.goal}</p>
+      <p class="banter"><b>"The wind: "</b>{wager.challenge}</p>
+      <p class="banter"><b>"The sun: "</b>{wager.advice}</p>
       <p>
         "You are both the wind and the sun. Travelers keep a change only if they believe that it was their own idea."
       </p>

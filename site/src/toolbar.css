@@ -33,3 +33,14 @@ li[aria-current]::before { outline: 3px solid #a8481f55 }
 
 .breath { margin-inline: 0.6rem; color: var(--faint-ink); font-size: 0.9rem; white-space: nowrap }
 .breath b { color: var(--ink) }
+
+@media (max-width: 70rem) {
+  button span { display: none }
+}
+
+@media (max-width: 56rem) {
+  .route { order: -1; flex: 1 0 100% }
+  li { font-size: 0.7rem }
+  button { padding-inline: 0.45rem }
+  .breath { margin-inline: 0.2rem; width: min-content; min-width: 3.6rem; font-size: 0.75rem; line-height: 1.1; white-space: normal }
+}

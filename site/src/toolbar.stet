@@ -35,6 +35,7 @@ view Tool(label: Str, icon: icons.Drawing, is_off: Bool, on.use) {
   <button
     class="ghost"
     aria-label={label}
+    title={label}
     disabled={is_off}
     on.click={
       on.use()
@@ -42,7 +43,7 @@ view Tool(label: Str, icon: icons.Drawing, is_off: Bool, on.use) {
     }
   >
     <Icon name={icon}/>
-    <span class="wide-only">{label}</span>
+    <span>{label}</span>
   </button>
 }
 
