@@ -51,6 +51,13 @@ pub fn Journey.play(edit self, weather: Weather) {
 
   claim if played < @wager.road.size { @scenes[played].weather == weather }
 
+  claim if not old @is_over() {
+    identical(
+      @scenes[played],
+      Scene((old self).stop_at(played), (old self).mind(), @scenes[played].weather),
+    )
+  }
+
   // The last choice rests on the traveler's beliefs alone.
   claim if played == @wager.road.size {
     @scenes[played].choice

@@ -7,7 +7,7 @@ pub type Cause = character | weather(Element) | rival
 
 // Of two causes that are equally plain, the one that's earlier here gets the credit.
 pub const causes: [Cause; 5] = [
-  :rival, :weather(:gust), :weather(:shade), :weather(:warmth), :character,
+  :character, :rival, :weather(:gust), :weather(:shade), :weather(:warmth),
 ]
 
 pub const character_plainness = 3

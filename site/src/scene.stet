@@ -24,6 +24,10 @@ pub fn Scene.new(stop: Stop, mind: Mind, weather: Weather) -> Scene {
   claim result.choice == reasons.choose(stop, mind.beliefs, weather)
   claim result.reason == reasons.explain(stop, mind, weather, result.choice)
 
+  claim every cause: Cause {
+    result.noticed.has(cause) == (reasons.plainness(stop, mind, weather, cause) > 0)
+  }
+
   // An act that they take the credit for stands, and moves one belief a step in its direction.
   claim if result.reason == :character {
     result.kept == result.choice
@@ -38,7 +42,14 @@ pub fn Scene.new(stop: Stop, mind: Mind, weather: Weather) -> Scene {
     result.kept == reasons.choose(stop, mind.beliefs, Weather {})
   }
 
-  // The weather can't make anyone believe that they've changed while it's plainly pushing them to.
+  // A player who keeps to one notch of weather that isn't being watched for is never blamed.
+  claim every element: Element {
+    if weather.strength(element) <= 1 and not mind.watching.has(element) {
+      result.reason != :weather(element)
+    }
+  }
+
+  // The weather can't make anyone believe that they've changed while it's fiercely pushing them to.
   claim every element: Element {
     if stop.push(weather, element) >= 3 {
       result.after.beliefs.in_trait(stop.about) <= mind.beliefs.in_trait(stop.about)

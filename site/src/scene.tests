@@ -30,7 +30,7 @@ test "a belief stops growing at its firmest" {
 
 test "only weather that was noticed is watched for" {
   scene = Scene(grove(), walker(), Weather { gust: 1, shade: 1, warmth: 1 })
-  expect scene.noticed == [:weather(:gust), :weather(:warmth), :character]
+  expect scene.noticed == [:character, :weather(:gust), :weather(:warmth)]
   expect scene.after.watching == [:gust, :warmth]
 }
 
