@@ -39,7 +39,7 @@ test "the verdict waits for the whole of a calm scene, which has no dials" {
   for buttons in light_coat {
     walk_on(tab)
     expect tab.count(css(".dial")) == 3
-    play_stop(tab, [buttons[0]])
+    play_stop(tab, buttons)
   }
 
   tab.click("Walk on")
@@ -54,6 +54,7 @@ test "the verdict waits for the whole of a calm scene, which has no dials" {
 }
 
 test "force loses the wager, which can be tried again" {
+  set_time_limit(120s)
   tab = open_game()
   play_wager(tab, [["Fierce warmth"], ["Fierce warmth"], ["Fierce warmth"]])
   expect tab.is_visible("The wager is lost")

@@ -14,7 +14,7 @@ pub fn walk_on(tab: BrowserTab) {
 }
 
 // Presses some of the weather's buttons, and waits until the scene is over.
-pub fn play_stop(tab: BrowserTab, buttons: [Str]) {
+pub fn play_stop(tab: BrowserTab, buttons: [Text]) {
   for button in buttons { tab.click(button) }
   tab.click(css("#go-on"))
   wait(4100ms)
@@ -24,8 +24,7 @@ pub fn play_stop(tab: BrowserTab, buttons: [Str]) {
 pub fn play_wager(tab: BrowserTab, stops: [List<Text>]) {
   for buttons in stops {
     walk_on(tab)
-    for button in buttons { tab.click(button) }
-    play_stop(tab, [])
+    play_stop(tab, buttons)
   }
 
   walk_on(tab)

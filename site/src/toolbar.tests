@@ -75,3 +75,25 @@ test "the map keeps a fork's secret until the scene before it is over" {
   expect tab.attribute(css(".belief:first-child"), "aria-label") == some("Undecided")
   expect tab.attribute(css(".belief:last-child"), "aria-label") == some("Never going back, 1 of 3")
 }
+
+test "following the hints wins the hardest wager at par" {
+  set_time_limit(120s)
+  tab = open_game()
+  tab.click("The Skeptic")
+  for _ in 0..5 {
+    walk_on(tab)
+    tab.click("Hint")
+    hint = tab.texts(css(".hint"))[0]
+    for strength in ["Gentle", "Firm", "Fierce"] {
+      for element in ["gust", "shade", "warmth"] {
+        if hint.contains("{strength.lower_ascii()} {element}") { tab.click("{strength} {element}") }
+      }
+    }
+
+    play_stop(tab, [])
+  }
+
+  play_wager(tab, [])
+  expect tab.texts(css(".score")) == ["8 breaths: the lightest touch there is."]
+  expect tab.is_visible("Play again")
+}

@@ -50,7 +50,7 @@ test "each wager can be won at par, and the planner finds nothing lighter" {
   }
 }
 
-test "no wager is won by keeping the same weather all day" (weather: Weather) {
+test "no wager after the first is won by keeping the same weather all day" (weather: Weather) {
   for wager in wagers[1..] {
     expect walk(wager, List.filled(wager.road.size, weather)).verdict() == some(:lost)
   }

@@ -218,7 +218,7 @@ const orchard = Stop {
     excuse: "The heat made my knees bend.",
   },
   rival: Rival {
-    name: "Lady Amelia",
+    name: "The heiress",
     person: :lady,
     explains: :change,
     hidden_by: :shade,
