@@ -70,3 +70,33 @@ test "the picture rings the face that was blamed, and no other" {
   wait(1s)
   expect not is_ringed(tab, true, 88) and not is_ringed(tab, false, 82)
 }
+
+// The color at a point that's given in the picture's units, from the road under the traveler.
+fn color_by_road(tab: BrowserTab, x: F64, y: F64) -> TestColor {
+  box = tab.bounding_box(css("canvas"))
+  unit = box.height / 420
+  tab.color_at(css("canvas"), box.width / 2 + x * unit, box.height + (y - 72) * unit)
+}
+
+fn shows_shirt(tab: BrowserTab) -> Bool { color_by_road(tab, 14, -60).g > 200 }
+
+fn shows_river(tab: BrowserTab) -> Bool {
+  water = color_by_road(tab, 112, 38)
+  water.b > water.r + 40
+}
+
+test "the picture follows Barnaby to the bridge with his coat open, and back again" {
+  tab = open_game()
+  tab.set_reduced_motion(true)
+  walk_on(tab)
+  expect not shows_shirt(tab) and not shows_river(tab)
+
+  play_stop(tab, ["Gentle warmth"])
+  walk_on(tab)
+  expect shows_shirt(tab) and shows_river(tab)
+
+  tab.click("Step back")
+  tab.click("No warmth")
+  wait(3s)
+  expect not shows_shirt(tab) and not shows_river(tab)
+}
