@@ -1,5 +1,6 @@
 // A game about the wind, the sun, and the reasons that people give for what they do.
 import icons { Icon }
+import widgets/tooltips { Tooltips }
 import ./beliefs { Beliefs }
 import ./bubbles { Bubbles }
 import ./chapters { Chapters }
@@ -23,7 +24,7 @@ view Page() {
       <button
         class="ghost icon"
         aria-label="How to play"
-        title="How to play"
+        data-tip="How to play"
         on.click={@shows_guide = true}
       >
         <Icon name={icons.book_open}/>
@@ -38,6 +39,7 @@ view Page() {
       <Workings/>
     </div>
     <footer><Toolbar/></footer>
+    <Tooltips/>
     if @shows_guide { <Guide on.close={@shows_guide = false}/> }
   </main>
 }

@@ -24,7 +24,7 @@ pub view Toolbar() {
     on.use={game.ask_for_hint()}
   />
   <Route/>
-  <p class="breath" title="Each notch of weather takes one breath.">
+  <p class="breath" data-tip="Each notch of weather takes one breath.">
     "Breath " <b>{game.breath}</b> ", par {game.trip.wager.par}"
   </p>
   <MainButton/>
@@ -35,7 +35,7 @@ view Tool(label: Str, icon: icons.Drawing, is_off: Bool, on.use) {
   <button
     class="ghost"
     aria-label={label}
-    title={label}
+    data-tip={label}
     disabled={is_off}
     on.click={
       on.use()
