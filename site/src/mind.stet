@@ -26,6 +26,11 @@ pub type Conviction = Int where -firmest <= it <= firmest
 pub type Beliefs { convictions: [Conviction; 6] = [0; 6] }
 
 pub fn Beliefs.new(held: [(Trait, Conviction)]) -> Beliefs {
+  // A traveler is undecided about any trait that isn't listed.
+  claim every about: Trait {
+    result.in_trait(about) == (held.last_where(pair => pair.0 == about)?.1 else 0)
+  }
+
   var beliefs = Beliefs {}
   for (about, conviction) in held { beliefs.convictions[Int(about)] = conviction }
 

@@ -22,6 +22,10 @@ pub fn Weather.strength(self, element: Element) -> Strength {
 }
 
 pub fn Weather.set(edit self, element: Element, strength: Strength) {
+  claim every other: Element {
+    @strength(other) == (if other == element { strength } else { (old self).strength(other) })
+  }
+
   match element {
     :gust => @gust = strength
     :shade => @shade = strength
