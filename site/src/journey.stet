@@ -4,7 +4,7 @@ import ./reasons
 import ./scene { Scene }
 import ./stop { Stop }
 import ./wager { Wager }
-import ./weather { Weather }
+import ./weather { Element, Weather }
 
 pub type Verdict = won | lost
 
@@ -99,4 +99,32 @@ pub proof fn beliefs_need_credit(journey: Journey, count: Size) {
   claim journey.scenes[count - 1].after.beliefs == journey.wager.mind.beliefs
 
   if count > 1 { beliefs_need_credit(journey, count - 1) }
+}
+
+// A traveler with a long memory keeps it, and watches all day for any weather that they've noticed.
+pub proof fn long_memory_lasts(journey: Journey, count: Size) {
+  require journey.wager.mind.memory == :long and 0 < count <= journey.scenes.size
+
+  spec mind = journey.scenes[count - 1].after
+  claim mind.memory == :long
+  claim every i in 0..count {
+    every element: Element {
+      if journey.scenes[i].noticed.has(:weather(element)) { mind.watching.has(element) }
+    }
+  }
+
+  if count > 1 { long_memory_lasts(journey, count - 1) }
+}
+
+// Any other traveler watches only for what they noticed at the last stop.
+pub proof fn short_memory_fades(journey: Journey, count: Size) {
+  require journey.wager.mind.memory == :short and 0 < count <= journey.scenes.size
+
+  spec last = journey.scenes[count - 1]
+  claim last.after.memory == :short
+  claim every element: Element {
+    last.after.watching.has(element) == last.noticed.has(:weather(element))
+  }
+
+  if count > 1 { short_memory_fades(journey, count - 1) }
 }

@@ -18,6 +18,13 @@ pub type Scene {
   claim @noticed.has(@reason)
   // Only an act that the traveler takes the credit for changes what they believe.
   claim @reason == :character or @after.beliefs == @before.beliefs
+  // They go on to watch for the weather that they noticed, and a long memory adds all that it had.
+  claim @after.memory == @before.memory
+  claim every element: Element {
+    @after.watching.has(element)
+      == (@noticed.has(:weather(element))
+        or (@before.memory == :long and @before.watching.has(element)))
+  }
 
 pub fn Scene.new(stop: Stop, mind: Mind, weather: Weather) -> Scene {
   claim result.weather == weather and result.before == mind
@@ -54,6 +61,12 @@ pub fn Scene.new(stop: Stop, mind: Mind, weather: Weather) -> Scene {
     if stop.push(weather, element) >= 3 {
       result.after.beliefs.in_trait(stop.about) <= mind.beliefs.in_trait(stop.about)
     }
+  }
+
+  // Nobody starts to watch for weather that wasn't there, or that was gentle and under cover.
+  claim every element: Element {
+    is_hidden = weather.strength(element) <= (if stop.covers(element) { 1 } else { 0 })
+    if is_hidden and not mind.watching.has(element) { not result.after.watching.has(element) }
   }
 
   choice = reasons.choose(stop, mind.beliefs, weather)

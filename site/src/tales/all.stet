@@ -7,3 +7,10 @@ import ./runaway
 import ./skeptic
 
 pub const wagers: List<Wager> = [coat.tale, miser.tale, runaway.tale, duelist.tale, skeptic.tale]
+
+const only_skeptic_remembers: Bool =
+  wagers.all(wager => (wager.mind.memory == :long) == (wager.title == "The Skeptic"))
+
+const nobody_starts_wary: Bool = wagers.all(wager => wager.mind.watching.is_empty())
+
+pub proof fn travelers_set_out_as_told() { claim only_skeptic_remembers and nobody_starts_wary }

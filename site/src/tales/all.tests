@@ -84,3 +84,9 @@ test "the duelist is lost unless he's given an excuse at the forge" (weather: We
   journey.play(weather)
   if journey.scenes[0].reason == :character { expect planner.lightest_win(journey) is none }
 }
+
+test "at the forge, the skeptic is still watching for the warmth that she noticed at the mill" {
+  between = [Weather { shade: 1 }, Weather { gust: 1, shade: 1 }, Weather { warmth: 2 }]
+  expect walk(skeptic.tale, [Weather { gust: 1 }] + between).scenes[3].reason == :character
+  expect walk(skeptic.tale, [Weather { warmth: 1 }] + between).scenes[3].reason == :weather(:warmth)
+}
