@@ -16,8 +16,18 @@ pub type Journey { pub readonly wager: Wager, pub readonly scenes: List<Scene> }
   claim every i in 0..@scenes.size {
     @scenes[i].before == (if i == 0 { @wager.mind } else { @scenes[i - 1].after })
   }
+  // Every scene went by the rules, and a fork followed the choice that was kept, not one that was
+  // undone.
+  claim every i in 0..@scenes.size {
+    stop = @wager.stop_at(i, if i == 0 { :habit } else { @scenes[i - 1].kept })
+    identical(@scenes[i], Scene(stop, @scenes[i].before, @scenes[i].weather))
+  }
 
-pub fn Journey.new(take wager: Wager) -> Journey { Journey { wager, scenes: [] } }
+pub fn Journey.new(take wager: Wager) -> Journey {
+  claim identical(result.wager, wager) and result.scenes.is_empty()
+
+  Journey { wager, scenes: [] }
+}
 
 pub fn Journey.mind(self) -> read Mind {
   if @scenes.last() is some(scene) { scene.after } else { @wager.mind }
@@ -85,11 +95,22 @@ pub fn Journey.verdict(self) -> Verdict? {
     last.weather.is_calm() and (verdict == :won) == (last.choice == :change)
   }
 
+  // Whatever was played or taken back before, only the beliefs that they arrived with decide it.
+  claim if result is some(verdict) {
+    arrived = @scenes[@wager.road.size].before.beliefs
+    (verdict == :won) == (reasons.choose(@wager.last_stop, arrived, Weather {}) == :change)
+  }
+
   calm_scene = try @scenes.get(@wager.road.size)
   if calm_scene.choice == :change { :won } else { :lost }
 }
 
-pub fn Journey.breath(self) -> Int { @scenes.sum(scene => scene.weather.breath()) }
+pub fn Journey.breath(self) -> Int {
+  claim result
+    == @scenes.map(scene => scene.weather).sum(made => made.gust + made.shade + made.warmth)
+
+  @scenes.sum(scene => scene.weather.breath())
+}
 
 // However a traveler has been blown about, they believe what they did at the start until they've
 // taken the credit for something.

@@ -29,6 +29,13 @@ pub data Wager {
 
 // The stop at a position on the road, for a traveler who has just kept a certain choice.
 pub fn Wager.stop_at(self, position: Size, last_kept: Choice) -> read Stop {
+  claim identical(result, match (@road.get(position), last_kept) {
+    (none, _) => @last_stop
+    (some(:single(stop)), _) => stop
+    (some(:fork(after_habit, _)), :habit) => after_habit
+    (some(:fork(_, after_change)), :change) => after_change
+  })
+
   if position >= @road.size { return @last_stop }
   match @road[position] {
     :single(stop) => stop
@@ -64,6 +71,7 @@ pub fn Wager.traits(self) -> List<Trait> {
 // How many more steps of belief a traveler needs, to make the last choice in the player's favor.
 pub fn Wager.steps_to_go(self, beliefs: Beliefs) -> Int {
   claim (result == 0) == (reasons.choose(@last_stop, beliefs, Weather {}) == :change)
+  claim result == 0 or reasons.leaning(@last_stop, beliefs, Weather {}) + result == 1
 
   max(1 - reasons.leaning(@last_stop, beliefs, Weather {}), 0)
 }

@@ -34,7 +34,11 @@ pub fn Weather.set(edit self, element: Element, strength: Strength) {
 }
 
 // What the weather costs to make. The less breath a win takes, the better it is.
-pub fn Weather.breath(self) -> Int { @gust + @shade + @warmth }
+pub fn Weather.breath(self) -> Int {
+  claim result == Element.all.sum(element => @strength(element))
+
+  @gust + @shade + @warmth
+}
 
 pub fn Weather.is_calm(self) -> Bool {
   claim result == (every element: Element { @strength(element) == 0 })
