@@ -1,4 +1,5 @@
 // Steps that the page's tests share.
+import json { Json }
 import test_tabs { BrowserTab, css, open_tab, wait }
 
 // Every frame has to be run, so the tests get by on few.
@@ -32,3 +33,13 @@ pub fn play_wager(tab: BrowserTab, stops: [List<Text>]) {
 }
 
 pub const light_coat: List<List<Text>> = [["Gentle warmth"], ["Gentle gust"], ["Firm shade"]]
+
+data Saved { least_breath: Map<Text, Int> }
+Saved is Json
+
+// The records in the browser's storage, in the order of their titles.
+pub fn saved_wins(tab: BrowserTab) -> List<(Text, Int)> {
+  text = tab.stored(:local, "records") else return []
+  saved = json.try_decode<Saved>(text) else panic("the records can't be read")
+  saved.least_breath.map((title, breath) => (title, breath)).sorted()
+}

@@ -1,5 +1,5 @@
-import test_tabs { BrowserTab, css }
-import ./playing { light_coat, open_game, play_stop, play_wager, walk_on }
+import test_tabs { BrowserTab, css, wait }
+import ./playing { light_coat, open_game, play_stop, play_wager, saved_wins, walk_on }
 
 with test_tabs
 
@@ -32,6 +32,31 @@ test "a lighter win replaces a record, and a heavier one doesn't" {
   tab.click("Start over")
   play_wager(tab, heavy_coat)
   expect coat_badge(tab) == some("won with the lightest touch")
+}
+
+test "wins in two tabs at once are each saved under their own wager, beside the older records" {
+  set_time_limit(120s)
+  (first, second) = (open_game(), open_game())
+  first.store(:local, "records", `{"least_breath":{"The Miser":11}}`)
+  second.click("The Runaway")
+  homeward: List<List<Text>> = [
+    ["Gentle gust"],
+    ["Gentle shade", "Gentle warmth"],
+    ["Gentle gust", "Gentle shade"],
+    ["Gentle gust"],
+  ]
+  for (tab, stops) in [(first, light_coat), (second, homeward)] {
+    for buttons in stops {
+      walk_on(tab)
+      play_stop(tab, buttons)
+    }
+  }
+
+  first.click("Walk on")
+  second.click("Walk on")
+  wait(10s)
+  expect saved_wins(second) == [("The Coat", 4), ("The Miser", 11), ("The Runaway", 6)]
+  expect first.count(css("nav svg")) == 3 and second.count(css("nav svg")) == 3
 }
 
 test "a loss leaves no record, and the traveler's account has one reason for each act" {

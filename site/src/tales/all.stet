@@ -14,3 +14,8 @@ const only_skeptic_remembers: Bool =
 const nobody_starts_wary: Bool = wagers.all(wager => wager.mind.watching.is_empty())
 
 pub proof fn travelers_set_out_as_told() { claim only_skeptic_remembers and nobody_starts_wary }
+
+const titles_differ: Bool = Set.of(wagers.map(wager => wager.title)).size == wagers.size
+
+// Records are kept by title, so two wagers with the same one would share a record.
+pub proof fn each_wager_has_its_own_record() { claim titles_differ }

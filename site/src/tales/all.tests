@@ -90,3 +90,8 @@ test "at the forge, the skeptic is still watching for the warmth that she notice
   expect walk(skeptic.tale, [Weather { gust: 1 }] + between).scenes[3].reason == :character
   expect walk(skeptic.tale, [Weather { warmth: 1 }] + between).scenes[3].reason == :weather(:warmth)
 }
+
+test "the titles are those that players' records are already saved under" {
+  expect wagers.map(wager => wager.title)
+    == ["The Coat", "The Miser", "The Runaway", "The Duelist", "The Skeptic"]
+}
