@@ -48,7 +48,7 @@ view Page() {
 view Workings() {
   if game.now == :prologue {
     <Primer/>
-  } else if game.now == :judged {
+  } else if game.verdict is not none {
     <Verdict/>
   } else if game.is_last_stop {
     <HandsOff traveler={game.trip.wager.traveler}/>

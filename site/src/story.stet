@@ -56,7 +56,7 @@ pub view MainButton() {
     :lull | :acting | :explaining => "Watching…"
     :settled => "Walk on"
     :judged if game.has_earned_next => "Next wager"
-    :judged => if game.trip.verdict() == some(:won) { "Play again" } else { "Try again" }
+    :judged => if game.verdict == some(:won) { "Play again" } else { "Try again" }
   }
 
   <button

@@ -5,7 +5,7 @@ import ./wording
 
 pub view Verdict() {
   wager = game.trip.wager
-  is_won = game.trip.verdict() == some(:won)
+  is_won = game.verdict == some(:won)
 
   <section class="verdict" class.won={is_won}>
     <div role="status">

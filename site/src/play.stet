@@ -1,0 +1,186 @@
+// The state of play, and every way that it can change.
+import ./beat { Beat }
+import ./journey { Journey, Verdict }
+import ./planner
+import ./records { Records }
+import ./tales/all { wagers }
+import ./weather { Element, Strength, Weather }
+import ./wording
+
+pub type Play {
+  pub readonly chapter: Size,
+  pub readonly trip: Journey,
+  pub readonly now: Beat = :prologue,
+  // The weather that the player has called up for this stop.
+  pub readonly sky: Weather = Weather {},
+  pub readonly hint: Text? = none,
+}
+  claim @chapter < wagers.size and identical(@trip.wager, wagers[@chapter])
+  // The beat agrees with how far the journey has got.
+  claim match @now {
+    :prologue => @trip.scenes.size == 0
+    :walking => @trip.scenes.size <= @trip.wager.road.size
+    :choosing => @trip.scenes.size < @trip.wager.road.size
+    :lull => @trip.scenes.size == @trip.wager.road.size
+    :acting | :explaining => @trip.scenes.size > 0
+    :settled => 0 < @trip.scenes.size <= @trip.wager.road.size
+    :judged => @trip.scenes.size == @trip.wager.road.size + 1
+  }
+  // The sky shows a scene's own weather while it plays, and is calm from the walk to the last stop
+  // until the verdict.
+  claim match @now {
+    :choosing => true
+    :walking => @trip.scenes.size < @trip.wager.road.size or @sky == Weather {}
+    :acting | :explaining => @sky == @trip.scenes[@trip.scenes.size - 1].weather
+    :prologue | :lull | :settled | :judged => @sky == Weather {}
+  }
+  // A hint goes when its stop is played.
+  claim @hint is none
+    or (@now is :walking | :choosing and @trip.scenes.size < @trip.wager.road.size)
+  // Only time can begin the calm scene or move it along. The player can just watch it, or leave.
+  claim every method except [end_beat] {
+    if @now == :lull or @trip.is_over() { identical(self, old self) }
+  }
+
+pub fn Play.new(chapter: Size) -> Play {
+  require chapter < wagers.size
+  claim result.chapter == chapter and result.now == :prologue
+
+  Play { chapter, trip: Journey(wagers[chapter]) }
+}
+
+// The position on the road of the stop that's shown.
+pub fn Play.position(self) -> Size {
+  claim result <= @trip.wager.road.size
+  claim if result == @trip.wager.road.size { @sky.is_calm() and not @can_set_weather() }
+
+  @trip.scenes.size - (if @now.follows_act() { 1 } else { 0 })
+}
+
+pub fn Play.can_set_weather(self) -> Bool {
+  @now is :walking | :choosing and @trip.scenes.size < @trip.wager.road.size
+}
+
+// The verdict that may be shown. A journey has one as soon as its last scene begins.
+pub fn Play.verdict(self) -> Verdict? {
+  claim (result is not none) == (@now == :judged)
+  claim result is none or result == @trip.verdict()
+
+  if @now == :judged { @trip.verdict() } else { none }
+}
+
+pub fn Play.has_earned_next(self) -> Bool {
+  @verdict() == some(:won) and @chapter + 1 < wagers.size
+}
+
+pub fn Play.record_win(self, edit records: Records) {
+  spec title = wagers[@chapter].title
+  spec is_won = @now == :judged and @trip.verdict() == some(:won)
+  claim if is_won {
+    records.best(title) == some(min(@trip.breath(), (old records).best(title) else @trip.breath()))
+  }
+
+  claim every other: Text {
+    (is_won and other == title) or records.best(other) == (old records).best(other)
+  }
+
+  if @verdict() == some(:won) { records.add_win(@trip.wager.title, @trip.breath()) }
+}
+
+// Moves on from a beat whose time is up.
+pub fn Play.end_beat(edit self) {
+  spec is_at_end = old @trip.scenes.size >= old @trip.wager.road.size
+  claim @now == match old @now {
+    :walking => if is_at_end { :lull } else { :choosing }
+    :lull => :acting
+    :acting => :explaining
+    :explaining => if old @trip.is_over() { :judged } else { :settled }
+    else => old @now
+  }
+
+  claim @chapter == old @chapter and @position() == (old self).position()
+  claim @trip.scenes[..old @trip.scenes.size] == old @trip.scenes
+  claim if old @now == :walking { @sky == old @sky and @hint == old @hint }
+
+  match @now {
+    :walking => @now = if @can_set_weather() { :choosing } else { :lull }
+    :lull => {
+      @trip.play(@sky)
+      @now = :acting
+    }
+    :acting => @now = :explaining
+    :explaining => {
+      @sky = Weather {}
+      @now = if @trip.is_over() { :judged } else { :settled }
+    }
+    else => return
+  }
+}
+
+pub fn Play.set_weather(edit self, element: Element, strength: Strength) {
+  claim identical(self, Play { ..old self, sky: @sky })
+  claim every other: Element {
+    is_set = other == element and old @can_set_weather()
+    @sky.strength(other) == (if is_set { strength } else { (old @sky).strength(other) })
+  }
+
+  if @can_set_weather() { @sky.set(element, strength) }
+}
+
+// Does whatever the main button offers. Nothing can hurry a beat that ends by itself.
+pub fn Play.go_on(edit self) {
+  claim match old @now {
+    :prologue | :settled => identical(self, Play { ..old self, now: :walking })
+    :choosing => @now == :acting
+      and @chapter == old @chapter
+      and @sky == old @sky
+      and @trip.scenes[..@trip.scenes.size - 1] == old @trip.scenes
+    :judged => {
+      is_won = old @trip.verdict() == some(:won)
+      @now == :prologue
+        and @chapter == min(old @chapter + (if is_won { 1 } else { 0 }), wagers.size - 1)
+    }
+    else => identical(self, old self)
+  }
+
+  match @now {
+    :prologue | :settled => @now = :walking
+    :choosing => {
+      @trip.play(@sky)
+      @hint = none
+      @now = :acting
+    }
+    :judged => self = Play(if @has_earned_next() { @chapter + 1 } else { @chapter })
+    else => return
+  }
+}
+
+// Takes back the last weather that the player made, and leaves it on the dials to be changed.
+pub fn Play.step_back(edit self) {
+  spec made = (old @trip.scenes)[..min(old @trip.scenes.size, old @trip.wager.road.size)]
+  claim if made.last() is some(last) {
+    @now == :choosing
+      and @chapter == old @chapter
+      and @hint is none
+      and @sky == last.weather
+      and @trip.scenes == made[..made.size - 1]
+  } else {
+    identical(self, old self)
+  }
+
+  if @trip.scenes.is_empty() { return }
+  last = min(@trip.scenes.size, @trip.wager.road.size) - 1
+  @sky = @trip.scenes[last].weather
+  @trip.rewind(last)
+  @hint = none
+  @now = :choosing
+}
+
+pub fn Play.ask_for_hint(edit self) {
+  claim identical(self, Play { ..old self, hint: @hint })
+  claim (@hint is not none) == @can_set_weather()
+
+  if @can_set_weather() {
+    @hint = wording.hint(planner.lightest_win(@trip).map(plan => plan.weathers[0]))
+  }
+}
