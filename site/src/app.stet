@@ -9,10 +9,19 @@ import ./dials { Dials }
 import ./game
 import ./guide { Guide, HandsOff, Primer }
 import ./ledger { Ledger }
+import ./play { Play }
+import ./records { Records }
 import ./stage { Stage }
 import ./story { Story }
 import ./toolbar { Toolbar }
 import ./verdict { Verdict }
+
+// No control can hurry a beat, which only the task that keeps time may end.
+claim never uses Play.end_beat except [game.keep_time]
+
+// No control can go around Play.record_win, which decides whether there's a win to save.
+claim never uses Storage.set except [game.save_win]
+claim never uses Records.add_win except [Play.record_win]
 
 view Page() {
   var shows_guide = false
