@@ -1,4 +1,7 @@
+import ./mind { Trait }
+import ./model { Walker }
 import ./samples { grove, walker, watched_grove }
+import ./tales/all { wagers }
 import ./tales/coat
 
 test "the coat comes off for four breaths" {
@@ -44,4 +47,56 @@ test "the plan wins, and trying everything finds nothing lighter" {
       expect journey.verdict() == some(:won) and journey.breath() == plan?.breath
     }
   }
+}
+
+fn as_walker(journey: Journey) -> Walker {
+  mind = journey.mind()
+  Walker {
+    position: journey.scenes.size,
+    beliefs: Trait.all.map(about => Int(mind.beliefs.in_trait(about))),
+    is_wary: [mind.watching.has(:gust), mind.watching.has(:shade), mind.watching.has(:warmth)],
+    kept: journey.scenes.last()?.kept else :habit,
+  }
+}
+
+// One journey for each state that any weather at all can bring the traveler to.
+fn every_state(wager: Wager) -> List<Journey> {
+  var found: List<Journey> = [Journey(wager)], seen = Set<Walker>(), done = 0
+  while done < found.size {
+    var journey = copy found[done]
+    done += 1
+    walker = as_walker(journey)
+    if walker.position == wager.road.size { continue }
+    for weather in model.all_weathers {
+      journey.play(weather)
+      next = walker.after(wager, weather)
+      expect as_walker(journey) == next
+      if not seen.has(next) { found.push(journey) }
+      seen.add(next)
+      journey.rewind(walker.position)
+    }
+  }
+
+  found
+}
+
+test "from every state of every real wager, the plan is the model's lightest win" {
+  wager = wagers[each(0..wagers.size)]
+  var known = Map<Walker, Int?>()
+  states = every_state(wager)
+  expect as_walker(states[0]) == model.set_out(wager)
+  for state in states {
+    plan = lightest_win(state)
+    expect plan?.breath == as_walker(state).least_breath(wager, edit known)
+
+    found = plan else continue
+    expect found.weathers.size == wager.road.size - state.scenes.size
+    var journey = copy state
+    for weather in found.weathers + [Weather {}] { journey.play(weather) }
+    expect journey.verdict() == some(:won) and journey.breath() == state.breath() + found.breath
+  }
+
+  // Some mistakes can be made up for, and some can't.
+  expect known.any((_, least) => least is none)
+  expect known.any((walker, least) => walker.position > 0 and least is not none)
 }

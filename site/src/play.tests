@@ -1,16 +1,21 @@
-fn at_coat_peg(weathers: [Weather]) -> Play {
-  var play = Play(0)
-  for weather in weathers {
-    play.go_on()
-    play.end_beat()
-    for element in Element.all { play.set_weather(element, weather.strength(element)) }
+import ./model { Walker }
 
-    play.go_on()
-    play.end_beat()
-    play.end_beat()
-  }
+// Plays a stop that the traveler is walking to or waiting at, and sets off for the next.
+fn pass_stop(edit play: Play, weather: Weather) {
+  play.end_beat()
+  for element in Element.all { play.set_weather(element, weather.strength(element)) }
 
   play.go_on()
+  play.end_beat()
+  play.end_beat()
+  play.go_on()
+}
+
+fn walked(chapter: Size, weathers: [Weather]) -> Play {
+  var play = Play(chapter)
+  play.go_on()
+  for weather in weathers { pass_stop(edit play, weather) }
+
   play
 }
 
@@ -21,7 +26,7 @@ const light_touch: List<Weather> = [
 ]
 
 test "a win is neither shown nor saved until each beat of the calm scene has ended" {
-  var play = at_coat_peg(light_touch), records = Records()
+  var play = walked(0, light_touch), records = Records()
   for expected in [Beat.walking, :lull, :acting, :explaining] {
     play.set_weather(:gust, 3)
     play.go_on()
@@ -36,11 +41,57 @@ test "a win is neither shown nor saved until each beat of the calm scene has end
 }
 
 test "a calm scene that's stepped out of has to be played again from its start" {
-  var play = at_coat_peg(light_touch)
+  var play = walked(0, light_touch)
   for _ in 0..3 { play.end_beat() }
 
   play.step_back()
   play.end_beat()
   expect play.now == :choosing and play.position() == 2 and play.sky == Weather { shade: 2 }
   expect play.verdict() is none and play.trip.verdict() is none
+}
+
+fn weather_in(hint: Str) -> Weather {
+  var weather = Weather {}
+  for i, word in ["gentle", "firm", "fierce"] {
+    for element in Element.all {
+      if hint.contains("{word} {element.name}") { weather.set(element, i + 1) }
+    }
+  }
+
+  weather
+}
+
+type Move = follow_hint | blunder(Weather) | step_back
+
+test "after any blunders, the words of the hints lead to the lightest win that's left" (
+  moves: List<Move>,
+) {
+  for chapter, wager in wagers {
+    var play = walked(chapter, []), made = List<Weather>(), known = Map<Walker, Int?>()
+    for move in moves + List.filled(wager.road.size, Move.follow_hint) {
+      if move == :step_back {
+        play.step_back()
+        _ = made.pop()
+      } else if made.size < wager.road.size {
+        expect play.hint is none
+        play.ask_for_hint()
+        hint = copy play.hint else panic("there's a hint at every stop but the last")
+        walker = model.walk(wager, made)
+        least = walker.least_breath(wager, edit known)
+        expect hint.starts_with("The wager can’t be won") == (least is none)
+        advised = weather_in(hint)
+        rest = walker.after(wager, advised).least_breath(wager, edit known)
+        expect rest.map(breath => breath + model.notches(advised)) == least
+
+        weather = if move is :blunder(wrong) { wrong } else { advised }
+        pass_stop(edit play, weather)
+        made.push(weather)
+      }
+    }
+
+    for _ in 0..4 { play.end_beat() }
+
+    expect play.verdict() == some(if model.walk(wager, made).wins(wager) { :won } else { :lost })
+    expect play.trip.breath() == made.sum(model.notches)
+  }
 }
