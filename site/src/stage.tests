@@ -1,5 +1,5 @@
 import test_tabs { BrowserTab, TestColor, css, wait }
-import ./playing { open_game, play_stop, walk_on }
+import ./playing { light_coat, open_game, play_stop, walk_on }
 
 with test_tabs
 
@@ -20,6 +20,36 @@ test "shade darkens the picture, and warmth turns it golden" {
   tab.click("Fierce warmth")
   wait(2s)
   expect sky_color(tab).r > sky_color(tab).b + 30
+}
+
+// Dusk eases in frame by frame, so this waits for it to settle and takes a whole number of frames.
+fn sky_in_last_act(tab: BrowserTab, keys: [Text]) -> TestColor {
+  wait(20400ms)
+  play_stop(tab, [])
+  walk_on(tab)
+  for key in keys { tab.press(key) }
+
+  wait(3s)
+  sky_color(tab)
+}
+
+test "the last scene's sky is the same, whatever was blowing before it or is pressed during it" {
+  set_time_limit(120s)
+  tab = open_game()
+  tab.set_reduced_motion(true)
+  for buttons in light_coat[..2] {
+    walk_on(tab)
+    play_stop(tab, buttons)
+  }
+
+  walk_on(tab)
+  calm = sky_in_last_act(tab, [])
+
+  tab.click("Step back")
+  tab.click("Fierce shade")
+  wait(2s)
+  expect sky_color(tab).g < calm.g - 20
+  expect sky_in_last_act(tab, ["s", "s", "w"]) == calm
 }
 
 test "pressing a face in the sky stirs its element, and pressing the road does nothing" {

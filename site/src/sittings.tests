@@ -1,0 +1,181 @@
+// Plays the page beside a plain model, which goes by a stopwatch and knows nothing of beats.
+import random
+import test_tabs { BrowserTab, css, wait }
+import ./model { Walker }
+import ./playing { open_game, saved_wins }
+import ./tales/all { wagers }
+import ./wager { Wager }
+import ./weather { Weather }
+
+with test_tabs
+
+// These are in milliseconds. No number of pauses ends at the same instant as a beat.
+const walk_ms = 2400
+const scene_ms = 4000
+const verdict_ms = walk_ms + 2500 + scene_ms
+const pause_ms = 1100
+
+type Phase = at_home | arriving | leaving
+
+data Sitting {
+  chapter: Int = 0,
+  made: List<Weather> = [],
+  dials: [Int; 3] = [0; 3],
+  phase: Phase = :at_home,
+  ms: Int = 0,
+  best: Map<Text, Int> = Map(),
+}
+
+fn Sitting.wager(self) -> read Wager { wagers[@chapter] }
+
+fn Sitting.has_dials(self) -> Bool { @phase == :arriving and @made.size < @wager().road.size }
+
+fn Sitting.is_in_calm(self) -> Bool {
+  @phase == :arriving and not @has_dials() and @ms < verdict_ms
+}
+
+fn Sitting.is_won(self) -> Bool? {
+  if @phase != :arriving or @has_dials() or @ms < verdict_ms { return none }
+  model.walk(@wager(), @made).wins(@wager())
+}
+
+fn Sitting.open(edit self, chapter: Int) { self = Sitting { chapter, best: @best } }
+
+type Step = stir(Int) | go_on | step_back | start_over | switch(Int) | reload | pause(times: Int)
+
+fn Sitting.follow(edit self, step: Step) {
+  match step {
+    :stir(i) => if @has_dials() { @dials[i] = (@dials[i] + 1) % 4 }
+    :go_on => if @is_won() is some(is_won) {
+      @open(if is_won and @chapter < 4 { @chapter + 1 } else { @chapter })
+    } else if @phase == :at_home or (@phase == :leaving and @ms > scene_ms) {
+      self = Sitting { ..self, phase: :arriving, ms: 0 }
+    } else if @has_dials() and @ms >= walk_ms {
+      @made.push(Weather { gust: @dials[0], shade: @dials[1], warmth: @dials[2] })
+      self = Sitting { ..self, dials: [0; 3], phase: :leaving, ms: 0 }
+    }
+    :step_back => if @made.pop() is some(last) {
+      self = Sitting {
+        ..self,
+        dials: [last.gust, last.shade, last.warmth],
+        phase: :arriving,
+        ms: walk_ms,
+      }
+    }
+    :start_over => @open(@chapter)
+    :switch(chapter) => if chapter != @chapter { @open(chapter) }
+    :reload => @open(0)
+    :pause(times) => @ms += times * pause_ms
+  }
+
+  if @is_won() == some(true) {
+    (title, breath) = (copy @wager().title, @made.sum(model.notches))
+    @best[title] = min(breath, @best.get(title) else breath)
+  }
+}
+
+fn take_step(tab: BrowserTab, edit sitting: Sitting, step: Step) {
+  match step {
+    :stir(i) => tab.press(["g", "s", "w"][i])
+    :go_on => tab.press("n")
+    :step_back => tab.press("b")
+    :start_over => if sitting.phase != :at_home { tab.click("Start over") }
+    :switch(chapter) => tab.click(css("nav button:nth-child({chapter + 1})"))
+    :reload => tab.reload()
+    :pause(times) => wait(Duration.from_ms(times * pause_ms))
+  }
+
+  sitting.follow(step)
+  verdict: List<Text> = match sitting.is_won() {
+    some(true) => ["The wager is won"]
+    some(false) => ["The wager is lost"]
+    none => []
+  }
+
+  expect tab.texts(css(".verdict h2")) == verdict
+  expect saved_wins(tab) == sitting.best.map((title, breath) => (title, breath)).sorted()
+
+  // The breath counts whatever is in the sky, so it would show any weather in the last scene.
+  breath = sitting.made.sum(model.notches) + sitting.dials.sum()
+  expect tab.texts(css(".breath")) == ["Breath {breath}, par {sitting.wager().par}"]
+}
+
+// The next step of a player who is trying to win, and makes do if that's out of reach.
+fn sensible_step(sitting: Sitting) -> Step {
+  if sitting.is_in_calm() { return :pause(2) }
+  if sitting.phase == :leaving and sitting.ms < scene_ms { return :pause(4) }
+  if not sitting.has_dials() { return :go_on }
+
+  var known = Map<Walker, Int?>()
+  (wager, walker) = (sitting.wager(), model.walk(sitting.wager(), sitting.made))
+  best = model.all_weathers.min_by(weather => {
+    (walker.after(wager, weather).least_breath(wager, edit known) else 99) + model.notches(weather)
+  }) else panic("there's always some weather")
+
+  for i, strength in [best.gust, best.shade, best.warmth] {
+    if sitting.dials[i] != strength { return :stir(i) }
+  }
+
+  if sitting.ms < walk_ms { :pause(3) } else { :go_on }
+}
+
+fn reach_calm(tab: BrowserTab, edit sitting: Sitting) {
+  while not sitting.is_in_calm() { take_step(tab, edit sitting, sensible_step(sitting)) }
+}
+
+// The pauses end in the walk, the lull, the act, and 100 ms before the verdict.
+test "a calm scene that's left at any beat gives no verdict and no record" {
+  set_time_limit(120s)
+  tab = open_game()
+  var sitting = Sitting {}
+  for (times, exit) in [
+    (1, Step.step_back),
+    (3, :step_back),
+    (5, :step_back),
+    (8, :step_back),
+    (8, :start_over),
+    (8, :reload),
+    (8, :switch(1)),
+  ] {
+    reach_calm(tab, edit sitting)
+    for step in [Step.pause(times), :stir(0), :go_on, exit, :pause(9)] {
+      take_step(tab, edit sitting, step)
+    }
+  }
+
+  expect sitting.best.is_empty()
+  reach_calm(tab, edit sitting)
+  take_step(tab, edit sitting, :pause(9))
+  expect saved_wins(tab) == [("The Miser", 8)]
+}
+
+// Steps that throw the journey away are rare, or few journeys would reach a verdict.
+fn stray_step(edit rng: random.Rng) -> Step {
+  match rng.below(40) {
+    0..=14 => :stir(rng.below(3))
+    15..=27 => :go_on
+    28..=32 => :pause(1)
+    33..=36 => :step_back
+    37 => :start_over
+    38 => :switch(rng.below(5))
+    else => :reload
+  }
+}
+
+test "whatever is pressed, the verdict, the breath and the records are the model's" {
+  set_time_limit(4m)
+  tab = open_game()
+  var rng = random.new(1), sitting = Sitting {}, verdicts = List<Bool>()
+  for chapter in 0..wagers.size {
+    take_step(tab, edit sitting, :switch(chapter))
+    while sitting.is_won() is none {
+      step = if rng.chance(0.3) { stray_step(edit rng) } else { sensible_step(sitting) }
+      take_step(tab, edit sitting, step)
+    }
+
+    verdicts.push(sitting.is_won() == some(true))
+    for _ in 0..3 { take_step(tab, edit sitting, stray_step(edit rng)) }
+  }
+
+  expect verdicts.has(false) and sitting.best.size >= 2
+}
