@@ -1,4 +1,5 @@
-// A slow, plain version of README.md's rules. It reads the tales, but calls none of the game's rules.
+// A slow, plain version of README.md's rules. It reads the tales, but calls none of the game's
+// rules.
 import ./mind { Choice, Trait }
 import ./stop { Stop }
 import ./wager { Wager }
@@ -68,7 +69,10 @@ pub fn Walker.wins(self, wager: Wager) -> Bool { choice_at(wager.last_stop, self
 
 // Tries every weather at every stop that's left, and keeps each answer in `known`.
 pub fn Walker.least_breath(self, wager: Wager, edit known: Map<Walker, Int?>) -> Int? {
-  if @position == wager.road.size { return if @wins(wager) { 0 } else { none } }
+  if @position == wager.road.size {
+    return if @wins(wager) { 0 } else { none }
+  }
+
   if known.get(self) is some(answer) { return answer }
 
   var totals = List<Int>()
