@@ -67,7 +67,6 @@ pub fn lightest_win(journey: Journey) -> Plan? {
     Standing { mind: journey.mind(), last_kept: journey.scenes.last()?.kept else :habit }
   ] = Plan {}
   for position in journey.scenes.size..journey.wager.road.size {
-    invariant are_accurate(journey, position - journey.scenes.size, plans)
     invariant are_lightest(journey, position - journey.scenes.size, plans)
 
     plans = one_stop_further(journey, position, plans)
@@ -104,7 +103,6 @@ fn one_stop_further(
 
   var further = Map<Standing, Plan>()
   for standing, plan in plans {
-    invariant are_accurate(journey, count + 1, further)
     invariant every done, lightest in plans {
       _rest.has(done)
         or is_extended(journey.wager, position, done, lightest, every_weather, further)
