@@ -51,13 +51,23 @@ pub fn Play.new(chapter: Size) -> Play {
 
 // The position on the road of the stop that's shown.
 pub fn Play.position(self) -> Size {
-  claim result <= @trip.wager.road.size
+  claim result == match @now {
+    :prologue => 0
+    :walking | :choosing => @trip.scenes.size
+    :acting | :explaining | :settled => @trip.scenes.size - 1
+    :lull | :judged => @trip.wager.road.size
+  }
+
+  // At the last stop the sky is calm, and the player can't change it.
   claim if result == @trip.wager.road.size { @sky.is_calm() and not @can_set_weather() }
 
   @trip.scenes.size - (if @now.follows_act() { 1 } else { 0 })
 }
 
 pub fn Play.can_set_weather(self) -> Bool {
+  claim if @now == :choosing { result }
+  claim if result { @now is :walking | :choosing }
+
   @now is :walking | :choosing and @trip.scenes.size < @trip.wager.road.size
 }
 
