@@ -43,7 +43,7 @@ pub view Guide(on.close) {
         </li>
         <li>
           <b>"Cover, "</b>
-          "such as the breeze on a bridge, makes one element seem a notch weaker. Gentle weather under cover isn’t noticed at all."
+          "such as the breeze on a bridge, makes one element seem a notch weaker. Gentle weather under cover isn’t noticed at all, unless it’s being watched for."
         </li>
         <li>
           <b>"Weather that’s been noticed "</b>

@@ -45,3 +45,8 @@ test "a rival takes the credit unless it's hidden or outshone" {
 test "of two elements that are equally plain, only the first is blamed" {
   expect explain(grove(), walker(), Weather { shade: 3, warmth: 2 }, :change) == :weather(:shade)
 }
+
+test "gentle weather under cover is noticed after all if it's watched for" {
+  wary = Mind { ..walker(), watching: [:shade] }
+  expect plainness(grove(), wary, Weather { shade: 1 }, :weather(:shade)) == 2
+}
