@@ -23,9 +23,11 @@ at par earns a feather. The browser keeps your best wins, but not a journey that
 
 - Each notch of weather and each step of belief pushes a choice by one. A tie goes to the old habit.
 - The traveler credits the plainest cause that they noticed, of those that pushed the way they went.
-  Their own character has a plainness of 3, an onlooker 5, and weather 2 for each notch.
+  Their own character has a plainness of 3, an onlooker 5, and weather 2 for each notch. Of two
+  elements that are equally plain, a gust is blamed before shade, and shade before warmth.
+- Any notch of the right element gets an onlooker out of sight.
 - Cover makes an element seem a notch weaker, and having been noticed at the last stop makes it seem
-  a notch stronger. The skeptic remembers it all day.
+  a notch stronger. The skeptic remembers it all day. Weather that isn't there is never noticed.
 - An act that's credited to character stands, and moves one belief a step, up to three either way.
   That goes for bad acts too.
 - Any other act gives way to what the traveler would have done in calm weather. Going back on an act
@@ -39,22 +41,46 @@ These hold for any road, traveler and weather.
   fits the act was plainer, and nobody blames weather that wasn't there or an onlooker who had left.
 - **Only acts that travelers credit to themselves change their beliefs.** Such an act moves just the
   belief that's at stake, in the act's direction, and nothing changes a mind between scenes. An act
-  that's credited to anything else gives way to the calm choice.
+  that's credited to anything else gives way to the calm choice, and a fork follows what was kept.
 - **A wager is judged only after its whole road and then a scene of calm weather.** It's won just when
   the traveler makes the change in that scene, by their beliefs and with no weather.
+- Choices, plainness and ties go by the numbers in the rules above. The claims spell those numbers
+  out, and don't take them from the code.
+- After a scene, a traveler watches for just the weather that they noticed in it. One with a long
+  memory keeps that memory, and all that they were watching for.
 - Gentle weather that isn't being watched for is never blamed, and a fierce push toward a change
-  never strengthens the belief in it.
-- Adding a win to the records never loses one or makes one worse.
+  never strengthens the belief in it. More belief, or more weather that points toward the change,
+  never turns a choice back to the habit.
+- From any point on the way, the planner's plan wins and no win takes less breath. It finds no plan
+  only if there's no way left to win.
+- A win makes its wager's record the lesser of its breath and the old record, and touches no other.
+
+These hold for the five wagers, whatever is pressed, stepped back or switched.
+
+- The sky is calm and can't be changed, from the walk to the last stop until the verdict.
+- There's a verdict to show, and a win to record, only once each beat of the calm scene has ended in
+  turn. The player can leave that scene, but no control can end a beat, write to storage, or add a
+  record by another way.
+- Stepping back takes away just the last weather that was made and what followed it, and leaves that
+  weather on the dials. No hint outlasts its stop.
+- The skeptic alone has a long memory, nobody sets out watching for anything, and no two wagers share
+  a record.
+
+The proofs stop at the values that the page draws from, and say nothing of a call that panics.
+Indexes and sums that aren't proved safe are checked at run time.
 
 ## What's only tested
 
-- The sums themselves: which way a choice goes, how plain each cause is, which causes fit an act,
-  what's watched for, and which way a fork leads.
-- That each wager can be won at its par and no lower, and that the hints lead to a win. The planner
-  behind both is compared with trying everything, on short roads.
-- All that the page shows and does, including that the verdict waits for the calm scene to play out.
-  The tests read back the words and meters, and a few pixels of the canvas: the sky, the coat, the
-  river and the ring of blame. The rest of the drawing has only been looked at.
+- That each beat lasts as long as it should, that the page draws the verdict when there's one to
+  show, and that a recorded win reaches the browser's storage. The page is played at random beside a
+  plain model, and the calm scene is left at each of its beats. Two tabs win at once, though in a
+  real browser one of two saves within a few milliseconds can be lost.
+- That each wager's par is its lightest win, and that a hint's words give the plan's first weather.
+  The rules and the planner are also compared with a plain model, from every state that the five
+  wagers can reach.
+- All else that the page shows and does. The tests read back the words and meters, and a few pixels
+  of the canvas: the sky, the coat, the river and the ring of blame. The rest of the drawing has only
+  been looked at.
 
 ## The code
 
@@ -63,8 +89,9 @@ It's all in site/src.
 | Part | Files |
 |-|-|
 | The rules | weather, mind, stop, reasons, scene, wager, journey, planner, records |
+| The planner's lemmas | proofs/ |
 | The five stories | tales/, and cast |
-| The state of play | game, beat, commands |
+| The state of play | play and beat have its rules, game keeps it, and commands has the keys |
 | The words and controls | app and the views that it imports, and wording |
 | The canvas | stage, staging, and picture/ |
 
