@@ -1,5 +1,6 @@
 import ../journey { Journey, Verdict }
 import ../planner
+import ../reasons { Cause }
 import ../weather { Element, Weather }
 
 fn walk(wager: Wager, weathers: [Weather]) -> Journey {
@@ -89,6 +90,18 @@ test "at the forge, the skeptic is still watching for the warmth that she notice
   between = [Weather { shade: 1 }, Weather { gust: 1, shade: 1 }, Weather { warmth: 2 }]
   expect walk(skeptic.tale, [Weather { gust: 1 }] + between).scenes[3].reason == :character
   expect walk(skeptic.tale, [Weather { warmth: 1 }] + between).scenes[3].reason == :weather(:warmth)
+}
+
+test "the skeptic goes back on a change that she blames, even one that she was ready to make" {
+  to_bridge = lightest_wins[4][..4]
+  for (weather, blamed) in [
+    (Weather { gust: 3, shade: 1 }, Cause.weather(:gust)),
+    (Weather {}, Cause.rival),
+  ] {
+    scene = walk(skeptic.tale, to_bridge + [weather]).scenes[4]
+    expect scene.choice == :change and scene.reason == blamed
+    expect scene.kept == :habit
+  }
 }
 
 test "the titles are those that players' records are already saved under" {
