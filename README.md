@@ -30,8 +30,9 @@ at par earns a feather. The browser keeps your best wins, but not a journey that
   a notch stronger. The skeptic remembers it all day. Weather that isn't there is never noticed.
 - An act that's credited to character stands, and moves one belief a step, up to three either way.
   That goes for bad acts too.
-- Any other act gives way to what the traveler would have done in calm weather. Going back on an act
-  isn't a new act, so it gets no explanation and moves no belief.
+- A change that's credited to anything else is undone, even if the traveler was ready to make it. A
+  habit that's credited to anything else gives way to what they would have done in calm weather.
+  Going back on an act isn't a new act, so it gets no explanation and moves no belief.
 
 ## What's proved
 
@@ -40,8 +41,9 @@ These hold for any road, traveler and weather.
 - **Each act gets exactly one explanation, from the causes that the traveler noticed.** No cause that
   fits the act was plainer, and nobody blames weather that wasn't there or an onlooker who had left.
 - **Only acts that travelers credit to themselves change their beliefs.** Such an act moves just the
-  belief that's at stake, in the act's direction, and nothing changes a mind between scenes. An act
-  that's credited to anything else gives way to the calm choice, and a fork follows what was kept.
+  belief that's at stake, in the act's direction, and nothing changes a mind between scenes.
+- **A traveler who chooses the change keeps it just when they take the credit.** A habit that they
+  blame on something else gives way to the calm choice, and a fork follows what was kept.
 - **A wager is judged only after its whole road and then a scene of calm weather.** It's won just when
   the traveler makes the change in that scene, by their beliefs and with no weather.
 - Choices, plainness and ties go by the numbers in the rules above. The claims spell those numbers

@@ -46,8 +46,8 @@ pub fn Scene.new(stop: Stop, mind: Mind, weather: Weather) -> Scene {
       })
   }
 
-  // Any other act gives way to what they'd have done if the player had left them alone.
-  claim if result.reason != :character {
+  // A habit that they blame on something else gives way to what they'd have done if left alone.
+  claim if result.reason != :character and result.choice == :habit {
     result.kept == reasons.choose(stop, mind.beliefs, Weather {})
   }
 
@@ -75,7 +75,12 @@ pub fn Scene.new(stop: Stop, mind: Mind, weather: Weather) -> Scene {
   noticed = reasons.causes.filter(cause => reasons.plainness(stop, mind, weather, cause) > 0)
   reason = reasons.explain(stop, mind, weather, choice)
   is_owned = reason == :character
-  kept = if is_owned { choice } else { reasons.choose(stop, mind.beliefs, Weather {}) }
+  kept = match choice {
+    _ if is_owned => choice
+    :change => :habit
+    :habit => reasons.choose(stop, mind.beliefs, Weather {})
+  }
+
   after = Mind {
     beliefs: if is_owned { mind.beliefs.after_owning(stop.about, choice) } else { mind.beliefs },
     memory: mind.memory,

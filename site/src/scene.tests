@@ -23,6 +23,12 @@ test "a habit hardens if it's owned, but not if there's weather to blame" {
   expect excused.after.beliefs.in_trait(:ease) == 0 and not excused.is_undone()
 }
 
+test "a habit that was forced on someone who was ready to change is undone" {
+  scene = Scene(grove(), walker(ease: 1), Weather { gust: 2 })
+  expect scene.choice == :habit and scene.kept == :change
+  expect scene.after.beliefs.in_trait(:ease) == 1
+}
+
 test "a belief stops growing at its firmest" {
   expect Scene(grove(), walker(ease: 3), Weather {}).after.beliefs.in_trait(:ease) == 3
   expect Scene(grove(), walker(ease: -3), Weather {}).after.beliefs.in_trait(:ease) == -3
