@@ -1,5 +1,6 @@
 import ./tales/coat
 import ./tales/miser
+import ./tales/runaway
 
 test "a coat that's opened by choice stays open down the road" {
   var trip = Journey(coat.tale)
@@ -30,4 +31,14 @@ test "the boy is pleased with an apple until it's taken back" {
   trip.play(Weather { gust: 3 })
   expect sites(trip, 0, :explaining, Weather {})[1].is_company_pleased
   expect not sites(trip, 0, :settled, Weather {})[1].is_company_pleased
+}
+
+test "the picture keeps a fork's secret until the scene before it is over" {
+  var trip = Journey(runaway.tale)
+  trip.play(Weather { gust: 3 })
+  for now in [Beat.acting, :explaining] {
+    expect not sites(trip, 0, now, Weather { gust: 3 }).any(site => site.place == :wood)
+  }
+
+  expect sites(trip, 0, :settled, Weather {}).any(site => site.place == :wood)
 }
