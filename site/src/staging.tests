@@ -1,3 +1,5 @@
+import ./model
+import ./tales/all { wagers }
 import ./tales/coat
 import ./tales/miser
 import ./tales/runaway
@@ -41,4 +43,32 @@ test "the picture keeps a fork's secret until the scene before it is over" {
   }
 
   expect sites(trip, 0, :settled, Weather {}).any(site => site.place == :wood)
+}
+
+// What the picture shows of a scene, apart from its weather and the credit.
+fn staged(trip: Journey, position: Size, now: Beat) -> (Pose, List<Site>) {
+  shown = sites(trip, position, now, Weather {}).map(site => Site { ..site, rival_gone: 0 })
+  (traveler_pose(trip, position, now), shown)
+}
+
+test "until a scene is over, an act looks the same whatever will come of it" (
+  earlier: [Weather; 5],
+) {
+  for wager in wagers {
+    var trip = Journey(wager)
+    for position in 0..wager.road.size {
+      var looks = Map<(Choice, Beat), (Pose, List<Site>)>()
+      for weather in model.all_weathers {
+        trip.play(weather)
+        for now in [Beat.acting, :explaining] {
+          look = staged(trip, position, now)
+          expect looks.get_or_insert((trip.scenes[position].choice, now), look) == look
+        }
+
+        trip.rewind(position)
+      }
+
+      trip.play(earlier[position])
+    }
+  }
 }
