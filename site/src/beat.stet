@@ -28,3 +28,8 @@ pub fn Beat.follows_act(self) -> Bool { self is :acting | :explaining | :settled
 pub fn Beat.shows_reason(self) -> Bool { self is :explaining | :settled | :judged }
 
 pub fn Beat.shows_outcome(self) -> Bool { self is :settled | :judged }
+
+// How many scenes the player has seen to their end, at this beat of a stop.
+pub fn Beat.scenes_seen(self, position: Size) -> Size {
+  position + (if @shows_outcome() { 1 } else { 0 })
+}

@@ -40,10 +40,13 @@ pub fn Journey.stop_at(self, position: Size) -> read Stop {
   @wager.stop_at(position, if position == 0 { :habit } else { @scenes[position - 1].kept })
 }
 
-// Every stop from the first to the last, with none for one that's past a fork that's still to come.
-pub fn Journey.itinerary(self) -> List<Stop?> {
+// Every stop from the first to the last, for a player who has seen so many scenes to their end. It
+// has none for a fork that depends on any later scene.
+pub fn Journey.itinerary(self, seen: Size) -> List<Stop?> {
+  require seen <= @scenes.size
+
   List.filled_by(@wager.road.size + 1, position => {
-    if position <= @scenes.size { return some(@stop_at(position)) }
+    if position <= seen { return some(@stop_at(position)) }
     if @wager.forks_at(position) { none } else { some(@wager.stop_at(position, :habit)) }
   })
 }

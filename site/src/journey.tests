@@ -25,9 +25,10 @@ test "force at every stop loses, even if it's kept up to the end" {
 
 test "a fork follows the choice that was kept, and not one that was undone" {
   var journey = forked_road()
-  expect journey.itinerary().map(stop => stop is none) == [false, true, false]
+  expect journey.itinerary(0).map(stop => stop is none) == [false, true, false]
   journey.play(Weather { warmth: 3 })
-  expect journey.itinerary()[1]?.name == "Low road"
+  expect journey.itinerary(0)[1] is none
+  expect journey.itinerary(1)[1]?.name == "Low road"
   expect journey.stop_at(1).name == "Low road"
   journey.rewind(0)
   journey.play(Weather { warmth: 1 })

@@ -27,15 +27,15 @@ pub fn traveler_pose(trip: Journey, position: Size, now: Beat) -> Pose {
 // The places along the road, leaving out any that's past a fork that hasn't been taken.
 pub fn sites(trip: Journey, position: Size, now: Beat, sky: Weather) -> List<Site> {
   var found: List<Site> = [Site { position: -1, place: :milestone }]
-  for i, known in trip.itinerary() {
+  seen = now.scenes_seen(position)
+  for i, known in trip.itinerary(seen) {
     stop = known else continue
     weather = trip.scenes.get(i)?.weather else (if i == position { sky } else { Weather {} })
     found.push(Site {
       position: i,
       place: stop.place,
       company: stop.company,
-      is_company_pleased: shown_choice(trip, i, i < position or now.shows_outcome())
-        == some(:change),
+      is_company_pleased: shown_choice(trip, i, i < seen) == some(:change),
       rival: stop.rival?.person,
       rival_gone: if reasons.is_rival_in_sight(stop, weather) { 0 } else { 1 },
     })

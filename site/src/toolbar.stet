@@ -49,17 +49,16 @@ view Tool(label: Str, icon: icons.Drawing, is_off: Bool, on.use) {
 
 view Route() {
   <ol class="route" aria-label="The road">
-    for i, stop in game.trip.itinerary() key i {
-      is_done = i < game.position or (i == game.position and game.now.shows_outcome())
-      is_known = i <= game.position or game.now.shows_outcome() or not game.trip.wager.forks_at(i)
+    seen = game.now.scenes_seen(game.position)
+    for i, stop in game.trip.itinerary(seen) key i {
       <li
-        class={if is_done { wording.mark(game.trip.scenes[i]) } else { "ahead" }}
+        class={if i < seen { wording.mark(game.trip.scenes[i]) } else { "ahead" }}
         aria-current={
           if i == game.position and game.now != :prologue { some("step") } else { none }
         }
       >
         <span>
-          if is_known and stop is some(known) { {known.place.name} } else { "fork" }
+          if stop is some(known) { {known.place.name} } else { "fork" }
         </span>
       </li>
     }
