@@ -59,6 +59,18 @@ test "wins in two tabs at once are each saved under their own wager, beside the 
   expect first.count(css("nav svg")) == 3 and second.count(css("nav svg")) == 3
 }
 
+// Local storage has no lock and is written to disk late, so either can undo a save that's in it.
+test "a win isn't lost to another tab's save of the same moment, or to a killed browser" {
+  set_time_limit(120s)
+  tab = open_game()
+  play_wager(tab, light_coat)
+  for left_behind in [some(`{"least_breath":{"The Miser":11}}`), none] {
+    tab.store(:local, "records", left_behind)
+    tab.reload()
+    expect coat_badge(tab) == some("won with the lightest touch")
+  }
+}
+
 test "a loss leaves no record, and the traveler's account has one reason for each act" {
   tab = open_game()
   play_wager(tab, [["Gentle warmth"], ["Fierce gust"], []])
