@@ -55,14 +55,14 @@ These hold for any road, traveler and weather.
   never turns a choice back to the habit.
 - From any point on the way, the planner's plan wins and no win takes less breath. It finds no plan
   only if there's no way left to win.
-- A win makes its wager's record the lesser of its breath and the old record, and touches no other.
+- A wager's record is the least breath of its own wins and of any record from an earlier release.
 
 These hold for the five wagers, whatever is pressed, stepped back or switched.
 
 - The sky is calm and can't be changed, from the walk to the last stop until the verdict.
 - There's a verdict to show, and a win to record, only once each beat of the calm scene has ended in
-  turn. The player can leave that scene, but no control can end a beat, write to storage, or add a
-  record by another way.
+  turn. The player can leave that scene, but no control can end a beat, write to storage, or make
+  up a win.
 - Stepping back takes away just the last weather that was made and what followed it, and leaves that
   weather on the dials. No hint outlasts its stop.
 - The skeptic alone has a long memory, nobody sets out watching for anything, and no two wagers share
@@ -75,8 +75,9 @@ Indexes and sums that aren't proved safe are checked at run time.
 
 - That each beat lasts as long as it should, that the page draws the verdict when there's one to
   show, and that a recorded win reaches the browser's storage. The page is played at random beside a
-  plain model, and the calm scene is left at each of its beats. Two tabs win at once, though in a
-  real browser one of two saves within a few milliseconds can be lost.
+  plain model, and the calm scene is left at each of its beats. Two tabs win at once, and a win is
+  made while storage is full. Each win is saved under a key of its own, so that tabs can't overwrite
+  each other's. A real race and a killed browser have only been tried by hand.
 - That each wager's par is its lightest win, and that a hint's words give the plan's first weather.
   The rules and the planner are also compared with a plain model, from every state that the five
   wagers can reach.

@@ -10,7 +10,7 @@ import ./game
 import ./guide { Guide, HandsOff, Primer }
 import ./ledger { Ledger }
 import ./play { Play }
-import ./records { Records }
+import ./records { Win }
 import ./stage { Stage }
 import ./story { Story }
 import ./toolbar { Toolbar }
@@ -19,11 +19,16 @@ import ./verdict { Verdict }
 // No control can hurry a beat, which only the task that keeps time may end.
 claim never uses Play.end_beat except [game.keep_time]
 
-// No control can go around Play.record_win, which decides whether there's a win to save.
-claim never uses Storage.set except [game.save_win]
-claim never uses Records.add_win except [Play.record_win]
+// No control can go around Play.win, which decides whether there's a win to save.
+claim never uses Win.new except [Play.win]
+
+// Nothing is saved in local storage, where another tab or a killed browser could undo it.
+claim never uses Storage.set except [Storage.set_file]
 
 view Page() {
+  // No control can write to storage.
+  claim never uses Storage.set
+
   var shows_guide = false
 
   <main on.keydown={commands.hear(event)}>

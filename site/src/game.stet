@@ -2,14 +2,17 @@
 import storage
 import ./beat
 import ./play { Play }
-import ./records { Records }
+import ./records { Records, Win }
 import ./scene { Scene }
 import ./weather { Element, Strength, fiercest }
 
 var state = Play(0)
 
-live saved = storage.slot("records", Records())
-pub live best_wins = @saved.value
+live wins = storage.records<Win>("wins")
+
+// Earlier releases saved their records here. They still count, but nothing is added to them.
+live earlier = storage.slot("records", Records())
+pub live best_wins = @earlier.value.with_wins(@wins.all.values())
 
 pub live chapter = @state.chapter
 pub live trip = @state.trip
@@ -37,10 +40,13 @@ task keep_time {
 
   await sleep(beat.length(@now) else return)
   @state.end_beat()
-  if @verdict == some(:won) { save_win(@state) }
+  save_any_win()
 }
 
-fn save_win(take won: Play) { @saved.change(it => won.record_win(edit it)) }
+fn save_any_win() {
+  win = @state.win() else return
+  @wins.set(win.key(), win)
+}
 
 pub fn set_weather(element: Element, strength: Strength) { @state.set_weather(element, strength) }
 

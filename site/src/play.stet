@@ -2,7 +2,7 @@
 import ./beat { Beat }
 import ./journey { Journey, Verdict }
 import ./planner
-import ./records { Records }
+import ./records { Win }
 import ./tales/all { wagers }
 import ./weather { Element, Strength, Weather }
 import ./wording
@@ -83,18 +83,14 @@ pub fn Play.has_earned_next(self) -> Bool {
   @verdict() == some(:won) and @chapter + 1 < wagers.size
 }
 
-pub fn Play.record_win(self, edit records: Records) {
-  spec title = wagers[@chapter].title
-  spec is_won = @now == :judged and @trip.verdict() == some(:won)
-  claim if is_won {
-    records.best(title) == some(min(@trip.breath(), (old records).best(title) else @trip.breath()))
+// The win that's there to be saved.
+pub fn Play.win(self) -> Win? {
+  claim (result is not none) == (@now == :judged and @trip.verdict() == some(:won))
+  claim if result is some(win) {
+    win.title == wagers[@chapter].title and win.breath == @trip.breath()
   }
 
-  claim every other: Text {
-    (is_won and other == title) or records.best(other) == (old records).best(other)
-  }
-
-  if @verdict() == some(:won) { records.add_win(@trip.wager.title, @trip.breath()) }
+  if @verdict() == some(:won) { Win(@trip.wager.title, @trip.breath()) } else { none }
 }
 
 // Moves on from a beat whose time is up.

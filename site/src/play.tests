@@ -26,18 +26,16 @@ const light_touch: List<Weather> = [
 ]
 
 test "a win is neither shown nor saved until each beat of the calm scene has ended" {
-  var play = walked(0, light_touch), records = Records()
+  var play = walked(0, light_touch)
   for expected in [Beat.walking, :lull, :acting, :explaining] {
     play.set_weather(:gust, 3)
     play.go_on()
-    play.record_win(edit records)
     expect play.now == expected and play.sky.is_calm()
-    expect play.verdict() is none and records == Records()
+    expect play.verdict() is none and play.win() is none
     play.end_beat()
   }
 
-  play.record_win(edit records)
-  expect play.verdict() == some(:won) and records.best("The Coat") == some(4)
+  expect play.verdict() == some(:won) and play.win() == some(Win("The Coat", 4))
 }
 
 test "a calm scene that's stepped out of has to be played again from its start" {

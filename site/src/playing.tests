@@ -1,6 +1,7 @@
 // Steps that the page's tests share.
 import json { Json }
 import test_tabs { BrowserTab, css, open_tab, wait }
+import ./tales/all { wagers }
 
 // Every frame has to be run, so the tests get by on few.
 pub fn open_game() -> BrowserTab {
@@ -34,12 +35,24 @@ pub fn play_wager(tab: BrowserTab, stops: [List<Text>]) {
 
 pub const light_coat: List<List<Text>> = [["Gentle warmth"], ["Gentle gust"], ["Firm shade"]]
 
-data Saved { least_breath: Map<Text, Int> }
+data Saved { title: Text, breath: Int }
 Saved is Json
 
-// The records in the browser's storage, in the order of their titles.
+pub fn is_saved(tab: BrowserTab, title: Str, breath: Int) -> Bool {
+  file = tab.stored_file("wins/{title}/{breath}") else return false
+  expect json.try_decode<Saved>(file.text()) == some(Saved { title, breath })
+  true
+}
+
+// Every win in the browser's storage, in order. A test can't list files, so this tries each key
+// that a journey could have, which takes over a second.
 pub fn saved_wins(tab: BrowserTab) -> List<(Text, Int)> {
-  text = tab.stored(:local, "records") else return []
-  saved = json.try_decode<Saved>(text) else panic("the records can't be read")
-  saved.least_breath.map((title, breath) => (title, breath)).sorted()
+  var found = List<(Text, Int)>()
+  for wager in wagers {
+    for breath in 0..=9 * wager.road.size {
+      if is_saved(tab, wager.title, breath) { found.push((wager.title, breath)) }
+    }
+  }
+
+  found.sorted()
 }

@@ -2,7 +2,7 @@
 import random
 import test_tabs { BrowserTab, css, wait }
 import ./model { Walker }
-import ./playing { open_game, saved_wins }
+import ./playing { is_saved, open_game, saved_wins }
 import ./tales/all { wagers }
 import ./wager { Wager }
 import ./weather { Weather }
@@ -23,7 +23,7 @@ data Sitting {
   dials: [Int; 3] = [0; 3],
   phase: Phase = :at_home,
   ms: Int = 0,
-  best: Map<Text, Int> = Map(),
+  wins: List<(Text, Int)> = [],
 }
 
 fn Sitting.wager(self) -> read Wager { wagers[@chapter] }
@@ -39,7 +39,7 @@ fn Sitting.is_won(self) -> Bool? {
   model.walk(@wager(), @made).wins(@wager())
 }
 
-fn Sitting.open(edit self, chapter: Int) { self = Sitting { chapter, best: @best } }
+fn Sitting.open(edit self, chapter: Int) { self = Sitting { chapter, wins: @wins } }
 
 type Step = stir(Int) | go_on | step_back | start_over | switch(Int) | reload | pause(times: Int)
 
@@ -68,10 +68,8 @@ fn Sitting.follow(edit self, step: Step) {
     :pause(times) => @ms += times * pause_ms
   }
 
-  if @is_won() == some(true) {
-    (title, breath) = (copy @wager().title, @made.sum(model.notches))
-    @best[title] = min(breath, @best.get(title) else breath)
-  }
+  win = (copy @wager().title, @made.sum(model.notches))
+  if @is_won() == some(true) and not @wins.has(win) { @wins.push(win) }
 }
 
 fn take_step(tab: BrowserTab, edit sitting: Sitting, step: Step) {
@@ -93,10 +91,13 @@ fn take_step(tab: BrowserTab, edit sitting: Sitting, step: Step) {
   }
 
   expect tab.texts(css(".verdict h2")) == verdict
-  expect saved_wins(tab) == sitting.best.map((title, breath) => (title, breath)).sorted()
+  (title, spent) = (sitting.wager().title, sitting.made.sum(model.notches))
+  expect is_saved(tab, title, spent) == sitting.wins.has((title, spent))
+  expect tab.texts(css("nav button:has(svg)"))
+    == wagers.map(wager => wager.title).filter(won => sitting.wins.any(win => win.0 == won))
 
   // The breath counts whatever is in the sky, so it would show any weather in the last scene.
-  breath = sitting.made.sum(model.notches) + sitting.dials.sum()
+  breath = spent + sitting.dials.sum()
   expect tab.texts(css(".breath")) == ["Breath {breath}, par {sitting.wager().par}"]
 }
 
@@ -143,7 +144,7 @@ test "a calm scene that's left at any beat gives no verdict and no record" {
     }
   }
 
-  expect sitting.best.is_empty()
+  expect sitting.wins.is_empty() and saved_wins(tab).is_empty()
   reach_calm(tab, edit sitting)
   take_step(tab, edit sitting, :pause(9))
   expect saved_wins(tab) == [("The Miser", 8)]
@@ -175,7 +176,9 @@ test "whatever is pressed, the verdict, the breath and the records are the model
 
     verdicts.push(sitting.is_won() == some(true))
     for _ in 0..3 { take_step(tab, edit sitting, stray_step(edit rng)) }
+
+    expect saved_wins(tab) == sitting.wins.sorted()
   }
 
-  expect verdicts.has(false) and sitting.best.size >= 2
+  expect verdicts.has(false) and Set.of(sitting.wins.map(win => win.0)).size >= 2
 }

@@ -32,6 +32,7 @@ test "a lighter win replaces a record, and a heavier one doesn't" {
   tab.click("Start over")
   play_wager(tab, heavy_coat)
   expect coat_badge(tab) == some("won with the lightest touch")
+  expect saved_wins(tab) == [("The Coat", 4), ("The Coat", 6)]
 }
 
 test "wins in two tabs at once are each saved under their own wager, beside the older records" {
@@ -55,7 +56,8 @@ test "wins in two tabs at once are each saved under their own wager, beside the 
   first.click("Walk on")
   second.click("Walk on")
   wait(10s)
-  expect saved_wins(second) == [("The Coat", 4), ("The Miser", 11), ("The Runaway", 6)]
+  expect saved_wins(second) == [("The Coat", 4), ("The Runaway", 6)]
+  expect second.stored(:local, "records") == some(`{"least_breath":{"The Miser":11}}`)
   expect first.count(css("nav svg")) == 3 and second.count(css("nav svg")) == 3
 }
 
@@ -98,9 +100,24 @@ test "the breath that's shown counts the dials once, before and after they're us
   expect tab.texts(css(".breath")) == ["Breath 3, par 4"]
 }
 
+test "a win that there's no room for is reported, and is saved with the next" {
+  set_time_limit(120s)
+  tab = open_game()
+  tab.set_storage_full(true)
+  play_wager(tab, light_coat)
+  expect tab.screen().contains("couldn't be saved") and saved_wins(tab).is_empty()
+  expect coat_badge(tab) == some("won with the lightest touch")
+
+  tab.set_storage_full(false)
+  tab.click("Start over")
+  play_wager(tab, heavy_coat)
+  expect saved_wins(tab) == [("The Coat", 4), ("The Coat", 6)]
+}
+
 test "records that can't be read don't stop the game" {
   tab = open_game()
   tab.store(:local, "records", "not json")
+  tab.store_file("wins/The Coat/4", "not json".bytes)
   tab.reload()
   walk_on(tab)
   expect tab.is_visible("Let Barnaby choose")
