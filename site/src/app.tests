@@ -1,4 +1,4 @@
-import test_tabs { css, wait }
+import test_tabs { BrowserTab, css, wait }
 import ./playing { light_coat, open_game, play_stop, play_wager, walk_on }
 
 with test_tabs
@@ -108,4 +108,36 @@ test "on a phone, nothing runs off the side and the main button stays on the scr
 test "the page stands up to being pressed at random" {
   set_time_limit(120s)
   open_game().run_random_steps(80)
+}
+
+// Whether all of something is on the screen, between the picture and the toolbar.
+fn is_in_sight(tab: BrowserTab, target: Str, window_height: Int) -> Bool {
+  (box, stage) = (tab.bounding_box(target), tab.bounding_box(css(".stage")))
+  top = max(stage.y + stage.height, 0.0)
+  bottom = min(tab.bounding_box(css("footer")).y, F64(window_height))
+  top <= box.y + 1 and box.y + box.height - 1 <= bottom
+}
+
+fn reach_chapel(tab: BrowserTab) {
+  tab.click("The Miser")
+  walk_on(tab)
+  play_stop(tab, ["Gentle gust", "Gentle warmth"])
+  walk_on(tab)
+}
+
+test "on a phone, a hint isn't hidden behind the toolbar" {
+  tab = open_game()
+  reach_chapel(tab)
+  tab.resize(360, 640)
+  tab.click("Hint")
+  wait(1s)
+  expect is_in_sight(tab, css(".hint"), 640)
+}
+
+test "in a narrow window, the dial that Tab goes to isn't hidden behind the toolbar" {
+  tab = open_game()
+  tab.resize(800, 600)
+  walk_on(tab)
+  tab.press_in("How to play", "tab")
+  expect tab.is_focused("No gust") and is_in_sight(tab, "No gust", 600)
 }
