@@ -141,3 +141,27 @@ test "in a narrow window, the dial that Tab goes to isn't hidden behind the tool
   tab.press_in("How to play", "tab")
   expect tab.is_focused("No gust") and is_in_sight(tab, "No gust", 600)
 }
+
+test "in a window of any shape, what the player asks for comes into sight" {
+  set_time_limit(120s)
+  tab = open_game()
+  reach_chapel(tab)
+  for (width, height) in [(320, 580), (360, 640), (740, 340), (800, 600), (1000, 420)] {
+    tab.resize(width, height)
+    for (end, key) in [("No gust", "tab"), ("Fierce warmth", "shift+tab")] {
+      tab.focus(end)
+      for _ in 0..11 {
+        tab.press(key)
+        expect is_in_sight(tab, css(".dial :focus"), height)
+      }
+    }
+
+    for edge in ["How to play", "Fierce warmth"] {
+      tab.press_in(edge, "h")
+      expect is_in_sight(tab, css(".hint"), height)
+      tab.focus(edge)
+      tab.click("Hint")
+      expect is_in_sight(tab, css(".hint"), height)
+    }
+  }
+}
