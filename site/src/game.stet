@@ -63,4 +63,7 @@ pub fn open_chapter(index: Size) { @state = Play(index) }
 
 pub fn step_back() { @state.step_back() }
 
-pub fn ask_for_hint() { @state.ask_for_hint() }
+pub fn ask_for_hint() {
+  @state.ask_for_hint()
+  if @hint is not none { Window.scroll_into_view("hint") }
+}

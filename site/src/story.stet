@@ -41,7 +41,7 @@ pub view Story() {
             }
           </p>
         }
-        if game.hint is some(hint) { <p class="hint">{hint}</p> }
+        if game.hint is some(hint) { <p id="hint" class="hint">{hint}</p> }
       }
     }
   </section>
