@@ -65,6 +65,7 @@ These hold for the five wagers, whatever is pressed, stepped back or switched.
   up a win.
 - Stepping back takes away just the last weather that was made and what followed it, and leaves that
   weather on the dials. No hint outlasts its stop.
+- No onlooker waits at a last stop, so a winning change is always kept as the traveler's own idea.
 - The skeptic alone has a long memory, nobody sets out watching for anything, and no two wagers share
   a record.
 

@@ -104,6 +104,12 @@ pub fn Journey.verdict(self) -> Verdict? {
     (verdict == :won) == (reasons.choose(@wager.last_stop, arrived, Weather {}) == :change)
   }
 
+  // With no onlooker at the last stop, a win is a change that they keep as their own idea.
+  claim if result == some(:won) and @wager.last_stop.rival is none {
+    last = @scenes[@wager.road.size]
+    last.reason == :character and last.kept == :change
+  }
+
   calm_scene = try @scenes.get(@wager.road.size)
   if calm_scene.choice == :change { :won } else { :lost }
 }
