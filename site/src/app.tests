@@ -13,6 +13,16 @@ test "a gentle sun lets Barnaby take the credit" {
     == ["Barnaby takes the credit, and moves a step toward “Easygoing.”"]
 }
 
+test "the traveler acts first, and finds a reason afterward" {
+  tab = open_game()
+  walk_on(tab)
+  tab.click("Let Barnaby choose")
+  wait(1s)
+  expect tab.count(css(".deed")) == 1 and tab.count(css(".thought, .ledger")) == 0
+  wait(1s)
+  expect tab.count(css(".thought, .ledger")) == 2 and tab.count(css(".outcome")) == 0
+}
+
 test "a fierce sun gets the blame, and he buttons up again" {
   tab = open_game()
   walk_on(tab)

@@ -25,6 +25,7 @@ test "a lighter win replaces a record, and a heavier one doesn't" {
   set_time_limit(120s)
   tab = open_game()
   tab.store(:local, "records", `{"least_breath":{"The Coat":5}}`)
+  expect coat_badge(tab) == some("won")
   play_wager(tab, light_coat)
   expect tab.texts(css(".score")) == ["4 breaths: the lightest touch there is."]
   expect coat_badge(tab) == some("won with the lightest touch")
@@ -84,6 +85,14 @@ test "a loss leaves no record, and the traveler's account has one reason for eac
     "I’m not the sort to loll about in shirtsleeves.",
     "This coat and I will never be parted.",
   ]
+}
+
+test "the traveler's account follows the fork that was taken" {
+  set_time_limit(120s)
+  tab = open_game()
+  tab.click("The Runaway")
+  play_wager(tab, [["Gentle gust"], [], [], []])
+  expect tab.texts(css(".memoir li"))[1] == "I can look after myself."
 }
 
 test "the breath that's shown counts the dials once, before and after they're used" {
