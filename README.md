@@ -10,6 +10,17 @@ It's written in Stet, whose pages are experimental, and it has only been tried i
     stet test           # most of the page's tests need Chromium
     stet prove
 
+## Open questions
+
+- **Should a journey that's under way be kept?** A reload, Start over or a press on another wager
+  throws it away without asking. It could be saved, or the page could ask first.
+- **May going back on a forced habit count as a change?** If firm shade stops Dr. Quill from racing a
+  stick that she was ready to race, she blames the cloud and then races it after all. That follows
+  "they soon revert", but it's a change that she never explains. It moves no belief. She could keep
+  to the habit instead.
+- **Should the calm scene wait for the player?** It plays on behind the guide and in a hidden tab, so
+  the verdict can come unseen. It could pause there.
+
 ## How to play
 
 At each stop, mix gusts, shade and warmth, with the dials, the keys G, S and W, or the faces in the
@@ -82,6 +93,8 @@ Indexes and sums that aren't proved safe are checked at run time.
 - That each wager's par is its lightest win, and that a hint's words give the plan's first weather.
   The rules and the planner are also compared with a plain model, from every state that the five
   wagers can reach.
+- That neither the map nor the picture gives away whether an act will last, and that hints and
+  focused dials come into sight in a small window.
 - All else that the page shows and does. The tests read back the words and meters, and a few pixels
   of the canvas: the sky, the coat, the river and the ring of blame. The rest of the drawing has only
   been looked at.
