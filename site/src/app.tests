@@ -102,6 +102,54 @@ test "the parson gets the credit for Crake's penny, unless a gust sends him away
   expect tab.texts(css(".rival .finding")) == ["Went unnoticed"]
 }
 
+fn reach_skeptics_bridge(tab: BrowserTab) {
+  stops: List<List<Text>> = [
+    ["Gentle gust"],
+    ["Gentle warmth"],
+    ["Gentle gust", "Gentle shade"],
+    ["Gentle shade", "Gentle warmth"],
+  ]
+  tab.click("The Skeptic")
+  for buttons in stops {
+    walk_on(tab)
+    play_stop(tab, buttons)
+  }
+
+  walk_on(tab)
+}
+
+test "Dr. Quill keeps a habit that she blames on the shade, though she was ready to change" {
+  set_time_limit(120s)
+  tab = open_game()
+  reach_skeptics_bridge(tab)
+  play_stop(tab, ["Gentle shade"])
+  expect tab.texts(css(".deed")) == ["She uses his stick to gauge the current."]
+  expect tab.texts(css(".outcome"))
+    == ["Dr. Quill puts it down to the shade, and thinks no more about it."]
+  expect tab.attribute(css(".belief"), "aria-label") == some("Follows a fancy, 2 of 3")
+
+  play_wager(tab, [])
+  expect tab.is_visible("The wager is lost")
+  expect tab.texts(css(".score")) == ["Dr. Quill reached the calm 1 step of belief short."]
+}
+
+test "Dr. Quill undoes a change that she blames on her publisher, and keeps one that's her own" {
+  set_time_limit(120s)
+  tab = open_game()
+  reach_skeptics_bridge(tab)
+  play_stop(tab, [])
+  expect tab.texts(css(".outcome")) == [
+    "Dr. Quill puts it down to her publisher, so it doesn’t last. She records it as an experiment.",
+  ]
+
+  tab.click("Step back")
+  play_stop(tab, ["Gentle gust", "Gentle shade"])
+  expect tab.texts(css(".outcome"))
+    == ["Dr. Quill takes the credit, and moves a step toward “Follows a fancy.”"]
+  play_wager(tab, [])
+  expect tab.texts(css(".score")) == ["8 breaths: the lightest touch there is."]
+}
+
 test "on a phone, nothing runs off the side and the main button stays on the screen" {
   tab = open_game()
   tab.resize(360, 700)
