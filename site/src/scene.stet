@@ -18,8 +18,8 @@ pub type Scene {
   claim @noticed.has(@reason)
   // Only an act that the traveler takes the credit for changes what they believe.
   claim @reason == :character or @after.beliefs == @before.beliefs
-  // A change is kept just when the traveler believes that it was their own idea.
-  claim if @choice == :change { (@kept == :change) == (@reason == :character) }
+  // A traveler ends a stop with the change just when they chose it and took the credit.
+  claim (@kept == :change) == (@choice == :change and @reason == :character)
   // They go on to watch for the weather that they noticed, and a long memory adds all that it had.
   claim @after.memory == @before.memory
   claim every element: Element {
