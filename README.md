@@ -14,10 +14,6 @@ It's written in Stet, whose pages are experimental, and it has only been tried i
 
 - **Should a journey that's under way be kept?** A reload, Start over or a press on another wager
   throws it away without asking. It could be saved, or the page could ask first.
-- **May going back on a forced habit count as a change?** If firm shade stops Dr. Quill from racing a
-  stick that she was ready to race, she blames the cloud and then races it after all. That follows
-  "they soon revert", but it's a change that she never explains. It moves no belief. She could keep
-  to the habit instead.
 - **Should the calm scene wait for the player?** It plays on behind the guide and in a hidden tab, so
   the verdict can come unseen. It could pause there.
 
@@ -41,9 +37,10 @@ at par earns a feather. The browser keeps your best wins, but not a journey that
   a notch stronger. The skeptic remembers it all day. Weather that isn't there is never noticed.
 - An act that's credited to character stands, and moves one belief a step, up to three either way.
   That goes for bad acts too.
-- A change that's credited to anything else is undone, even if the traveler was ready to make it. A
-  habit that's credited to anything else gives way to what they would have done in calm weather.
-  Going back on an act isn't a new act, so it gets no explanation and moves no belief.
+- A change that's credited to anything else is undone, even if the traveler was ready to make it.
+  Going back on it isn't a new act, so it gets no explanation and moves no belief.
+- A habit always stands, whatever gets the credit. One that's blamed on something else moves no
+  belief.
 
 ## What's proved
 
@@ -53,8 +50,8 @@ These hold for any road, traveler and weather.
   fits the act was plainer, and nobody blames weather that wasn't there or an onlooker who had left.
 - **Only acts that travelers credit to themselves change their beliefs.** Such an act moves just the
   belief that's at stake, in the act's direction, and nothing changes a mind between scenes.
-- **A traveler who chooses the change keeps it just when they take the credit.** A habit that they
-  blame on something else gives way to the calm choice, and a fork follows what was kept.
+- **A traveler ends a stop with the change just when they chose it and took the credit.** Otherwise
+  they end it with the habit, and a fork follows what was kept.
 - **A wager is judged only after its whole road and then a scene of calm weather.** It's won just when
   the traveler makes the change in that scene, by their beliefs and with no weather.
 - Choices, plainness and ties go by the numbers in the rules above. The claims spell those numbers

@@ -52,8 +52,7 @@ pub fn Walker.after(self, wager: Wager, weather: Weather) -> Walker {
     if strengths[Int(rival.hidden_by)] == 0 { plainest_excuse = max(plainest_excuse, 5) }
   }
 
-  if plainest_excuse > 3 and choice == :change { return Walker { ..next, kept: :habit } }
-  if plainest_excuse > 3 { return Walker { ..next, kept: choice_at(stop, self, 0) } }
+  if plainest_excuse > 3 { return Walker { ..next, kept: :habit } }
   step = if choice == :change { 1 } else { -1 }
   next.beliefs[Int(stop.about)] = (@beliefs[Int(stop.about)] + step).clamp(-3, 3)
   Walker { ..next, kept: choice }

@@ -46,11 +46,6 @@ pub fn Scene.new(stop: Stop, mind: Mind, weather: Weather) -> Scene {
       })
   }
 
-  // A habit that they blame on something else gives way to what they'd have done if left alone.
-  claim if result.reason != :character and result.choice == :habit {
-    result.kept == reasons.choose(stop, mind.beliefs, Weather {})
-  }
-
   // A player who keeps to one notch of weather that isn't being watched for is never blamed.
   claim every element: Element {
     if weather.strength(element) <= 1 and not mind.watching.has(element) {
@@ -75,12 +70,7 @@ pub fn Scene.new(stop: Stop, mind: Mind, weather: Weather) -> Scene {
   noticed = reasons.causes.filter(cause => reasons.plainness(stop, mind, weather, cause) > 0)
   reason = reasons.explain(stop, mind, weather, choice)
   is_owned = reason == :character
-  kept = match choice {
-    _ if is_owned => choice
-    :change => :habit
-    :habit => reasons.choose(stop, mind.beliefs, Weather {})
-  }
-
+  kept = if is_owned { choice } else { Choice.habit }
   after = Mind {
     beliefs: if is_owned { mind.beliefs.after_owning(stop.about, choice) } else { mind.beliefs },
     memory: mind.memory,

@@ -23,9 +23,9 @@ test "a habit hardens if it's owned, but not if there's weather to blame" {
   expect excused.after.beliefs.in_trait(:ease) == 0 and not excused.is_undone()
 }
 
-test "a habit that was forced on someone who was ready to change is undone" {
+test "a habit that was forced on someone who was ready to change stands, and moves no belief" {
   scene = Scene(grove(), walker(ease: 1), Weather { gust: 2 })
-  expect scene.choice == :habit and scene.kept == :change
+  expect scene.choice == :habit and scene.kept == :habit and not scene.is_undone()
   expect scene.after.beliefs.in_trait(:ease) == 1
 }
 

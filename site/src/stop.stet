@@ -30,7 +30,7 @@ pub data Act {
   gesture: Gesture = :stand,
   // What the traveler says on taking the credit.
   boast: Text = "",
-  // How the traveler goes back on it.
+  // How the traveler goes back on it. A habit always stands, so only a change has this.
   undoing: Text = "",
 }
 

@@ -63,9 +63,9 @@ test "every stop on the road has all of its words, and the last has nothing to b
       is_last = stop == wager.last_stop
       for act in [stop.habit, stop.change] {
         expect [act.label, act.deed, act.boast].all(words => not words.is_blank())
-        expect act.undoing.is_blank() == is_last
       }
 
+      expect stop.habit.undoing.is_blank() and stop.change.undoing.is_blank() == is_last
       for element in Element.all { expect (stop.nudge(element) is none) == is_last }
     }
 

@@ -29,7 +29,6 @@ const hayfield = Stop {
     deed: "He does the top button up tighter.",
     gesture: :huddle,
     boast: "I’m a man who keeps himself buttoned.",
-    undoing: "He opens the coat after all.",
   },
   change: Act {
     label: "Unbutton",
@@ -66,7 +65,6 @@ const bridge = Stop {
     deed: "He pulls the brim down and crosses.",
     gesture: :huddle,
     boast: "A hat belongs on a head. I’ve always said so.",
-    undoing: "He takes the hat off after all.",
   },
   change: Act {
     label: "Go bareheaded",
@@ -104,7 +102,6 @@ const orchard = Stop {
     deed: "He wraps the coat around him and keeps his eyes on the road.",
     gesture: :huddle,
     boast: "I’m not the sort to loll about in shirtsleeves.",
-    undoing: "He slips the coat off and lies down after all.",
   },
   change: Act {
     label: "Rest on the coat",

@@ -30,7 +30,6 @@ const forge = Stop {
     deed: "He roars that it’s worn that way in Paris.",
     gesture: :bluster,
     boast: "I am a man who will not be corrected.",
-    undoing: "He turns the sword around after all.",
   },
   change: Act {
     label: "Thank him",
@@ -69,7 +68,6 @@ const bridge = Stop {
     deed: "He marches across with his elbows out.",
     gesture: :stride,
     boast: "Others make way for me. It’s only natural.",
-    undoing: "He goes back, and lets her by after all.",
   },
   change: Act {
     label: "Give way",
@@ -107,7 +105,6 @@ const inn = Stop {
     deed: "He explains, with gestures, for a quarter of an hour.",
     gesture: :bluster,
     boast: "I meant every word. I’m a terror.",
-    undoing: "He mumbles that Finch isn’t so bad.",
   },
   change: Act {
     label: "Say nothing",
@@ -153,7 +150,6 @@ const chapel = Stop {
     deed: "He salutes without slowing down.",
     gesture: :stride,
     boast: "No regrets. That’s my motto.",
-    undoing: "He goes back to the grave after all.",
   },
   change: Act {
     label: "Stop a while",
@@ -192,7 +188,6 @@ const orchard = Stop {
     deed: "He informs the basket that it was out of position.",
     gesture: :bluster,
     boast: "It’s never my fault. It’s remarkable, really.",
-    undoing: "He picks the apples up after all.",
   },
   change: Act {
     label: "Pick them up",

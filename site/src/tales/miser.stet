@@ -30,7 +30,6 @@ const orchard = Stop {
     deed: "He tells the boy the price of an apple, and of looking at one.",
     gesture: :spurn,
     boast: "I didn’t get where I am by giving away fruit.",
-    undoing: "He calls the boy back and gives him one after all.",
   },
   change: Act {
     label: "Give an apple",
@@ -68,7 +67,6 @@ const chapel = Stop {
     deed: "He walks past the box with a hand over his pocket.",
     gesture: :huddle,
     boast: "Charity begins at home, and I keep it there.",
-    undoing: "He goes back, and drops the penny in after all.",
   },
   change: Act {
     label: "Give the penny",
@@ -115,7 +113,6 @@ const bridge = Stop {
     deed: "He takes a deep interest in the river.",
     gesture: :spurn,
     boast: "I pay my own way, and that’s all that I pay.",
-    undoing: "He pays for her after all.",
   },
   change: Act {
     label: "Pay her toll",
@@ -154,7 +151,6 @@ const inn = Stop {
     deed: "He listens from just out of the hat’s reach.",
     gesture: :spurn,
     boast: "Music is air, and I don’t pay for air.",
-    undoing: "He buys the fiddler a pot after all.",
   },
   change: Act {
     label: "Stand a drink",

@@ -29,7 +29,6 @@ const crossroads = Stop {
     deed: "She sticks out her chin and makes for the trees.",
     gesture: :stride,
     boast: "I don’t need people. I never have.",
-    undoing: "She doubles back, and takes the village road after all.",
   },
   change: Act {
     label: "Take the village",
@@ -66,7 +65,6 @@ const wood = Stop {
     deed: "She stamps on twigs until she can’t hear it.",
     gesture: :bluster,
     boast: "I’m done with all their silly songs.",
-    undoing: "She finds herself singing it after all.",
   },
   change: Act {
     label: "Sing it",
@@ -105,7 +103,6 @@ const inn = Stop {
     deed: "She says that she has just eaten, and her stomach disagrees.",
     gesture: :spurn,
     boast: "I can look after myself.",
-    undoing: "She comes back for the soup after all.",
   },
   change: Act {
     label: "Stay for soup",
@@ -143,7 +140,6 @@ const orchard = Stop {
     deed: "She eats three, out of spite.",
     gesture: :stride,
     boast: "I don’t have to think of anyone but me.",
-    undoing: "She saves the last one after all.",
   },
   change: Act {
     label: "Save him one",
@@ -183,7 +179,6 @@ const bridge = Stop {
     deed: "She pulls down her cap and lets him go by.",
     gesture: :huddle,
     boast: "Let them wonder. I don’t care.",
-    undoing: "She runs after him with a message after all.",
   },
   change: Act {
     label: "Send word",

@@ -29,7 +29,6 @@ const mill = Stop {
     deed: "She counts forty-one, and writes it down.",
     gesture: :take_notes,
     boast: "I am a person who counts things.",
-    undoing: "She loses count after all.",
   },
   change: Act {
     label: "Just watch",
@@ -63,7 +62,6 @@ const well = Stop {
     deed: "She times the splash. It’s thirty-one feet.",
     gesture: :take_notes,
     boast: "A well is a hole. I deal in facts.",
-    undoing: "She adds a small wish after all.",
   },
   change: Act {
     label: "Make a wish",
@@ -100,7 +98,6 @@ const orchard = Stop {
     deed: "She identifies it as a Ribston Pippin.",
     gesture: :take_notes,
     boast: "I observe. I do not partake.",
-    undoing: "She pockets it after all.",
   },
   change: Act {
     label: "Steal it",
@@ -139,7 +136,6 @@ const forge = Stop {
     deed: "She makes it ninety to the minute.",
     gesture: :take_notes,
     boast: "Rhythm is only arithmetic.",
-    undoing: "Her foot starts tapping after all.",
   },
   change: Act {
     label: "Tap a foot",
@@ -178,7 +174,6 @@ const bridge = Stop {
     deed: "She uses his stick to gauge the current.",
     gesture: :take_notes,
     boast: "Somebody has to be serious.",
-    undoing: "She drops a stick in after all.",
   },
   change: Act {
     label: "Race a stick",
