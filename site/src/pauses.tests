@@ -1,5 +1,6 @@
 // Time stands still for a player who is reading the guide, or is in another tab.
-import test_tabs { BrowserTab, css, wait }
+import random
+import test_tabs { BrowserTab, becomes_true, css, wait }
 import ./playing { is_saved, light_coat, open_game, play_stop, walk_on }
 
 with test_tabs
@@ -37,4 +38,46 @@ test "the calm scene waits behind the guide, and in a hidden tab" {
   wait(2s)
   expect is_saved(tab, "The Coat", 4) and is_judged(tab)
   expect tab.texts(css(".score")) == ["4 breaths: the lightest touch there is."]
+}
+
+// This is different at each beat.
+fn telling(tab: BrowserTab) -> List<Text> { tab.texts(css(".story, .mind, .verdict h2, #go-on")) }
+
+// Interrupts a beat that has just begun, and then watches it until it ends.
+fn interrupt(tab: BrowserTab, length: Duration, absences: [Absence], edit rng: random.Rng) {
+  shown = telling(tab)
+  after = Duration.from_ms(rng.below(length.ms() - 100))
+  wait(after)
+  for absence in absences { leave(tab, absence) }
+
+  for absence in absences.reversed() {
+    wait(3s)
+    expect telling(tab) == shown and not is_saved(tab, "The Coat", 4)
+    come_back(tab, absence)
+  }
+
+  wait(length - after - 50ms)
+  expect telling(tab) == shown and not is_saved(tab, "The Coat", 4)
+  expect becomes_true(after + 100ms, () => telling(tab) != shown)
+}
+
+test "no beat ends while the player is away, and each still gets the time that it had left" {
+  set_time_limit(4m)
+  ways: List<List<Absence>> = [[:guide], [:hidden_tab], [:guide, :hidden_tab]]
+  way = each(0..ways.size)
+  (tab, absences) = (open_game(), ways[way])
+  var rng = random.new(way)
+  for buttons in light_coat {
+    tab.click(css("#go-on"))
+    interrupt(tab, 2400ms, absences, edit rng)
+    for button in buttons { tab.click(button) }
+
+    tab.click("Let Barnaby choose")
+    for length in [1500ms, 2500ms] { interrupt(tab, length, absences, edit rng) }
+  }
+
+  tab.click("Walk on")
+  for length in [2400ms, 2500ms, 1500ms, 2500ms] { interrupt(tab, length, absences, edit rng) }
+
+  expect tab.is_visible("The wager is won") and is_saved(tab, "The Coat", 4)
 }
