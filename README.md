@@ -14,8 +14,6 @@ It's written in Stet, whose pages are experimental, and it has only been tried i
 
 - **Should a journey that's under way be kept?** A reload, Start over or a press on another wager
   throws it away without asking. It could be saved, or the page could ask first.
-- **Should the calm scene wait for the player?** It plays on behind the guide and in a hidden tab, so
-  the verdict can come unseen. It could pause there.
 
 ## How to play
 
@@ -25,6 +23,10 @@ choose, and see what gets the credit. The last scene is calm, so only their beli
 
 You can step back or ask for a hint for nothing. Each notch of weather takes one breath, and a win
 at par earns a feather. The browser keeps your best wins, but not a journey that's under way.
+
+The story waits for you. While the guide is open or the tab is hidden, no walk, act, explanation or
+beat of the calm scene ends, so no verdict comes and no win is saved. When you're back, the beat that
+was interrupted gets its whole time again.
 
 ## The rules
 
@@ -87,6 +89,8 @@ Indexes and sums that aren't proved safe are checked at run time.
   plain model, and the calm scene is left at each of its beats. Two tabs win at once, and a win is
   made while storage is full. Each win is saved under a key of its own, so that tabs can't overwrite
   each other's. A real race and a killed browser have only been tried by hand.
+- That the story waits for the player. Each beat of a wager is interrupted by the guide, by a hidden
+  tab and by both.
 - That each wager's par is its lightest win, and that a hint's words give the plan's first weather.
   The rules and the planner are also compared with a plain model, from every state that the five
   wagers can reach.

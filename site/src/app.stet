@@ -29,8 +29,6 @@ view Page() {
   // No control can write to storage.
   claim never uses Storage.set
 
-  var shows_guide = false
-
   <main on.keydown={commands.hear(event)}>
     <header>
       <h1>"Reasons of Their Own"</h1>
@@ -39,7 +37,7 @@ view Page() {
         class="ghost icon"
         aria-label="How to play"
         data-tip="How to play"
-        on.click={@shows_guide = true}
+        on.click={game.open_guide()}
       >
         <Icon name={icons.book_open}/>
       </button>
@@ -54,7 +52,7 @@ view Page() {
     </div>
     <footer><Toolbar/></footer>
     <Tooltips/>
-    if @shows_guide { <Guide on.close={@shows_guide = false}/> }
+    if game.shows_guide { <Guide on.close={game.close_guide()}/> }
   </main>
 }
 

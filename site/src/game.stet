@@ -1,5 +1,6 @@
 // Keeps the state of play and the records, and lets time pass. The rules for both are in play.stet.
 import storage
+import tab
 import ./beat
 import ./play { Play }
 import ./records { Records, Win }
@@ -7,6 +8,7 @@ import ./scene { Scene }
 import ./weather { Element, Strength, fiercest }
 
 var state = Play(0)
+pub var shows_guide = false
 
 live wins = storage.records<Win>("wins")
 
@@ -35,7 +37,9 @@ pub live shown_mind = match @played {
   else => @trip.mind()
 }
 
+// A beat that's interrupted starts again when the player is back.
 task keep_time {
+  run while tab.visible and not @shows_guide
   restart on @now, @position
 
   await sleep(beat.length(@now) else return)
@@ -62,6 +66,10 @@ pub fn start_over() { open_chapter(@chapter) }
 pub fn open_chapter(index: Size) { @state = Play(index) }
 
 pub fn step_back() { @state.step_back() }
+
+pub fn open_guide() { @shows_guide = true }
+
+pub fn close_guide() { @shows_guide = false }
 
 pub fn ask_for_hint() {
   @state.ask_for_hint()
