@@ -51,11 +51,18 @@ fn animate(canvas: HTMLCanvasElement) {
     time = await Window.next_frame()
     seconds = (time - last_time) / 1000
     advance(edit moment, seconds)
-    shown = shown.toward(@wanted, seconds)
+    shown = shown.toward(wanted_at(moment.distance), seconds)
     last_time = time
     moment.bounds = fit(canvas, pen) else continue
     shown.paint(pen, moment)
   }
+}
+
+// A walk that was interrupted outlasts its stretch of road, so the traveler waits at the end of it.
+fn wanted_at(distance: F64) -> Tableau {
+  var tableau = @wanted
+  if game.now == :walking and distance == destination() { tableau.pose.pace = 0 }
+  tableau
 }
 
 // Gives the canvas a pixel for each of the screen's, and puts the pen's origin on the road.

@@ -130,3 +130,19 @@ test "the picture follows Barnaby to the bridge with his coat open, and back aga
   wait(3s)
   expect not shows_shirt(tab) and not shows_river(tab)
 }
+
+fn shows_boot(tab: BrowserTab, x: F64) -> Bool {
+  color = color_by_road(tab, x, 3)
+  (color.r, color.g, color.b) == (0x33, 0x27, 0x1f)
+}
+
+test "a traveler who reaches a stop behind the guide stands there, and doesn't march on the spot" {
+  tab = open_game()
+  tab.click("Take the wager")
+  tab.click("How to play")
+  wait(5s)
+  for _ in 0..4 {
+    wait(1s)
+    expect shows_boot(tab, -8) and shows_boot(tab, 14)
+  }
+}
