@@ -131,3 +131,24 @@ test "records that can't be read don't stop the game" {
   walk_on(tab)
   expect tab.is_visible("Let Barnaby choose")
 }
+
+test "losing a wager doesn't take away the feather that it had" {
+  set_time_limit(120s)
+  tab = open_game()
+  tab.click("The Miser")
+  play_wager(tab, [
+    ["Gentle gust", "Gentle warmth"],
+    ["Gentle gust", "Firm shade"],
+    ["Gentle gust", "Gentle warmth"],
+    ["Gentle gust"],
+  ])
+  expect tab.texts(css(".score")) == ["8 breaths: the lightest touch there is."]
+
+  tab.click("Start over")
+  play_wager(tab, [[], [], [], []])
+  expect tab.is_visible("The wager is lost")
+  badge = css("nav button:nth-child(2) svg")
+  expect tab.attribute(badge, "aria-label") == some("won with the lightest touch")
+  tab.reload()
+  expect tab.attribute(badge, "aria-label") == some("won with the lightest touch")
+}
