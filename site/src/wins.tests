@@ -1,0 +1,51 @@
+import json
+import test_tabs { BrowserTab, css }
+import ./journey { Journey }
+import ./planner
+import ./playing { is_saved, open_game, play_wager }
+import ./tales/all { wagers }
+import ./weather { Element, Weather }
+import ./wording
+
+with test_tabs
+
+fn buttons_for(weather: Weather) -> List<Text> {
+  Element.all.map(element => "{wording.strength_name(weather.strength(element))} {element.name}")
+}
+
+// Each wager's lightest win, the next lightest, and the heaviest that there could be.
+fn earlier_wins() -> List<(Text, Int)> {
+  wagers.flat_map(wager => {
+    [wager.par, wager.par + 1, 9 * wager.road.size].map(breath => (copy wager.title, breath))
+  })
+}
+
+fn lost_wins(tab: BrowserTab) -> List<(Text, Int)> {
+  earlier_wins().filter(((title, breath)) => not is_saved(tab, title, breath))
+}
+
+test "no saved win is lost when any wager is lost, won, stepped back, started over or left" {
+  set_time_limit(4m)
+  tab = open_game()
+  for (title, breath) in earlier_wins() {
+    tab.store_file("wins/{title}/{breath}", json.fill(`{"title":?,"breath":?}`, title, breath))
+  }
+
+  tab.reload()
+  for chapter, wager in wagers {
+    tab.click(css("nav button:nth-child({chapter + 1})"))
+    play_wager(tab, List.filled(wager.road.size, List<Text>()))
+    expect tab.is_visible("The wager is lost") and lost_wins(tab).is_empty()
+
+    tab.click("Step back")
+    tab.click("Start over")
+    expect lost_wins(tab).is_empty()
+
+    plan = planner.lightest_win(Journey(wager)) else panic("every wager can be won")
+    play_wager(tab, plan.weathers.map(buttons_for))
+    expect tab.is_visible("The wager is won")
+    tab.click(css("#go-on"))
+    tab.reload()
+    expect lost_wins(tab).is_empty() and tab.count(css("nav svg")) == wagers.size
+  }
+}
