@@ -73,6 +73,8 @@ These hold for the five wagers, whatever is pressed, stepped back or switched.
 - There's a verdict to show, and a win to record, only once each beat of the calm scene has ended in
   turn. The player can leave that scene, but no control can end a beat, write to storage, or make
   up a win.
+- Only wins.stet can reach the saved wins, and the end of a beat can only call its one-line `save`,
+  with a win. The compiler checks that. That wins.stet itself takes no win away is only tested.
 - Stepping back takes away just the last weather that was made and what followed it, and leaves that
   weather on the dials. No hint outlasts its stop.
 - No onlooker waits at a last stop, so a winning change is always kept as the traveler's own idea.
@@ -89,6 +91,8 @@ Indexes and sums that aren't proved safe are checked at run time.
   plain model, and the calm scene is left at each of its beats. Two tabs win at once, and a win is
   made while storage is full. Each win is saved under a key of its own, so that tabs can't overwrite
   each other's. A real race and a killed browser have only been tried by hand.
+- That no saved win is lost as each of the five wagers is lost, won, stepped back, started over and
+  left.
 - That the story waits for the player. Each beat of a wager is interrupted by the guide, by a hidden
   tab and by both.
 - That each wager's par is its lightest win, and that a hint's words give the plan's first weather.
@@ -110,6 +114,7 @@ It's all in site/src.
 | The planner's lemmas | proofs/ |
 | The five stories | tales/, and cast |
 | The state of play | play and beat have its rules, game keeps it, and commands has the keys |
+| The browser's storage | wins |
 | The words and controls | app and the views that it imports, and wording |
 | The canvas | stage, staging, and picture/ |
 

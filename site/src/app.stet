@@ -1,5 +1,6 @@
 // A game about the wind, the sun, and the reasons that people give for what they do.
 import icons { Icon }
+import storage
 import widgets/tooltips { Tooltips }
 import ./beliefs { Beliefs }
 import ./bubbles { Bubbles }
@@ -15,12 +16,18 @@ import ./stage { Stage }
 import ./story { Story }
 import ./toolbar { Toolbar }
 import ./verdict { Verdict }
+import ./wins
 
 // No control can hurry a beat, which only the task that keeps time may end.
 claim never uses Play.end_beat except [game.keep_time]
 
 // No control can go around Play.win, which decides whether there's a win to save.
 claim never uses Win.new except [Play.win]
+
+// Only the passing of time saves a win, and nothing else opens the place where they're saved.
+// package.stet keeps other files from going to storage directly.
+claim never uses wins.save except [game.keep_time]
+claim never uses storage.records except [wins.saved]
 
 // Nothing is saved in local storage, where another tab or a killed browser could undo it.
 claim never uses Storage.set except [Storage.set_file]

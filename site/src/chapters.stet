@@ -2,6 +2,7 @@
 import icons { Icon }
 import ./game
 import ./tales/all { wagers }
+import ./wins
 
 pub view Chapters() {
   <nav aria-label="Wagers">
@@ -15,7 +16,7 @@ pub view Chapters() {
         }
       >
         {wager.title}
-        if game.best_wins.best(wager.title) is some(breath) {
+        if wins.tally.best(wager.title) is some(breath) {
           if breath <= wager.par {
             <Icon name={icons.feather} aria-label="won with the lightest touch"/>
           } else {

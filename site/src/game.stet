@@ -1,20 +1,13 @@
-// Keeps the state of play and the records, and lets time pass. The rules for both are in play.stet.
-import storage
+// Keeps the state of play, and lets time pass. The rules are in play.stet.
 import tab
 import ./beat
 import ./play { Play }
-import ./records { Records, Win }
 import ./scene { Scene }
 import ./weather { Element, Strength, fiercest }
+import ./wins
 
 var state = Play(0)
 pub var shows_guide = false
-
-live wins = storage.records<Win>("wins")
-
-// Earlier releases saved their records here. They still count, but nothing is added to them.
-live earlier = storage.slot("records", Records())
-pub live best_wins = @earlier.value.with_wins(@wins.all.values())
 
 pub live chapter = @state.chapter
 pub live trip = @state.trip
@@ -42,14 +35,12 @@ task keep_time {
   run while tab.visible and not @shows_guide
   restart on @now, @position
 
+  // No beat can remove a win.
+  claim never uses Storage.set except [wins.save]
+
   await sleep(beat.length(@now) else return)
   @state.end_beat()
-  save_any_win()
-}
-
-fn save_any_win() {
-  win = @state.win() else return
-  @wins.set(win.key(), win)
+  if @state.win() is some(win) { wins.save(win) }
 }
 
 pub fn set_weather(element: Element, strength: Strength) { @state.set_weather(element, strength) }
