@@ -10,11 +10,6 @@ It's written in Stet, whose pages are experimental, and it has only been tried i
     stet test           # most of the page's tests need Chromium
     stet prove
 
-## Open questions
-
-- **Should a journey that's under way be kept?** A reload, Start over or a press on another wager
-  throws it away without asking. It could be saved, or the page could ask first.
-
 ## How to play
 
 At each stop, mix gusts, shade and warmth, with the dials, the keys G, S and W, or the faces in the
@@ -22,7 +17,7 @@ sky. A balance shows what the traveler is about to do, but not what they'll make
 choose, and see what gets the credit. The last scene is calm, so only their beliefs can win it.
 
 You can step back or ask for a hint for nothing. Each notch of weather takes one breath, and a win
-at par earns a feather. The browser keeps your best wins, but not a journey that's under way.
+at par earns a feather. The browser keeps your best wins.
 
 The story waits for you. While the guide is open or the tab is hidden, no walk, act, explanation or
 beat of the calm scene ends, so no verdict comes and no win is saved. When you're back, the beat that
@@ -43,6 +38,23 @@ was interrupted gets its whole time again.
   Going back on it isn't a new act, so it gets no explanation and moves no belief.
 - A habit always stands, whatever gets the credit. One that's blamed on something else moves no
   belief.
+
+## Kept journeys
+
+The browser keeps one journey for each wager, and remembers which wager was open.
+
+- After a reload, or on returning to a wager, you're at the outcome of the last stop where you let
+  the traveler choose, with "Walk on" waiting. Beliefs, watched weather, forks and breath are as they
+  were, and Step back works all the way to the first stop.
+- Weather that was only on the dials isn't kept, nor is a hint, nor a stop that was stepped back.
+  With no stop played, the wager shows its opening.
+- A journey that's left during the calm scene comes back at the outcome of the stop before it.
+- A verdict ends the kept journey, until you step back from it. Start over ends it too, without
+  asking. Neither touches another wager's journey.
+- One tab never changes the journey on another's screen. If two play the same wager, a reload gets
+  the one that was saved last.
+- A kept journey that can't be read, or doesn't fit its road, is ignored. If storage is full or
+  refused, play goes on. Wins are unharmed in each case.
 
 ## What's proved
 
