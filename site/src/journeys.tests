@@ -1,5 +1,7 @@
+import random
 import test_tabs { BrowserTab, css, wait }
 import ./playing { light_coat, open_game, play_stop, saved_wins, walk_on }
+import ./tales/all { wagers }
 
 with test_tabs
 
@@ -78,4 +80,54 @@ test "a calm scene that's left by a reload plays again in full, and its verdict 
   expect tab.is_visible("The wager is won")
   tab.reload()
   expect whereabouts(tab) == coat_opening and has_coat_feather(tab)
+}
+
+// All that the page says of a journey.
+fn account(tab: BrowserTab) -> (List<Text>, List<Text>) {
+  beliefs = List.filled_by(tab.count(css(".belief")), i => {
+    tab.name_of(css(".belief:nth-child({i + 1})"))
+  })
+
+  (tab.texts(css(".story, .aim, .thought, .ledger, .route, .breath, #go-on")), beliefs)
+}
+
+fn leave_and_return(tab: BrowserTab, title: Str, edit rng: random.Rng) {
+  if rng.chance(0.5) { return tab.reload() }
+  tab.click(if title == "The Coat" { "The Miser" } else { "The Coat" })
+  if rng.chance(0.5) { tab.reload() }
+  tab.click(title)
+}
+
+test "whenever a journey is left, it comes back as it was played, and can be stepped back" {
+  set_time_limit(4m)
+  chapter = each(0..wagers.size)
+  (tab, wager) = (open_game(), wagers[chapter])
+  tab.click(wager.title)
+  var rng = random.new(chapter), accounts = [account(tab)].list()
+  for _ in wager.road {
+    walk_on(tab)
+    for key in ["g", "s", "w"] {
+      for _ in 0..rng.below(3) { tab.press(key) }
+    }
+
+    play_stop(tab, [])
+    accounts.push(account(tab))
+
+    // The stop is played again, and left anywhere from its act to the next stop's dials.
+    tab.press("b")
+    tab.press("n")
+    for key in ["h", "n", "g"][..rng.below(4)] {
+      wait(Duration.from_ms(2100 + rng.below(1000)))
+      tab.press(key)
+    }
+
+    leave_and_return(tab, wager.title, edit rng)
+    expect accounts.last() == account(tab)
+  }
+
+  for earlier in reverse accounts[..wager.road.size] {
+    tab.click("Step back")
+    leave_and_return(tab, wager.title, edit rng)
+    expect account(tab) == earlier
+  }
 }

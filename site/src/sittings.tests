@@ -24,6 +24,8 @@ data Sitting {
   phase: Phase = :at_home,
   ms: Int = 0,
   wins: List<(Text, Int)> = [],
+  // The weather that had been made in each wager, when the player last left it.
+  kept: Map<Int, List<Weather>> = Map(),
 }
 
 fn Sitting.wager(self) -> read Wager { wagers[@chapter] }
@@ -39,7 +41,18 @@ fn Sitting.is_won(self) -> Bool? {
   model.walk(@wager(), @made).wins(@wager())
 }
 
-fn Sitting.open(edit self, chapter: Int) { self = Sitting { chapter, wins: @wins } }
+fn Sitting.is_at_outcome(self) -> Bool { @phase == :leaving and @ms > scene_ms }
+
+fn Sitting.start_over(edit self) {
+  self = Sitting { chapter: @chapter, wins: @wins, kept: @kept }
+}
+
+fn Sitting.open(edit self, chapter: Int) {
+  @kept[@chapter] = if @is_won() is none { copy @made } else { [] }
+  made = copy @kept.get(chapter) else []
+  phase: Phase = if made.is_empty() { :at_home } else { :leaving }
+  self = Sitting { chapter, made, phase, ms: scene_ms + 1, wins: @wins, kept: @kept }
+}
 
 type Step = stir(Int) | go_on | step_back | start_over | switch(Int) | reload | pause(times: Int)
 
@@ -48,7 +61,7 @@ fn Sitting.follow(edit self, step: Step) {
     :stir(i) => if @has_dials() { @dials[i] = (@dials[i] + 1) % 4 }
     :go_on => if @is_won() is some(is_won) {
       @open(if is_won and @chapter < 4 { @chapter + 1 } else { @chapter })
-    } else if @phase == :at_home or (@phase == :leaving and @ms > scene_ms) {
+    } else if @phase == :at_home or @is_at_outcome() {
       self = Sitting { ..self, phase: :arriving, ms: 0 }
     } else if @has_dials() and @ms >= walk_ms {
       @made.push(Weather { gust: @dials[0], shade: @dials[1], warmth: @dials[2] })
@@ -62,9 +75,9 @@ fn Sitting.follow(edit self, step: Step) {
         ms: walk_ms,
       }
     }
-    :start_over => @open(@chapter)
+    :start_over => @start_over()
     :switch(chapter) => if chapter != @chapter { @open(chapter) }
-    :reload => @open(0)
+    :reload => @open(@chapter)
     :pause(times) => @ms += times * pause_ms
   }
 
@@ -91,6 +104,8 @@ fn take_step(tab: BrowserTab, edit sitting: Sitting, step: Step) {
   }
 
   expect tab.texts(css(".verdict h2")) == verdict
+  expect tab.texts(css("nav [aria-current=true]")) == [sitting.wager().title]
+  expect tab.is_visible("Walk on") == sitting.is_at_outcome()
   (title, spent) = (sitting.wager().title, sitting.made.sum(model.notches))
   expect is_saved(tab, title, spent) == sitting.wins.has((title, spent))
   expect tab.texts(css("nav button:has(svg)"))
@@ -150,7 +165,7 @@ test "a calm scene that's left at any beat gives no verdict and no record" {
   expect saved_wins(tab) == [("The Miser", 8)]
 }
 
-// Steps that throw the journey away are rare, or few journeys would reach a verdict.
+// Steps that leave the journey are rare, or few journeys would reach a verdict.
 fn stray_step(edit rng: random.Rng) -> Step {
   match rng.below(40) {
     0..=14 => :stir(rng.below(3))
