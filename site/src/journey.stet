@@ -158,3 +158,12 @@ pub proof fn short_memory_fades(journey: Journey, count: Size) {
 
   if count > 1 { short_memory_fades(journey, count - 1) }
 }
+
+// Two tries at a wager go alike for as long as their weather is the same.
+pub proof fn weather_decides_all(one: Journey, other: Journey, count: Size) {
+  require identical(one.wager, other.wager) and count <= min(one.scenes.size, other.scenes.size)
+  require every i in 0..count { one.scenes[i].weather == other.scenes[i].weather }
+  claim every i in 0..count { identical(one.scenes[i], other.scenes[i]) }
+
+  if count > 0 { weather_decides_all(one, other, count - 1) }
+}

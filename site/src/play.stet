@@ -49,6 +49,50 @@ pub fn Play.new(chapter: Size) -> Play {
   Play { chapter, trip: Journey(wagers[chapter]) }
 }
 
+// Plays a kept journey's weather again, and waits at the outcome of its last stop. A journey that
+// has no stops, or more than its road does, gives the opening.
+pub fn Play.resume(chapter: Size, made: [Weather]) -> Play {
+  require chapter < wagers.size
+  claim result.chapter == chapter
+  claim if 0 < made.size <= wagers[chapter].road.size {
+    result.now == :settled and result.trip.scenes.map(scene => scene.weather) == made
+  } else {
+    result.now == :prologue
+  }
+
+  // Nothing that's in storage can skip any of the calm scene.
+  claim result.trip.verdict() is none
+
+  if made.is_empty() or made.size > wagers[chapter].road.size { return Play(chapter) }
+  var trip = Journey(wagers[chapter])
+  for weather in made { trip.play(weather) }
+
+  Play { chapter, trip, now: :settled }
+}
+
+// All that has to be kept of a journey: the weather at each stop where the player let the traveler
+// choose. A verdict leaves nothing to keep.
+pub fn Play.weather_to_keep(self) -> List<Weather> {
+  if @now == :judged { return [] }
+  @trip.scenes[..min(@trip.scenes.size, @trip.wager.road.size)].map(scene => scene.weather)
+}
+
+// Until its verdict, a journey comes back with every scene that was played before the calm one, and
+// so with the same beliefs, watched weather, forks and breath.
+pub proof fn comes_back_as_played(left: Play) {
+  spec back = Play.resume(left.chapter, left.weather_to_keep())
+  spec count = if left.now == :judged {
+    0
+  } else {
+    min(left.trip.scenes.size, left.trip.wager.road.size)
+  }
+
+  claim back.trip.scenes == left.trip.scenes[..count]
+  claim back.now == (if count == 0 { :prologue } else { :settled })
+
+  journey.weather_decides_all(left.trip, back.trip, count)
+}
+
 // The position on the road of the stop that's shown.
 pub fn Play.position(self) -> Size {
   claim result == match @now {

@@ -48,6 +48,25 @@ test "a calm scene that's stepped out of has to be played again from its start" 
   expect play.verdict() is none and play.trip.verdict() is none
 }
 
+test "a journey that's left at any beat of the calm scene comes back at the stop before it" {
+  var play = walked(0, light_touch)
+  for _ in 0..4 {
+    back = Play.resume(0, play.weather_to_keep())
+    expect back.now == :settled and back.position() == 2 and back.trip.breath() == 4
+    play.end_beat()
+  }
+
+  expect play.now == :judged and play.weather_to_keep().is_empty()
+  play.step_back()
+  expect play.weather_to_keep() == light_touch[..2]
+}
+
+test "a kept journey with no stops, or with one too many, gives the opening" {
+  expect Play.resume(0, []) == Play(0)
+  expect Play.resume(0, light_touch + [Weather {}]) == Play(0)
+  expect Play.resume(1, light_touch + [Weather {}]).now == :settled
+}
+
 fn weather_in(hint: Str) -> Weather {
   var weather = Weather {}
   for i, word in ["gentle", "firm", "fierce"] {
