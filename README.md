@@ -126,7 +126,7 @@ It's all in site/src.
 | The planner's lemmas | proofs/ |
 | The five stories | tales/, and cast |
 | The state of play | play and beat have its rules, game keeps it, and commands has the keys |
-| The browser's storage | wins |
+| The browser's storage | wins and journeys |
 | The words and controls | app and the views that it imports, and wording |
 | The canvas | stage, staging, and picture/ |
 

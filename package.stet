@@ -4,6 +4,6 @@ stet 56 sha384:658c0ceddce032c2ec93ad0d6c2df790ca35b82e3f3ce2910de0543e517042ed5
 limits site
   may connect to self
   // No win is ever lost, so no other file may go where they're saved.
-  only site/src/wins may use Storage
+  only site/src/wins, site/src/journeys may use Storage
 
 ui site/

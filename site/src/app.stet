@@ -9,6 +9,7 @@ import ./commands
 import ./dials { Dials }
 import ./game
 import ./guide { Guide, HandsOff, Primer }
+import ./journeys
 import ./ledger { Ledger }
 import ./play { Play }
 import ./records { Win }
@@ -27,14 +28,14 @@ claim never uses Win.new except [Play.win]
 // Only the passing of time saves a win, and nothing else opens the place where they're saved.
 // package.stet keeps other files from going to storage directly.
 claim never uses wins.save except [game.keep_time]
-claim never uses storage.records except [wins.saved]
+claim never uses storage.records except [wins.saved, journeys.kept, journeys.opened]
 
 // Nothing is saved in local storage, where another tab or a killed browser could undo it.
 claim never uses Storage.set except [Storage.set_file]
 
 view Page() {
-  // No control can write to storage.
-  claim never uses Storage.set
+  // A control can keep a journey, but can't write or remove a win.
+  claim never uses Storage.set except [journeys.keep, journeys.note_open]
 
   <main on.keydown={commands.hear(event)}>
     <header>

@@ -1,8 +1,10 @@
 // Keeps the state of play, and lets time pass. The rules are in play.stet.
 import tab
 import ./beat
+import ./journeys
 import ./play { Play }
 import ./scene { Scene }
+import ./tales/all { wagers }
 import ./weather { Element, Strength, fiercest }
 import ./wins
 
@@ -30,18 +32,36 @@ pub live shown_mind = match @played {
   else => @trip.mind()
 }
 
+// Storage is read just once, so another tab can't change what's on this one's screen. Play doesn't
+// wait for it, and a stop that's been played in the meantime isn't thrown away.
+task come_back {
+  await until not journeys.is_loading
+  if @trip.scenes.is_empty() {
+    resume(wagers.find_where(wager => wager.title == journeys.open_title) else 0)
+  }
+}
+
 // A beat that's interrupted starts again when the player is back.
 task keep_time {
   run while tab.visible and not @shows_guide
   restart on @now, @position
 
   // No beat can remove a win.
-  claim never uses Storage.set except [wins.save]
+  claim never uses Storage.set except [wins.save, journeys.keep]
 
   await sleep(beat.length(@now) else return)
   @state.end_beat()
   if @state.win() is some(win) { wins.save(win) }
+  if @verdict is not none { keep_journey() }
 }
+
+fn resume(index: Size) {
+  @state = Play.resume(index, journeys.weather_of(wagers[index].title))
+}
+
+// This is only for when the player changes the journey. A tab that merely shows an older one, or
+// leaves it, mustn't save over another tab's.
+fn keep_journey() { journeys.keep(@trip.wager.title, @state.weather_to_keep()) }
 
 pub fn set_weather(element: Element, strength: Strength) { @state.set_weather(element, strength) }
 
@@ -50,13 +70,30 @@ pub fn stir(element: Element) {
   set_weather(element, (@sky.strength(element) + 1) % (fiercest + 1))
 }
 
-pub fn go_on() { @state.go_on() }
+pub fn go_on() {
+  (was_choosing, last_chapter) = (@now == :choosing, @chapter)
+  @state.go_on()
+  if was_choosing { keep_journey() }
 
-pub fn start_over() { open_chapter(@chapter) }
+  // The next wager may have a journey under way.
+  if @chapter != last_chapter { open_chapter(@chapter) }
+}
 
-pub fn open_chapter(index: Size) { @state = Play(index) }
+pub fn start_over() {
+  @state = Play(@chapter)
+  keep_journey()
+}
 
-pub fn step_back() { @state.step_back() }
+pub fn open_chapter(index: Size) {
+  resume(index)
+  journeys.note_open(@trip.wager.title)
+}
+
+pub fn step_back() {
+  if not @can_step_back { return }
+  @state.step_back()
+  keep_journey()
+}
 
 pub fn open_guide() { @shows_guide = true }
 

@@ -1,4 +1,5 @@
 // The weather that the player makes.
+import json { Json }
 
 pub table Element | label: Str {
   gust            | "Gust"
@@ -12,6 +13,7 @@ pub type Strength = Int where 0 <= it <= fiercest
 
 // The three elements can be mixed freely, and `Weather {}` is calm.
 pub data Weather { gust: Strength = 0, shade: Strength = 0, warmth: Strength = 0 }
+Weather is Json
 
 pub fn Weather.strength(self, element: Element) -> Strength {
   match element {

@@ -1,0 +1,24 @@
+// The journeys in the browser's storage, and the wager that was open. Both go by a wager's title.
+import json { Json }
+import storage
+import ./weather { Weather }
+
+data Kept { weathers: List<Weather> }
+Kept is Json
+
+// Play goes on if these can't be saved, so the notice is left to mean that a win wasn't.
+live kept = storage.records<Kept>("journeys", shows_notice: false)
+live opened = storage.records<Text>("open", shows_notice: false)
+
+pub live is_loading = @kept.is_loading or @opened.is_loading
+pub live open_title: Text? = @opened.all.get("wager")
+
+pub fn weather_of(title: Str) -> List<Weather> { @kept.all.get(title)?.weathers else [] }
+
+pub fn note_open(title: Str) { @opened.set("wager", title) }
+
+// Another tab may have opened another wager since this one was opened.
+pub fn keep(title: Str, weathers: [Weather]) {
+  @kept.set(title, Kept { weathers })
+  note_open(title)
+}
