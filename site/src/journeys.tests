@@ -1,6 +1,6 @@
 import random
 import test_tabs { BrowserTab, css, wait }
-import ./playing { light_coat, open_game, play_stop, saved_wins, walk_on }
+import ./playing { light_coat, open_game, play_stop, play_wager, saved_wins, walk_on }
 import ./tales/all { wagers }
 
 with test_tabs
@@ -80,6 +80,133 @@ test "a calm scene that's left by a reload plays again in full, and its verdict 
   expect tab.is_visible("The wager is won")
   tab.reload()
   expect whereabouts(tab) == coat_opening and has_coat_feather(tab)
+}
+
+test "stepping back from a verdict keeps the journey again, and Next wager finds its own" {
+  set_time_limit(120s)
+  tab = open_game()
+  tab.click("The Miser")
+  play_stops(tab, [["Gentle gust", "Gentle warmth"]])
+  tab.click("The Coat")
+  play_wager(tab, light_coat)
+  tab.click("Step back")
+  tab.reload()
+  expect whereabouts(tab) == ["The old bridge", "Breath 2, par 4", "Walk on"]
+
+  play_wager(tab, light_coat[2..])
+  tab.click("Next wager")
+  expect whereabouts(tab) == ["Crake’s orchard", "Breath 2, par 8", "Walk on"]
+  tab.reload()
+  expect whereabouts(tab) == ["Crake’s orchard", "Breath 2, par 8", "Walk on"]
+  tab.click("The Coat")
+  expect whereabouts(tab) == coat_opening
+}
+
+fn calm_stops(count: Size) -> Text {
+  json.encode(Kept { weathers: List.filled(count, Weather {}) })
+}
+
+test "a kept journey that can't be read or doesn't fit its road is ignored, and harms no win" {
+  set_time_limit(120s)
+  tab = open_game()
+  play_wager(tab, light_coat)
+  tab.store_file("journeys/The Coat", calm_stops(3))
+  tab.reload()
+  expect whereabouts(tab) == ["The orchard", "Breath 0, par 4", "Walk on"]
+
+  unfit: List<Text> = [
+    "nonsense",
+    `{"weathers":[{"gust":4}]}`,
+    `{"weathers":[{"warmth":1},{"shade":-1}]}`,
+    calm_stops(4),
+    calm_stops(9),
+    calm_stops(100_000),
+  ]
+  for text in unfit {
+    tab.store_file("journeys/The Coat", text)
+    tab.reload()
+    expect whereabouts(tab) == coat_opening and has_coat_feather(tab)
+  }
+
+  for text in ["nonsense", `"The Tortoise"`] {
+    tab.store_file("open/wager", text)
+    tab.reload()
+    expect whereabouts(tab) == coat_opening
+  }
+
+  play_stops(tab, light_coat[..1])
+  tab.reload()
+  expect whereabouts(tab) == ["The hayfield", "Breath 1, par 4", "Walk on"]
+  expect saved_wins(tab) == [("The Coat", 4)]
+}
+
+test "play goes on while storage is full, and the journey is kept once there's room" {
+  set_time_limit(120s)
+  tab = open_game()
+  play_wager(tab, light_coat)
+  tab.set_storage_full(true)
+  tab.click("Start over")
+  play_stops(tab, light_coat[..1])
+  tab.click("The Miser")
+  tab.click("The Coat")
+  expect whereabouts(tab) == ["The hayfield", "Breath 1, par 4", "Walk on"]
+  expect not tab.screen().contains("couldn't be saved")
+
+  tab.set_storage_full(false)
+  play_stops(tab, light_coat[1..2])
+  tab.reload()
+  expect whereabouts(tab) == ["The old bridge", "Breath 2, par 4", "Walk on"]
+  expect saved_wins(tab) == [("The Coat", 4)]
+}
+
+test "two tabs on one wager each show their own journey, and a reload gets the last that was saved" {
+  set_time_limit(120s)
+  (first, second) = (open_game(), open_game())
+  play_stops(first, light_coat[..2])
+  expect whereabouts(second) == coat_opening
+  play_stops(second, [["Fierce warmth"]])
+  expect whereabouts(first) == ["The old bridge", "Breath 2, par 4", "Walk on"]
+
+  // Walking on, using the dials and leaving the wager don't save the older journey again.
+  walk_on(first)
+  first.click("Firm shade")
+  first.click("The Miser")
+  first.click("The Coat")
+  first.reload()
+  expect whereabouts(first) == ["The hayfield", "Breath 3, par 4", "Walk on"]
+
+  first.click("Start over")
+  expect whereabouts(second) == ["The hayfield", "Breath 3, par 4", "Walk on"]
+  second.reload()
+  expect whereabouts(second) == coat_opening
+}
+
+test "a tab with no stop played leaves another tab's journey alone, unless it starts over" {
+  (idle, busy) = (open_game(), open_game())
+  play_stops(busy, light_coat[..1])
+  walk_on(idle)
+  idle.press("b")
+  busy.reload()
+  expect whereabouts(busy) == ["The hayfield", "Breath 1, par 4", "Walk on"]
+
+  idle.click("Start over")
+  idle.reload()
+  expect whereabouts(idle) == coat_opening
+}
+
+test "two wagers played at once are both kept, and a reload opens the one that was played last" {
+  (first, second) = (open_game(), open_game())
+  second.click("The Miser")
+  for tab in [second, first] { walk_on(tab) }
+  for tab in [second, first] {
+    tab.click("Gentle warmth")
+    tab.press("n")
+  }
+
+  first.reload()
+  expect whereabouts(first) == ["The hayfield", "Breath 1, par 4", "Walk on"]
+  first.click("The Miser")
+  expect whereabouts(first) == ["Crake’s orchard", "Breath 1, par 8", "Walk on"]
 }
 
 // All that the page says of a journey.
