@@ -37,7 +37,7 @@ view Page() {
   // A control can keep a journey, but can't write or remove a win.
   claim never uses Storage.set except [journeys.keep, journeys.note_open]
 
-  <main on.keydown={commands.hear(event)}>
+  <main class.loading={journeys.is_loading} on.keydown={commands.hear(event)}>
     <header>
       <h1>"Reasons of Their Own"</h1>
       <Chapters/>
