@@ -159,6 +159,15 @@ test "play goes on while storage is full, and the journey is kept once there's r
   expect saved_wins(tab) == [("The Coat", 4)]
 }
 
+test "Start over ends the kept journey even while storage is full" {
+  tab = open_game()
+  play_stops(tab, light_coat[..1])
+  tab.set_storage_full(true)
+  tab.click("Start over")
+  tab.reload()
+  expect whereabouts(tab) == coat_opening
+}
+
 test "two tabs on one wager each show their own journey, and a reload gets the last that was saved" {
   set_time_limit(120s)
   (first, second) = (open_game(), open_game())
