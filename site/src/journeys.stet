@@ -17,8 +17,10 @@ pub fn weather_of(title: Str) -> List<Weather> { @kept.all.get(title)?.weathers 
 
 pub fn note_open(title: Str) { @opened.set("wager", title) }
 
-// Another tab may have opened another wager since this one was opened.
 pub fn keep(title: Str, weathers: [Weather]) {
-  @kept.set(title, Kept { weathers })
+  // Removing a journey that has ended works even when storage is full.
+  if weathers.is_empty() { @kept.remove(title) } else { @kept.set(title, Kept { weathers }) }
+
+  // Another tab may have opened another wager since this one was opened.
   note_open(title)
 }
