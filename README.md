@@ -10,6 +10,12 @@ It's written in Stet, whose pages are experimental, and it has only been tried i
     stet test           # most of the page's tests need Chromium
     stet prove
 
+## Open questions
+
+- **Should each tab remember its own wager?** The browser remembers one, which is the last that was
+  opened or played in any tab. So reloading an idle tab can open the wager that's in another. No
+  journey is lost by that.
+
 ## How to play
 
 At each stop, mix gusts, shade and warmth, with the dials, the keys G, S and W, or the faces in the
@@ -43,18 +49,20 @@ was interrupted gets its whole time again.
 
 The browser keeps one journey for each wager, and remembers which wager was open.
 
-- After a reload, or on returning to a wager, you're at the outcome of the last stop where you let
-  the traveler choose, with "Walk on" waiting. Beliefs, watched weather, forks and breath are as they
-  were, and Step back works all the way to the first stop.
+- After a reload, or on returning to a wager by its name or by "Next wager", you're at the outcome of
+  the last stop where you let the traveler choose, with "Walk on" waiting. Beliefs, watched weather,
+  forks and breath are as they were, and Step back works all the way to the first stop.
 - Weather that was only on the dials isn't kept, nor is a hint, nor a stop that was stepped back.
   With no stop played, the wager shows its opening.
 - A journey that's left during the calm scene comes back at the outcome of the stop before it.
 - A verdict ends the kept journey, until you step back from it. Start over ends it too, without
   asking. Neither touches another wager's journey.
 - One tab never changes the journey on another's screen. If two play the same wager, a reload gets
-  the one that was saved last.
+  the one that was saved last, and so does a return to that wager. A tab saves only when a stop is
+  played or stepped back, at a verdict, and on Start over.
 - A kept journey that can't be read, or doesn't fit its road, is ignored. If storage is full or
-  refused, play goes on. Wins are unharmed in each case.
+  refused, play goes on. Wins are unharmed in each case. The page gives no notice of a journey that
+  couldn't be saved, but the browser asks before the tab is closed or reloaded.
 
 ## What's proved
 
@@ -83,10 +91,14 @@ These hold for the five wagers, whatever is pressed, stepped back or switched.
 
 - The sky is calm and can't be changed, from the walk to the last stop until the verdict.
 - There's a verdict to show, and a win to record, only once each beat of the calm scene has ended in
-  turn. The player can leave that scene, but no control can end a beat, write to storage, or make
-  up a win.
-- Only wins.stet can reach the saved wins, and the end of a beat can only call its one-line `save`,
-  with a win. The compiler checks that. That wins.stet itself takes no win away is only tested.
+  turn. The player can leave that scene, but no control can end a beat or make up a win.
+- A journey that's resumed from the weather that it gave to be kept has just the scenes that were
+  played before the calm one, and waits at the last one's outcome. After a verdict it gives the
+  opening, and so does one that's too long for its road. No kept journey comes back with a verdict.
+  Saving that weather and reading it back are only tested.
+- Only wins.stet and journeys.stet use storage, and only wins.stet opens the collection of wins. A
+  control can write only by keeping a journey or noting the open wager, and the end of a beat only by
+  keeping a journey or saving a win. That those two small files take no win away is only tested.
 - Stepping back takes away just the last weather that was made and what followed it, and leaves that
   weather on the dials. No hint outlasts its stop.
 - No onlooker waits at a last stop, so a winning change is always kept as the traveler's own idea.
@@ -105,6 +117,9 @@ Indexes and sums that aren't proved safe are checked at run time.
   each other's. A real race and a killed browser have only been tried by hand.
 - That no saved win is lost as each of the five wagers is lost, won, stepped back, started over and
   left.
+- That journeys are saved and come back. Each wager is left at every stop, by a reload or for another
+  wager. Other tests have two tabs, full storage, and kept journeys that are damaged or too long.
+  Storage that's refused or never answers has only been tried by hand.
 - That the story waits for the player. Each beat of a wager is interrupted by the guide, by a hidden
   tab and by both.
 - That each wager's par is its lightest win, and that a hint's words give the plan's first weather.
@@ -131,4 +146,5 @@ It's all in site/src.
 | The canvas | stage, staging, and picture/ |
 
 The page uses Stet's look, icons, dialog, tooltips and shortcuts. The row of wagers isn't
-widgets/tabs, because an arrow key selects a tab at once, which would throw away a journey.
+widgets/tabs, because an arrow key selects a tab at once, which would cut a scene short and
+clear the dials.

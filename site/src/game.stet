@@ -32,8 +32,8 @@ pub live shown_mind = match @played {
   else => @trip.mind()
 }
 
-// Storage is read just once, so another tab can't change what's on this one's screen. Play doesn't
-// wait for it, and a stop that's been played in the meantime isn't thrown away.
+// This runs just once, so another tab can't change what's on this one's screen. Play doesn't wait
+// for storage, and a stop that's been played in the meantime isn't thrown away.
 task come_back {
   await until not journeys.is_loading
   if @trip.scenes.is_empty() {
@@ -46,7 +46,7 @@ task keep_time {
   run while tab.visible and not @shows_guide
   restart on @now, @position
 
-  // No beat can remove a win.
+  // The end of a beat writes nothing else, so it has no way to remove a win.
   claim never uses Storage.set except [wins.save, journeys.keep]
 
   await sleep(beat.length(@now) else return)
