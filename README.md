@@ -2,19 +2,13 @@
 
 A puzzle game on a 2D canvas. You are both the wind and the sun, over a country road whose travelers
 keep a change only if they believe that it was their own idea. There are five wagers: a coat, a
-miser, a runaway, a duelist and a skeptic.
+miser, a runaway, a duelist and a skeptic. The Open Road has five hundred more.
 
 It's written in Stet, whose pages are experimental, and it has only been tried in Chromium.
 
     stet run --watch    # serves it at http://127.0.0.1:8080, and needs Node 22.15 or later
     stet test           # most of the page's tests need Chromium
     stet prove
-
-## Open questions
-
-- **Should each tab remember its own wager?** The browser remembers one, which is the last that was
-  opened or played in any tab. So reloading an idle tab can open the wager that's in another. No
-  journey is lost by that.
 
 ## How to play
 
@@ -23,7 +17,8 @@ sky. A balance shows what the traveler is about to do, but not what they'll make
 choose, and see what gets the credit. The last scene is calm, so only their beliefs can win it.
 
 You can step back or ask for a hint for nothing. Each notch of weather takes one breath, and a win
-at par earns a feather. The browser keeps your best wins.
+at par earns a feather. The browser keeps your best wins. A hint begins the lightest win that's left,
+and among equally light ones it prefers weather that has the traveler keep the change at this stop.
 
 The story waits for you. While the guide is open or the tab is hidden, no walk, act, explanation or
 beat of the calm scene ends, so no verdict comes and no win is saved. When you're back, the beat that
@@ -45,13 +40,39 @@ was interrupted gets its whole time again.
 - A habit always stands, whatever gets the credit. One that's blamed on something else moves no
   belief.
 
+## The Open Road
+
+Roads 1 to 500 are open from the start. Each is a wager of its own, with its own kept journey, best
+win and feather, and every rule on this page applies to it.
+
+- The five travelers take turns, with the goal, the memory and the calm scene of their own wager.
+  Roads 1 to 250 have four stops before the calm one, and the rest have five. Starting beliefs,
+  reluctance and onlookers vary by road.
+- Every road can be won in exactly its par, which is at least 4, and never in less. None is won by
+  making the same weather at every stop.
+- A number gives the same road in every browser and every later release.
+- The entry opens the road that was last open in this browser, or else road 1. So does "Take the open
+  road", after a win of The Skeptic. The entry has no mark: each road's opening has its best win and
+  the tally.
+- You can type a road's number during any wager. Spaces round it and zeros before it are ignored.
+  Anything else that isn't a whole number from 1 to 500 gets "Choose a road from 1 to 500." and
+  changes nothing. That sentence stays until you type again, go on or open a wager. Going to the road
+  that's already open leaves it as it is.
+- While road 37 is open, the address ends in `?road=37`, and during the five wagers it names no road.
+  An address with a road outranks the remembered wager, and counts as opening that road. With a bad
+  number, the page opens as usual and shows that same sentence. Changing roads adds no step for Back.
+- After a win, "Next road" opens the next higher road that isn't won, going round from 500 to 1. With
+  none left, it's "Play again".
+
 ## Kept journeys
 
-The browser keeps one journey for each wager, and remembers which wager was open.
+The browser keeps one journey for each wager. It remembers one wager for all of its tabs, which is
+the last that was opened or played in any of them. So reloading an idle tab whose address names no
+road can open the wager that's in another. No journey is lost by that.
 
-- After a reload, or on returning to a wager by its name or by "Next wager", you're at the outcome of
-  the last stop where you let the traveler choose, with "Walk on" waiting. Beliefs, watched weather,
-  forks and breath are as they were, and Step back works all the way to the first stop.
+- After a reload, or on returning to a wager in any way, you're at the outcome of the last stop where
+  you let the traveler choose, with "Walk on" waiting. Beliefs, watched weather, forks and breath are
+  as they were, and Step back works all the way to the first stop.
 - Weather that was only on the dials isn't kept, nor is a hint, nor a stop that was stepped back.
   With no stop played, the wager shows its opening.
 - A journey that's left during the calm scene comes back at the outcome of the stop before it.
