@@ -84,3 +84,15 @@ pub fn Walker.least_breath(self, wager: Wager, edit known: Map<Walker, Int?>) ->
   known[self] = totals.min()
   totals.min()
 }
+
+// Whether one of the lightest wins from here has the traveler keep the change at this stop.
+pub fn Walker.can_keep_change(self, wager: Wager, edit known: Map<Walker, Int?>) -> Bool {
+  least = @least_breath(wager, edit known) else return false
+  for weather in all_weathers {
+    next = @after(wager, weather)
+    rest = next.least_breath(wager, edit known) else continue
+    if next.kept == :change and notches(weather) + rest == least { return true }
+  }
+
+  false
+}

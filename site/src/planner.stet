@@ -9,7 +9,17 @@ import ./weather { Weather, fiercest }
 part proofs/planner
 
 // A plan has the weather for each stop that's still to come before the calm one.
-pub data Plan { weathers: List<Weather> = [], breath: Int = 0 }
+pub data Plan {
+  weathers: List<Weather> = [],
+  breath: Int = 0,
+  // Whether the traveler keeps the change at the first of those stops.
+  starts_well: Bool = false,
+}
+
+// The search prefers less breath, and among equally light plans, one that starts well.
+fn rank(breath: Int, starts_well: Bool) -> Int {
+  2 * breath + (if starts_well { 0 } else { 1 })
+}
 
 // The rest of a journey depends only on this, so the search keeps one plan for each.
 data Standing { mind: Mind, last_kept: Choice }
@@ -37,6 +47,11 @@ spec fn standing_after(journey: Journey, weathers: [Weather]) -> Standing {
 
 spec fn breath_of(weathers: [Weather]) -> Int { weathers.sum(weather => weather.breath()) }
 
+spec fn keeps_first_change(journey: Journey, weathers: [Weather]) -> Bool {
+  weathers.first() is some(first)
+    and Scene(journey.stop_at(journey.scenes.size), journey.mind(), first).kept == :change
+}
+
 spec fn is_winning(wager: Wager, standing: Standing) -> Bool {
   reasons.choose(wager.last_stop, standing.mind.beliefs, Weather {}) == :change
 }
@@ -58,6 +73,14 @@ pub fn lightest_win(journey: Journey) -> Plan? {
     if would_win(journey, weathers) { result is some(plan) and plan.breath <= breath_of(weathers) }
   }
 
+  // If any win that's as light has the traveler keep the change at this stop, so does the plan.
+  claim every weathers: List<Weather> {
+    if would_win(journey, weathers) and keeps_first_change(journey, weathers) {
+      result is some(plan)
+        and (plan.breath < breath_of(weathers) or keeps_first_change(journey, plan.weathers))
+    }
+  }
+
   if journey.verdict() is some(verdict) {
     return if verdict == :won { Plan {} } else { none }
   }
@@ -75,7 +98,7 @@ pub fn lightest_win(journey: Journey) -> Plan? {
   var wins = List<Plan>()
   for standing, plan in plans {
     invariant every win in wins {
-      would_win(journey, win.weathers) and win.breath == breath_of(win.weathers)
+      would_win(journey, win.weathers) and is_accurate(journey, win)
     }
 
     invariant every done, lightest in plans {
@@ -87,7 +110,14 @@ pub fn lightest_win(journey: Journey) -> Plan? {
     }
   }
 
-  wins.min_by(plan => plan.breath)
+  best = copy wins.min_by(plan => rank(plan.breath, plan.starts_well))
+  prove every standing, plan in plans {
+    if is_winning(journey.wager, standing) {
+      best is some(found) and is_as_good(found, plan.breath, plan.starts_well)
+    }
+  }
+
+  best
 }
 
 fn one_stop_further(
@@ -111,21 +141,27 @@ fn one_stop_further(
     spec earlier = further
     for at, weather in every_weather {
       invariant are_accurate(journey, count + 1, further)
-      invariant every reached, known in earlier { is_matched(further, reached, known.breath) }
+      invariant every reached, known in earlier {
+        is_matched(further, reached, known.breath, known.starts_well)
+      }
+
       invariant is_extended(journey.wager, position, standing, plan, every_weather[..at], further)
 
       scene = Scene(journey.wager.stop_at(position, standing.last_kept), standing.mind, weather)
       next = Standing { mind: scene.after, last_kept: scene.kept }
       breath = plan.breath + weather.breath()
-      if further.get(next) is some(known) and known.breath <= breath { continue }
-      further[next] = Plan { weathers: plan.weathers + [weather], breath }
+      starts_well = if plan.weathers.is_empty() { scene.kept == :change } else { plan.starts_well }
+      if further.get(next) is some(known)
+          and rank(known.breath, known.starts_well) <= rank(breath, starts_well) {
+        continue
+      }
+
+      further[next] = Plan { weathers: plan.weathers + [weather], breath, starts_well }
     }
   }
 
   prove every weathers: List<Weather> {
-    if weathers.size == count + 1 {
-      is_matched(further, standing_after(journey, weathers), breath_of(weathers))
-    }
+    if weathers.size == count + 1 { is_covered(journey, further, weathers) }
   } by {
     stays_matched(journey, position, plans, further, weathers)
   }

@@ -91,6 +91,11 @@ test "from every state of every real wager, the plan is the model's lightest win
 
     found = plan else continue
     expect found.weathers.size == wager.road.size - state.scenes.size
+    if found.weathers.first() is some(first) {
+      expect (as_walker(state).after(wager, first).kept == :change)
+        == as_walker(state).can_keep_change(wager, edit known)
+    }
+
     var journey = copy state
     for weather in found.weathers + [Weather {}] { journey.play(weather) }
     expect journey.verdict() == some(:won) and journey.breath() == state.breath() + found.breath

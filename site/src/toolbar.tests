@@ -52,6 +52,32 @@ test "a hint is for one stop, and says when there's no way left to win" {
   expect tab.texts(css(".hint")) == ["The wager can’t be won from here. Step back, or start over."]
 }
 
+test "of two hints that are equally light, the one whose change lasts is given" {
+  set_time_limit(120s)
+  tab = open_game()
+  tab.click("The Runaway")
+  stops: List<List<Text>> = [
+    ["Gentle gust"],
+    ["Gentle shade", "Gentle warmth"],
+    ["Gentle gust", "Gentle shade"],
+  ]
+  for buttons in stops {
+    walk_on(tab)
+    play_stop(tab, buttons)
+  }
+
+  walk_on(tab)
+  tab.click("Hint")
+  expect tab.texts(css(".story h2, .hint")) == ["The county bridge", "Try gentle gust."]
+  play_stop(tab, ["Gentle gust"])
+  expect tab.texts(css(".deed"))
+    == ["She asks him to say that she’s all right, and has her scarf on."]
+  expect tab.texts(css(".outcome"))
+    == ["Wren takes the credit, and moves a step toward “Misses home.”"]
+  play_wager(tab, [])
+  expect tab.texts(css(".score")) == ["6 breaths: the lightest touch there is."]
+}
+
 test "the road marks how each stop went" {
   tab = open_game()
   expect tab.texts(css(".route li")).map(name => name.lower_ascii())

@@ -1,25 +1,47 @@
 // Why the planner can keep just one plan for each standing, and miss no lighter win.
 part of planner
 
+spec fn is_accurate(journey: Journey, plan: Plan) -> Bool {
+  plan.breath == breath_of(plan.weathers)
+    and plan.starts_well == keeps_first_change(journey, plan.weathers)
+}
+
 // Each plan has so many weathers, and leads to the standing that it's kept under.
 spec fn are_accurate(journey: Journey, count: Int, plans: Map<Standing, Plan>) -> Bool {
   every standing, plan in plans {
     plan.weathers.size == count
-      and plan.breath == breath_of(plan.weathers)
+      and is_accurate(journey, plan)
       and standing == standing_after(journey, plan.weathers)
   }
 }
 
-spec fn is_matched(plans: Map<Standing, Plan>, standing: Standing, breath: Int) -> Bool {
-  plans.get(standing) is some(plan) and plan.breath <= breath
+// The plan is lighter, or else is as light and starts no worse.
+spec fn is_as_good(plan: Plan, breath: Int, starts_well: Bool) -> Bool {
+  plan.breath < breath or (plan.breath == breath and (plan.starts_well or not starts_well))
 }
 
-// However that many stops are played, some plan reaches the same standing with no more breath.
+spec fn is_matched(
+  plans: Map<Standing, Plan>,
+  standing: Standing,
+  breath: Int,
+  starts_well: Bool,
+) -> Bool {
+  plans.get(standing) is some(plan) and is_as_good(plan, breath, starts_well)
+}
+
+spec fn is_covered(journey: Journey, plans: Map<Standing, Plan>, weathers: [Weather]) -> Bool {
+  is_matched(
+    plans,
+    standing_after(journey, weathers),
+    breath_of(weathers),
+    keeps_first_change(journey, weathers),
+  )
+}
+
+// However that many stops are played, some plan reaches the same standing at least as well.
 spec fn are_lightest(journey: Journey, count: Int, plans: Map<Standing, Plan>) -> Bool {
   every weathers: List<Weather> {
-    if weathers.size == count {
-      is_matched(plans, standing_after(journey, weathers), breath_of(weathers))
-    }
+    if weathers.size == count { is_covered(journey, plans, weathers) }
   }
 }
 
@@ -33,11 +55,14 @@ spec fn is_extended(
   further: Map<Standing, Plan>,
 ) -> Bool {
   every weather in weathers {
-    is_matched(
-      further,
-      past_stop(wager, position, standing, weather),
-      plan.breath + weather.breath(),
-    )
+    next = past_stop(wager, position, standing, weather)
+    starts_well = if plan.weathers.is_empty() {
+      next.last_kept == :change
+    } else {
+      plan.starts_well
+    }
+
+    is_matched(further, next, plan.breath + weather.breath(), starts_well)
   }
 }
 
@@ -49,16 +74,17 @@ proof fn stays_matched(
   weathers: [Weather],
 ) {
   require position >= journey.scenes.size and weathers.size == position - journey.scenes.size + 1
+  require are_accurate(journey, position - journey.scenes.size, plans)
   require are_lightest(journey, position - journey.scenes.size, plans)
   require every standing, plan in plans {
     is_extended(journey.wager, position, standing, plan, every_weather, further)
   }
 
-  claim is_matched(further, standing_after(journey, weathers), breath_of(weathers))
+  claim is_covered(journey, further, weathers)
 
   earlier = weathers[..weathers.size - 1]
   last = weathers[weathers.size - 1]
-  prove is_matched(plans, standing_after(journey, earlier), breath_of(earlier))
+  prove is_covered(journey, plans, earlier)
   prove every_weather.has(last)
   prove breath_of(weathers) == breath_of(earlier) + last.breath()
 }
