@@ -67,6 +67,6 @@ dialog { width: min(42rem, 100% - 1.5rem); max-width: none; background: var(--ca
   .desk { grid-template-columns: minmax(0, 1fr); align-content: start; gap: 0.7rem }
 
   /* Whatever is scrolled to has to clear the picture and the toolbar, which lie over the page. */
-  .desk * { scroll-margin-bottom: 5rem }
+  .desk * { scroll-margin-bottom: 6.5rem }
   @media (min-height: 36rem) { .desk * { scroll-margin-top: calc(var(--picture) - 4rem) } }
 }

@@ -2,7 +2,7 @@
 
 li {
   position: relative;
-  flex: 0 1 5.2rem;
+  flex: 0 1 6rem;
   min-width: 0;
   margin: 0;
   padding-top: 1rem;
@@ -10,7 +10,6 @@ li {
   font-size: 0.78rem;
   line-height: 1.2;
   text-align: center;
-  text-transform: capitalize;
 }
 
 li::before, li + li::after { content: ""; position: absolute }

@@ -58,7 +58,7 @@ view Route() {
         }
       >
         <span>
-          if stop is some(known) { {known.place.name} } else { "fork" }
+          if stop is some(known) { {wording.map_label(known)} } else { "Fork" }
         </span>
       </li>
     }

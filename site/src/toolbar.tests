@@ -80,13 +80,22 @@ test "of two hints that are equally light, the one whose change lasts is given" 
 
 test "the road marks how each stop went" {
   tab = open_game()
-  expect tab.texts(css(".route li")).map(name => name.lower_ascii())
-    == ["hayfield", "bridge", "orchard", "inn"]
+  expect tab.texts(css(".route li")) == ["Hayfield", "Old bridge", "Orchard", "Peg and Pint"]
   play_wager(tab, [["Gentle warmth"], ["Fierce gust"], []])
   marks = ["changed", "disowned", "hardened", "hardened"]
   for i, mark in marks {
     expect tab.count(css(".route li:nth-child({i + 1}).{mark}")) == 1
   }
+}
+
+test "the map's labels are the stops' names" {
+  tab = open_game()
+  tab.click("The Duelist")
+  expect tab.texts(css(".route li"))
+    == ["Forge", "Narrow bridge", "Peg and Pint", "Chapel", "Orchard", "Field of honor"]
+  tab.click("The Miser")
+  expect tab.texts(css(".route li"))
+    == ["Crake’s orchard", "Chapel", "Toll bridge", "Peg and Pint", "Well"]
 }
 
 test "the map keeps a fork's secret until the scene before it is over" {
@@ -95,9 +104,9 @@ test "the map keeps a fork's secret until the scene before it is over" {
   walk_on(tab)
   tab.click("Gentle gust")
   tab.click("Let Wren choose")
-  expect tab.texts(css(".route li"))[1].lower_ascii() == "fork"
+  expect tab.texts(css(".route li"))[1] == "Fork"
   wait(5s)
-  expect tab.texts(css(".route li"))[1].lower_ascii() == "inn"
+  expect tab.texts(css(".route li"))[1] == "Peg and Pint"
   expect tab.attribute(css(".belief:first-child"), "aria-label") == some("Undecided")
   expect tab.attribute(css(".belief:last-child"), "aria-label") == some("Never going back, 1 of 3")
 }

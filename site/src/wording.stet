@@ -20,6 +20,12 @@ pub fn cause_name(stop: Stop, cause: Cause) -> Text {
   }
 }
 
+// A stop's name on the map, which has no room for "The".
+pub fn map_label(stop: Stop) -> Text {
+  name = stop.name.strip_prefix("The ") else stop.name
+  name[..1].upper_ascii() + name[1..]
+}
+
 // The reason that the traveler gives, in their own voice.
 pub fn thought(stop: Stop, scene: Scene) -> Text {
   words = match scene.reason {
