@@ -18,7 +18,7 @@ pub const tale = Wager {
   last_stop: inn,
 }
 
-const hayfield = Stop {
+pub const hayfield = Stop {
   name: "The hayfield",
   place: :hayfield,
   setting: "Barnaby has worn this coat since Michaelmas. His hand strays to the top button.",
@@ -54,7 +54,7 @@ const hayfield = Stop {
   },
 }
 
-const bridge = Stop {
+pub const bridge = Stop {
   name: "The old bridge",
   place: :bridge,
   setting: "His hat is jammed down to his ears. The air over the river smells of mint.",
@@ -91,7 +91,7 @@ const bridge = Stop {
   },
 }
 
-const orchard = Stop {
+pub const orchard = Stop {
   name: "The orchard",
   place: :orchard,
   setting: "There’s long grass under the apple trees, and a folded coat would make a fine pillow.",

@@ -18,7 +18,7 @@ pub const tale = Wager {
   last_stop: well,
 }
 
-const orchard = Stop {
+pub const orchard = Stop {
   name: "Crake’s orchard",
   place: :orchard,
   company: :boy,
@@ -56,7 +56,7 @@ const orchard = Stop {
   },
 }
 
-const chapel = Stop {
+pub const chapel = Stop {
   name: "The chapel",
   place: :chapel,
   setting: "The poor box stands by the gate. Crake has a penny that he’s never liked.",
@@ -101,7 +101,7 @@ const chapel = Stop {
   },
 }
 
-const bridge = Stop {
+pub const bridge = Stop {
   name: "The toll bridge",
   place: :bridge,
   company: :widow,
@@ -139,7 +139,7 @@ const bridge = Stop {
   },
 }
 
-const inn = Stop {
+pub const inn = Stop {
   name: "The Peg and Pint",
   place: :inn,
   company: :fiddler,
