@@ -18,7 +18,7 @@ pub const tale = Wager {
   last_stop: hayfield,
 }
 
-const forge = Stop {
+pub const forge = Stop {
   name: "The forge",
   place: :forge,
   company: :smith,
@@ -56,7 +56,7 @@ const forge = Stop {
   },
 }
 
-const bridge = Stop {
+pub const bridge = Stop {
   name: "The narrow bridge",
   place: :bridge,
   company: :goose_girl,
@@ -94,7 +94,7 @@ const bridge = Stop {
   },
 }
 
-const inn = Stop {
+pub const inn = Stop {
   name: "The Peg and Pint",
   place: :inn,
   setting: "The whole yard wants to hear what he’ll do to Lieutenant Finch.",
@@ -139,7 +139,7 @@ const inn = Stop {
   },
 }
 
-const chapel = Stop {
+pub const chapel = Stop {
   name: "The chapel",
   place: :chapel,
   setting: "His old colonel lies here. He was never wrong either, and nobody visits.",
@@ -176,7 +176,7 @@ const chapel = Stop {
   },
 }
 
-const orchard = Stop {
+pub const orchard = Stop {
   name: "The orchard",
   place: :orchard,
   company: :boy,

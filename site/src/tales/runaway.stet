@@ -18,7 +18,7 @@ pub const tale = Wager {
   last_stop: hilltop,
 }
 
-const crossroads = Stop {
+pub const crossroads = Stop {
   name: "The crossroads",
   place: :crossroads,
   setting: "One way goes through the village, and the other through the wood, where she’d meet nobody.",
@@ -54,7 +54,7 @@ const crossroads = Stop {
   },
 }
 
-const wood = Stop {
+pub const wood = Stop {
   name: "The wood",
   place: :wood,
   setting: "It’s very quiet. The song that her mother sings over the washing has got into her head.",
@@ -91,7 +91,7 @@ const wood = Stop {
   },
 }
 
-const inn = Stop {
+pub const inn = Stop {
   name: "The Peg and Pint",
   place: :inn,
   company: :landlady,
@@ -128,7 +128,7 @@ const inn = Stop {
   },
 }
 
-const orchard = Stop {
+pub const orchard = Stop {
   name: "The orchard",
   place: :orchard,
   setting: "These are the yellow pears that her little brother likes.",
@@ -166,7 +166,7 @@ const orchard = Stop {
   },
 }
 
-const bridge = Stop {
+pub const bridge = Stop {
   name: "The county bridge",
   place: :bridge,
   company: :carrier,

@@ -18,7 +18,7 @@ pub const tale = Wager {
   last_stop: fair,
 }
 
-const mill = Stop {
+pub const mill = Stop {
   name: "The windmill",
   place: :mill,
   setting: "She has allowed four minutes for counting the turns of the sails.",
@@ -51,7 +51,7 @@ const mill = Stop {
   warmth: Nudge { toward: :change, effect: "The numbers swim.", excuse: "Mild sunstroke. Noted." },
 }
 
-const well = Stop {
+pub const well = Stop {
   name: "The wishing well",
   place: :well,
   setting: "She has a penny, and a means of measuring the depth with it.",
@@ -87,7 +87,7 @@ const well = Stop {
   },
 }
 
-const orchard = Stop {
+pub const orchard = Stop {
   name: "The orchard",
   place: :orchard,
   setting: "There’s an apple just over the wall, and it isn’t hers.",
@@ -124,7 +124,7 @@ const orchard = Stop {
   },
 }
 
-const forge = Stop {
+pub const forge = Stop {
   name: "The forge",
   place: :forge,
   company: :smith,
@@ -162,7 +162,7 @@ const forge = Stop {
   },
 }
 
-const bridge = Stop {
+pub const bridge = Stop {
   name: "The bridge",
   place: :bridge,
   company: :boy,
