@@ -1,0 +1,109 @@
+// The numbered roads. atlas.txt has a line for each, such as this:
+//
+//     3 | par 5 | trust 0, belonging -1 | crossroads 0, wood 3 or inn 5, well 1, chapel 3 onlooker
+//
+// That's its number, its par, the starting beliefs, and each stop's place and reluctance. At a
+// fork, the first stop follows a habit and the second a change.
+//
+// The lines were drawn at random once, and kept if they passed the checks in atlas.tests. Players
+// share these numbers and have wins saved under them, so never change a line.
+import ../mind { Beliefs, Conviction, Mind, Trait }
+import ../stop { Stop }
+import ../wager { Leg, Wager }
+import ./traveler { Traveler }
+import ./travelers
+
+pub const road_count = 500
+
+pub type RoadNumber = Int where 1 <= it <= road_count
+
+pub const numbers: List<RoadNumber> = List.filled_by(road_count, i => i + 1)
+
+// A stop as one road has it. `stop` is its position among the traveler's.
+data Visit { stop: Size, reluctance: i8, has_onlooker: Bool }
+
+// A leg has one visit, or two at a fork.
+data Layout { par: Int, beliefs: Beliefs, legs: List<List<Visit>> }
+
+const lines: Str = embed "atlas.txt"
+
+const layouts: List<Layout> = numbers.map(number => {
+  read_layout(number) else panic("atlas.txt can't be read at road {number}")
+})
+
+fn traveler_on(number: RoadNumber) -> read Traveler {
+  travelers.in_turn[(number - 1) % travelers.in_turn.size]
+}
+
+// Wins and journeys are saved under this.
+pub fn title(number: RoadNumber) -> Text { "Road {number}" }
+
+pub fn par(number: RoadNumber) -> Int { layouts[number - 1].par }
+
+pub fn road(number: RoadNumber) -> Wager {
+  spec tale = travelers.in_turn[(number - 1) % 5].tale
+  claim result.title == title(number) and result.par == par(number)
+  claim result.traveler == tale.traveler and result.person == tale.person
+  claim result.goal == tale.goal and identical(result.last_stop, tale.last_stop)
+  claim result.mind.memory == tale.mind.memory and result.mind.watching.is_empty()
+
+  (rambler, layout) = (traveler_on(number), layouts[number - 1])
+  Wager {
+    ..rambler.tale,
+    title: title(number),
+    challenge: rambler.challenge,
+    advice: rambler.advice,
+    par: layout.par,
+    mind: Mind { beliefs: layout.beliefs, memory: rambler.tale.mind.memory },
+    road: layout.legs.map(visits => leg_of(rambler, visits)),
+  }
+}
+
+fn leg_of(rambler: Traveler, visits: [Visit]) -> Leg {
+  match visits {
+    [only] => :single(stop_of(rambler, only))
+    [after_habit, after_change] =>
+      :fork(stop_of(rambler, after_habit), stop_of(rambler, after_change))
+    else => panic("a leg has one stop, or two at a fork")
+  }
+}
+
+fn stop_of(rambler: Traveler, visit: Visit) -> Stop {
+  stop = rambler.stops[visit.stop]
+  Stop {
+    ..stop,
+    reluctance: visit.reluctance,
+    rival: if visit.has_onlooker { stop.rival } else { none },
+  }
+}
+
+fn read_layout(number: RoadNumber) -> Layout? {
+  [label, score, held, route] =
+    (try lines.lines().get(number - 1)).split_text(" | ").list() else return none
+  if label != "{number}" { return none }
+
+  var convictions = List<(Trait, Conviction)>()
+  for belief in held.split_text(", ") {
+    (about, steps) = belief.cut(' ')
+    convictions.push((try Trait.from_name(about), try Conviction.of(try steps?.to_int())))
+  }
+
+  var legs = List<List<Visit>>()
+  for leg in route.split_text(", ") {
+    var visits = List<Visit>()
+    for words in leg.split_text(" or ") { visits.push(try read_visit(traveler_on(number), words)) }
+
+    legs.push(visits)
+  }
+
+  Layout { par: try score.strip_prefix("par ")?.to_int(), beliefs: Beliefs(convictions), legs }
+}
+
+fn read_visit(rambler: Traveler, words: Str) -> Visit? {
+  (place, reluctance) = (words.strip_suffix(" onlooker") else words).cut(' ')
+  Visit {
+    stop: try rambler.stops.find_where(stop => stop.place.name == place),
+    reluctance: try i8.of(try reluctance?.to_int()),
+    has_onlooker: words.ends_with(" onlooker"),
+  }
+}
