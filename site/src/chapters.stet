@@ -9,9 +9,9 @@ pub view Chapters() {
     for i, wager in wagers key i {
       <button
         class="ghost"
-        aria-current={i == game.chapter}
+        aria-current={game.chapter == :tale(i)}
         on.click={
-          if i != game.chapter { game.open_chapter(i) }
+          game.open_chapter(:tale(i))
           Window.focus("go-on")
         }
       >

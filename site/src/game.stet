@@ -1,14 +1,14 @@
 // Keeps the state of play, and lets time pass. The rules are in play.stet.
 import tab
 import ./beat
+import ./chapter { Chapter }
 import ./journeys
 import ./play { Play }
 import ./scene { Scene }
-import ./tales/all { wagers }
 import ./weather { Element, Strength, fiercest }
 import ./wins
 
-var state = Play(0)
+var state = Play(:tale(0))
 pub var shows_guide = false
 
 pub live chapter = @state.chapter
@@ -22,7 +22,7 @@ pub live here = @trip.stop_at(@position)
 pub live is_last_stop = @position == @trip.wager.road.size
 pub live played: Scene? = @trip.scenes.get(@position)
 pub live can_set_weather = @state.can_set_weather()
-pub live has_earned_next = @state.has_earned_next()
+pub live earned_next = @state.earned_next()
 pub live breath = @trip.breath() + (if @now.follows_act() { 0 } else { @sky.breath() })
 pub live can_step_back = not @trip.scenes.is_empty()
 
@@ -36,9 +36,7 @@ pub live shown_mind = match @played {
 // for storage, and a stop that's been played in the meantime isn't thrown away.
 task come_back {
   await until not journeys.is_loading
-  if @trip.scenes.is_empty() {
-    resume(wagers.find_where(wager => wager.title == journeys.open_title) else 0)
-  }
+  if @trip.scenes.is_empty() { resume(journeys.open_wager else :tale(0)) }
 }
 
 // A beat that's interrupted starts again when the player is back.
@@ -55,13 +53,11 @@ task keep_time {
   if @verdict is not none { keep_journey() }
 }
 
-fn resume(index: Size) {
-  @state = Play.resume(index, journeys.weather_of(wagers[index].title))
-}
+fn resume(wanted: Chapter) { @state = Play.resume(wanted, journeys.weather_of(wanted)) }
 
 // This is only for when the player changes the journey. A tab that merely shows an older one, or
 // leaves it, mustn't save over another tab's.
-fn keep_journey() { journeys.keep(@trip.wager.title, @state.weather_to_keep()) }
+fn keep_journey() { journeys.keep(@chapter, @state.weather_to_keep()) }
 
 pub fn set_weather(element: Element, strength: Strength) { @state.set_weather(element, strength) }
 
@@ -71,12 +67,10 @@ pub fn stir(element: Element) {
 }
 
 pub fn go_on() {
-  (was_choosing, last_chapter) = (@now == :choosing, @chapter)
+  if @earned_next is some(next) { return open_chapter(next) }
+  was_choosing = @now == :choosing
   @state.go_on()
   if was_choosing { keep_journey() }
-
-  // The next wager may have a journey under way.
-  if @chapter != last_chapter { open_chapter(@chapter) }
 }
 
 pub fn start_over() {
@@ -84,9 +78,11 @@ pub fn start_over() {
   keep_journey()
 }
 
-pub fn open_chapter(index: Size) {
-  resume(index)
-  journeys.note_open(@trip.wager.title)
+// The wager that's already open is left as it is.
+pub fn open_chapter(wanted: Chapter) {
+  if wanted == @chapter { return }
+  resume(wanted)
+  journeys.note_open(wanted)
 }
 
 pub fn step_back() {

@@ -1,6 +1,7 @@
 // The journeys in the browser's storage, and the wager that was open. Both go by a wager's title.
 import json { Json }
 import storage
+import ./chapter { Chapter }
 import ./weather { Weather }
 
 data Kept { weathers: List<Weather> }
@@ -11,16 +12,22 @@ live kept = storage.records<Kept>("journeys", shows_notice: false)
 live opened = storage.records<Text>("open", shows_notice: false)
 
 pub live is_loading = @kept.is_loading or @opened.is_loading
-pub live open_title: Text? = @opened.all.get("wager")
+pub live open_wager = remembered("wager")
 
-pub fn weather_of(title: Str) -> List<Weather> { @kept.all.get(title)?.weathers else [] }
+fn remembered(key: Str) -> Chapter? { Chapter.titled(try @opened.all.get(key)) }
 
-pub fn note_open(title: Str) { @opened.set("wager", title) }
+pub fn weather_of(wager: Chapter) -> List<Weather> {
+  @kept.all.get(wager.title())?.weathers else []
+}
 
-pub fn keep(title: Str, weathers: [Weather]) {
+pub fn note_open(wager: Chapter) { @opened.set("wager", wager.title()) }
+
+pub fn keep(wager: Chapter, weathers: [Weather]) {
+  title = wager.title()
+
   // Removing a journey that has ended works even when storage is full.
   if weathers.is_empty() { @kept.remove(title) } else { @kept.set(title, Kept { weathers }) }
 
   // Another tab may have opened another wager since this one was opened.
-  note_open(title)
+  note_open(wager)
 }

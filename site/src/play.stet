@@ -1,5 +1,6 @@
 // The state of play, and every way that it can change.
 import ./beat { Beat }
+import ./chapter { Chapter }
 import ./journey { Journey, Verdict }
 import ./planner
 import ./records { Win }
@@ -8,14 +9,14 @@ import ./weather { Element, Strength, Weather }
 import ./wording
 
 pub type Play {
-  pub readonly chapter: Size,
+  pub readonly chapter: Chapter,
   pub readonly trip: Journey,
   pub readonly now: Beat = :prologue,
   // The weather that the player has called up for this stop.
   pub readonly sky: Weather = Weather {},
   pub readonly hint: Text? = none,
 }
-  claim @chapter < wagers.size and identical(@trip.wager, wagers[@chapter])
+  claim identical(@trip.wager, @chapter.wager())
   // The beat agrees with how far the journey has got.
   claim match @now {
     :prologue => @trip.scenes.size == 0
@@ -42,19 +43,17 @@ pub type Play {
     if @now == :lull or @trip.is_over() { identical(self, old self) }
   }
 
-pub fn Play.new(chapter: Size) -> Play {
-  require chapter < wagers.size
+pub fn Play.new(chapter: Chapter) -> Play {
   claim result.chapter == chapter and result.now == :prologue
 
-  Play { chapter, trip: Journey(wagers[chapter]) }
+  Play { chapter, trip: Journey(chapter.wager()) }
 }
 
 // Plays a kept journey's weather again, and waits at the outcome of its last stop. A journey that
 // has no stops, or more than its road does, gives the opening.
-pub fn Play.resume(chapter: Size, made: [Weather]) -> Play {
-  require chapter < wagers.size
+pub fn Play.resume(chapter: Chapter, made: [Weather]) -> Play {
   claim result.chapter == chapter
-  claim if 0 < made.size <= wagers[chapter].road.size {
+  claim if 0 < made.size <= chapter.wager().road.size {
     result.now == :settled and result.trip.scenes.map(scene => scene.weather) == made
   } else {
     result.now == :prologue
@@ -63,8 +62,8 @@ pub fn Play.resume(chapter: Size, made: [Weather]) -> Play {
   // Nothing that's in storage can skip any of the calm scene.
   claim result.trip.verdict() is none
 
-  if made.is_empty() or made.size > wagers[chapter].road.size { return Play(chapter) }
-  var trip = Journey(wagers[chapter])
+  var trip = Journey(chapter.wager())
+  if made.is_empty() or made.size > trip.wager.road.size { return Play { chapter, trip } }
   for weather in made { trip.play(weather) }
 
   Play { chapter, trip, now: :settled }
@@ -123,15 +122,22 @@ pub fn Play.verdict(self) -> Verdict? {
   if @now == :judged { @trip.verdict() } else { none }
 }
 
-pub fn Play.has_earned_next(self) -> Bool {
-  @verdict() == some(:won) and @chapter + 1 < wagers.size
+// The wager that a win leads on to, if there is one.
+pub fn Play.earned_next(self) -> Chapter? {
+  claim if @verdict() != some(:won) { result is none }
+  claim if @verdict() == some(:won) and @chapter is :tale(index) and index < 4 {
+    result == some(:tale(index + 1))
+  }
+
+  if @verdict() != some(:won) { return none }
+  if @chapter is :tale(index) and index + 1 < wagers.size { :tale(index + 1) } else { none }
 }
 
 // The win that's there to be saved.
 pub fn Play.win(self) -> Win? {
   claim (result is not none) == (@now == :judged and @trip.verdict() == some(:won))
   claim if result is some(win) {
-    win.title == wagers[@chapter].title and win.breath == @trip.breath()
+    win.title == @chapter.title() and win.breath == @trip.breath()
   }
 
   if @verdict() == some(:won) { Win(@trip.wager.title, @trip.breath()) } else { none }
@@ -177,7 +183,8 @@ pub fn Play.set_weather(edit self, element: Element, strength: Strength) {
   if @can_set_weather() { @sky.set(element, strength) }
 }
 
-// Does whatever the main button offers. Nothing can hurry a beat that ends by itself.
+// Does whatever the main button offers within this wager. Nothing can hurry a beat that ends by
+// itself.
 pub fn Play.go_on(edit self) {
   claim match old @now {
     :prologue | :settled => identical(self, Play { ..old self, now: :walking })
@@ -185,11 +192,7 @@ pub fn Play.go_on(edit self) {
       and @chapter == old @chapter
       and @sky == old @sky
       and @trip.scenes[..@trip.scenes.size - 1] == old @trip.scenes
-    :judged => {
-      is_won = old @trip.verdict() == some(:won)
-      @now == :prologue
-        and @chapter == min(old @chapter + (if is_won { 1 } else { 0 }), wagers.size - 1)
-    }
+    :judged => @now == :prologue and @chapter == old @chapter
     else => identical(self, old self)
   }
 
@@ -200,7 +203,7 @@ pub fn Play.go_on(edit self) {
       @hint = none
       @now = :acting
     }
-    :judged => self = Play(if @has_earned_next() { @chapter + 1 } else { @chapter })
+    :judged => self = Play(@chapter)
     else => return
   }
 }

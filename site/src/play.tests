@@ -1,4 +1,5 @@
 import ./model { Walker }
+import ./roads/atlas { RoadNumber }
 
 // Plays a stop that the traveler is walking to or waiting at, and sets off for the next.
 fn pass_stop(edit play: Play, weather: Weather) {
@@ -11,7 +12,7 @@ fn pass_stop(edit play: Play, weather: Weather) {
   play.go_on()
 }
 
-fn walked(chapter: Size, weathers: [Weather]) -> Play {
+fn walked(chapter: Chapter, weathers: [Weather]) -> Play {
   var play = Play(chapter)
   play.go_on()
   for weather in weathers { pass_stop(edit play, weather) }
@@ -26,7 +27,7 @@ const light_touch: List<Weather> = [
 ]
 
 test "a win is neither shown nor saved until each beat of the calm scene has ended" {
-  var play = walked(0, light_touch)
+  var play = walked(:tale(0), light_touch)
   for expected in [Beat.walking, :lull, :acting, :explaining] {
     play.set_weather(:gust, 3)
     play.go_on()
@@ -39,7 +40,7 @@ test "a win is neither shown nor saved until each beat of the calm scene has end
 }
 
 test "a calm scene that's stepped out of has to be played again from its start" {
-  var play = walked(0, light_touch)
+  var play = walked(:tale(0), light_touch)
   for _ in 0..3 { play.end_beat() }
 
   play.step_back()
@@ -49,9 +50,9 @@ test "a calm scene that's stepped out of has to be played again from its start" 
 }
 
 test "a journey that's left at any beat of the calm scene comes back at the stop before it" {
-  var play = walked(0, light_touch)
+  var play = walked(:tale(0), light_touch)
   for _ in 0..4 {
-    back = Play.resume(0, play.weather_to_keep())
+    back = Play.resume(:tale(0), play.weather_to_keep())
     expect back.now == :settled and back.position() == 2 and back.trip.breath() == 4
     play.end_beat()
   }
@@ -62,9 +63,18 @@ test "a journey that's left at any beat of the calm scene comes back at the stop
 }
 
 test "a kept journey with no stops, or with one too many, gives the opening" {
-  expect Play.resume(0, []) == Play(0)
-  expect Play.resume(0, light_touch + [Weather {}]) == Play(0)
-  expect Play.resume(1, light_touch + [Weather {}]).now == :settled
+  expect Play.resume(:tale(0), []) == Play(:tale(0))
+  expect Play.resume(:tale(0), light_touch + [Weather {}]) == Play(:tale(0))
+  expect Play.resume(:tale(1), light_touch + [Weather {}]).now == :settled
+}
+
+test "a win on a road is that road's, and its journey comes back on that road" {
+  plan = planner.lightest_win(Journey(atlas.road(37))) else panic("every road can be won")
+  var play = walked(:road(37), plan.weathers)
+  expect Play.resume(:road(37), play.weather_to_keep()).trip == play.trip
+  for _ in 0..4 { play.end_beat() }
+
+  expect play.win() == some(Win("Road 37", atlas.par(37)))
 }
 
 fn weather_in(hint: Str) -> Weather {
@@ -82,8 +92,10 @@ type Move = follow_hint | blunder(Weather) | step_back
 
 test "after any blunders, the words of the hints lead to the lightest win that's left" (
   moves: List<Move>,
+  number: RoadNumber,
 ) {
-  for chapter, wager in wagers {
+  for chapter in List.filled_by(5, index => Chapter.tale(index)) + [:road(number)] {
+    wager = chapter.wager()
     var play = walked(chapter, []), made = List<Weather>(), known = Map<Walker, Int?>()
     for move in moves + List.filled(wager.road.size, Move.follow_hint) {
       if move == :step_back {

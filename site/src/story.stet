@@ -9,7 +9,7 @@ pub view Story() {
   <section class="story" aria-label="The story" aria-live="polite">
     wager = game.trip.wager
     if game.now == :prologue {
-      <p class="count">"Wager {game.chapter + 1} of {wagers.size}"</p>
+      if game.chapter is :tale(index) { <p class="count">"Wager {index + 1} of {wagers.size}"</p> }
       <h2 class="title">{wager.title}</h2>
       <p class="goal">{wager.goal}</p>
       <p class="banter"><b>"The wind: "</b>{wager.challenge}</p>
@@ -55,7 +55,7 @@ pub view MainButton() {
     :choosing => "Let {game.trip.wager.traveler} choose"
     :lull | :acting | :explaining => "Watching…"
     :settled => "Walk on"
-    :judged if game.has_earned_next => "Next wager"
+    :judged if game.earned_next is not none => "Next wager"
     :judged => if game.verdict == some(:won) { "Play again" } else { "Try again" }
   }
 

@@ -1,16 +1,17 @@
 // The numbered roads. atlas.txt has a line for each, such as this:
 //
-//     3 | par 5 | trust 0, belonging -1 | crossroads 0, wood 3 or inn 5, well 1, chapel 3 onlooker
+//     3 | par 5 | trust 0, belonging -1 | crossroads 0, wood 3 or inn 5, well 1, chapel 3
 //
 // That's its number, its par, the starting beliefs, and each stop's place and reluctance. At a
-// fork, the first stop follows a habit and the second a change.
+// fork, the first stop follows a habit and the second a change. A stop has its onlooker only if
+// the word "onlooker" follows it.
 //
 // The lines were drawn at random once, and kept if they passed the checks in atlas.tests. Players
 // share these numbers and have wins saved under them, so never change a line.
 import ../mind { Beliefs, Conviction, Mind, Trait }
 import ../stop { Stop }
 import ../wager { Leg, Wager }
-import ./traveler { Traveler }
+import ./traveler { Traveler, stop_count }
 import ./travelers
 
 pub const road_count = 500
@@ -19,11 +20,14 @@ pub type RoadNumber = Int where 1 <= it <= road_count
 
 pub const numbers: List<RoadNumber> = List.filled_by(road_count, i => i + 1)
 
-// A stop as one road has it. `stop` is its position among the traveler's.
-data Visit { stop: Size, reluctance: i8, has_onlooker: Bool }
+type StopIndex = Int where 0 <= it < stop_count
 
-// A leg has one visit, or two at a fork.
-data Layout { par: Int, beliefs: Beliefs, legs: List<List<Visit>> }
+// One of the traveler's stops, as a road has it.
+data Visit { stop: StopIndex, reluctance: i8, has_onlooker: Bool }
+
+type Stretch = single(Visit) | fork(Visit, Visit)
+
+data Layout { par: Int, beliefs: Beliefs, legs: List<Stretch> }
 
 const lines: Str = embed "atlas.txt"
 
@@ -42,6 +46,7 @@ pub fn par(number: RoadNumber) -> Int { layouts[number - 1].par }
 
 pub fn road(number: RoadNumber) -> Wager {
   spec tale = travelers.in_turn[(number - 1) % 5].tale
+  claim never panics
   claim result.title == title(number) and result.par == par(number)
   claim result.traveler == tale.traveler and result.person == tale.person
   claim result.goal == tale.goal and identical(result.last_stop, tale.last_stop)
@@ -55,16 +60,15 @@ pub fn road(number: RoadNumber) -> Wager {
     advice: rambler.advice,
     par: layout.par,
     mind: Mind { beliefs: layout.beliefs, memory: rambler.tale.mind.memory },
-    road: layout.legs.map(visits => leg_of(rambler, visits)),
+    road: layout.legs.map(stretch => leg_of(rambler, stretch)),
   }
 }
 
-fn leg_of(rambler: Traveler, visits: [Visit]) -> Leg {
-  match visits {
-    [only] => :single(stop_of(rambler, only))
-    [after_habit, after_change] =>
+fn leg_of(rambler: Traveler, stretch: Stretch) -> Leg {
+  match stretch {
+    :single(only) => :single(stop_of(rambler, only))
+    :fork(after_habit, after_change) =>
       :fork(stop_of(rambler, after_habit), stop_of(rambler, after_change))
-    else => panic("a leg has one stop, or two at a fork")
   }
 }
 
@@ -88,12 +92,14 @@ fn read_layout(number: RoadNumber) -> Layout? {
     convictions.push((try Trait.from_name(about), try Conviction.of(try steps?.to_int())))
   }
 
-  var legs = List<List<Visit>>()
+  var legs = List<Stretch>()
   for leg in route.split_text(", ") {
-    var visits = List<Visit>()
-    for words in leg.split_text(" or ") { visits.push(try read_visit(traveler_on(number), words)) }
-
-    legs.push(visits)
+    (first, second) = leg.cut_text(" or ")
+    visit = try read_visit(traveler_on(number), first)
+    legs.push(match second {
+      some(other) => :fork(visit, try read_visit(traveler_on(number), other))
+      none => :single(visit)
+    })
   }
 
   Layout { par: try score.strip_prefix("par ")?.to_int(), beliefs: Beliefs(convictions), legs }

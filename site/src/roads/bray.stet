@@ -7,7 +7,16 @@ pub const rambler = Traveler {
   tale: duelist.tale,
   challenge: "The Captain has called out Lieutenant Finch again. It’s about the same horse.",
   advice: "Let him be wrong in small ways first. Where he can’t be stopped, give him something to blame.",
-  stops: [duelist.forge, duelist.bridge, duelist.inn, duelist.chapel, duelist.orchard, crossroads, well, fair],
+  stops: [
+    duelist.forge,
+    duelist.bridge,
+    duelist.inn,
+    duelist.chapel,
+    duelist.orchard,
+    crossroads,
+    well,
+    fair,
+  ],
 }
 
 const crossroads = Stop {

@@ -7,7 +7,16 @@ pub const rambler = Traveler {
   tale: skeptic.tale,
   challenge: "Dr. Quill is checking her figures on another road. She has brought a fresh notebook, and it has a page for each of us.",
   advice: "She forgets nothing that she notices, so don’t spend early what you’ll need late.",
-  stops: [skeptic.mill, skeptic.well, skeptic.orchard, skeptic.forge, skeptic.bridge, hayfield, wood, inn],
+  stops: [
+    skeptic.mill,
+    skeptic.well,
+    skeptic.orchard,
+    skeptic.forge,
+    skeptic.bridge,
+    hayfield,
+    wood,
+    inn,
+  ],
 }
 
 const hayfield = Stop {

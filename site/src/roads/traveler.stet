@@ -2,6 +2,8 @@
 import ../stop { Stop }
 import ../wager { Wager }
 
+pub const stop_count = 8
+
 pub data Traveler {
   // Every road of theirs has this wager's goal, kind of memory and calm last scene.
   tale: Wager,
@@ -9,5 +11,5 @@ pub data Traveler {
   advice: Text,
   // No two of these are at the same place. A road sets each one's reluctance, and may leave out its
   // onlooker.
-  stops: List<Stop>,
+  stops: [Stop; stop_count],
 }

@@ -3,7 +3,7 @@ import ../weather { Element }
 
 test "each traveler has eight stops, at different places from each other and from the calm scene" {
   for traveler in in_turn {
-    with_calm = traveler.stops + [traveler.tale.last_stop]
+    with_calm = traveler.stops.list() + [traveler.tale.last_stop]
     expect traveler.stops.size >= 8
     expect Set.of(with_calm.map(stop => stop.place)).size == with_calm.size
     expect Set.of(with_calm.map(stop => stop.name)).size == with_calm.size
@@ -11,7 +11,7 @@ test "each traveler has eight stops, at different places from each other and fro
 }
 
 test "every stop has all of its words" {
-  for stop in in_turn.flat_map(traveler => traveler.stops) {
+  for stop in in_turn.flat_map(traveler => traveler.stops.list()) {
     var words: List<Text> = [stop.name, stop.setting, stop.change.undoing]
     for act in [stop.habit, stop.change] { words.extend([act.label, act.deed, act.boast]) }
     for element in Element.all {
@@ -25,7 +25,7 @@ test "every stop has all of its words" {
 }
 
 test "an onlooker's clue names the element that sends them away" {
-  for stop in in_turn.flat_map(traveler => traveler.stops) {
+  for stop in in_turn.flat_map(traveler => traveler.stops.list()) {
     rival = stop.rival else continue
     expect Element.all.filter(element => rival.clue.contains(element.name)) == [rival.hidden_by]
   }

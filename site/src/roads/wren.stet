@@ -8,7 +8,16 @@ pub const rambler = Traveler {
   tale: runaway.tale,
   challenge: "Wren has run away again, and by a new road. This time it’s forever, she says. She has packed a sandwich.",
   advice: "Let her meet a kind face or two. It’s easier to miss home once you’ve stopped hating everybody.",
-  stops: [runaway.crossroads, runaway.wood, runaway.inn, runaway.orchard, runaway.bridge, hayfield, well, chapel],
+  stops: [
+    runaway.crossroads,
+    runaway.wood,
+    runaway.inn,
+    runaway.orchard,
+    runaway.bridge,
+    hayfield,
+    well,
+    chapel,
+  ],
 }
 
 const hayfield = Stop {
