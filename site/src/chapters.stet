@@ -7,23 +7,34 @@ import ./wins
 pub view Chapters() {
   <nav aria-label="Wagers">
     for i, wager in wagers key i {
-      <button
-        class="ghost"
-        aria-current={game.chapter == :tale(i)}
-        on.click={
-          game.open_chapter(:tale(i))
-          Window.focus("go-on")
-        }
-      >
+      <Entry is_open={game.chapter == :tale(i)} on.choose={game.open_chapter(:tale(i))}>
         {wager.title}
-        if wins.tally.best(wager.title) is some(breath) {
-          if breath <= wager.par {
-            <Icon name={icons.feather} aria-label="won with the lightest touch"/>
-          } else {
-            <Icon name={icons.check} aria-label="won"/>
-          }
-        }
-      </button>
+        if wins.tally.best(wager.title) is some(breath) { <Mark breath={breath} par={wager.par}/> }
+      </Entry>
     }
+    <Entry is_open={game.chapter is :road(_)} on.choose={game.take_open_road()}>
+      "The Open Road"
+    </Entry>
   </nav>
+}
+
+view Entry(is_open: Bool, children: view(), on.choose) {
+  <button
+    class="ghost"
+    aria-current={is_open}
+    on.click={
+      on.choose()
+      Window.focus("go-on")
+    }
+  >
+    children()
+  </button>
+}
+
+pub view Mark(breath: Int, par: Int) {
+  if breath <= par {
+    <Icon name={icons.feather} aria-label="won with the lightest touch"/>
+  } else {
+    <Icon name={icons.check} aria-label="won"/>
+  }
 }

@@ -22,7 +22,6 @@ pub live here = @trip.stop_at(@position)
 pub live is_last_stop = @position == @trip.wager.road.size
 pub live played: Scene? = @trip.scenes.get(@position)
 pub live can_set_weather = @state.can_set_weather()
-pub live earned_next = @state.earned_next()
 pub live breath = @trip.breath() + (if @now.follows_act() { 0 } else { @sky.breath() })
 pub live can_step_back = not @trip.scenes.is_empty()
 
@@ -66,8 +65,12 @@ pub fn stir(element: Element) {
   set_weather(element, (@sky.strength(element) + 1) % (fiercest + 1))
 }
 
+// This isn't a live value, since the compiler can't tell that one that reads the wins never saves
+// one, as app.stet claims.
+pub fn earned_next() -> Chapter? { @state.earned_next(wins.tally, journeys.last_road) }
+
 pub fn go_on() {
-  if @earned_next is some(next) { return open_chapter(next) }
+  if earned_next() is some(next) { return open_chapter(next) }
   was_choosing = @now == :choosing
   @state.go_on()
   if was_choosing { keep_journey() }
@@ -83,6 +86,11 @@ pub fn open_chapter(wanted: Chapter) {
   if wanted == @chapter { return }
   resume(wanted)
   journeys.note_open(wanted)
+}
+
+// Another tab may have opened another road, but that's no reason to leave this one.
+pub fn take_open_road() {
+  if @chapter is :tale(_) { open_chapter(:road(journeys.last_road)) }
 }
 
 pub fn step_back() {

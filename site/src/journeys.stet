@@ -1,7 +1,8 @@
-// The journeys in the browser's storage, and the wager that was open. Both go by a wager's title.
+// The journeys in the browser's storage, and the wager and the road that were last open. All go by a wager's title.
 import json { Json }
 import storage
 import ./chapter { Chapter }
+import ./roads/atlas { RoadNumber }
 import ./weather { Weather }
 
 data Kept { weathers: List<Weather> }
@@ -13,6 +14,7 @@ live opened = storage.records<Text>("open", shows_notice: false)
 
 pub live is_loading = @kept.is_loading or @opened.is_loading
 pub live open_wager = remembered("wager")
+pub live last_road: RoadNumber = remembered("road")?.road_number() else 1
 
 fn remembered(key: Str) -> Chapter? { Chapter.titled(try @opened.all.get(key)) }
 
@@ -20,7 +22,10 @@ pub fn weather_of(wager: Chapter) -> List<Weather> {
   @kept.all.get(wager.title())?.weathers else []
 }
 
-pub fn note_open(wager: Chapter) { @opened.set("wager", wager.title()) }
+pub fn note_open(wager: Chapter) {
+  @opened.set("wager", wager.title())
+  if wager is :road(_) { @opened.set("road", wager.title()) }
+}
 
 pub fn keep(wager: Chapter, weathers: [Weather]) {
   title = wager.title()

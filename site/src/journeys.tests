@@ -1,19 +1,9 @@
 import random
 import test_tabs { BrowserTab, css, wait }
-import ./playing { light_coat, open_game, play_stop, play_wager, saved_wins, walk_on }
+import ./playing { light_coat, open_game, play_stop, play_stops, play_wager, saved_wins, walk_on, whereabouts }
 import ./tales/all { wagers }
 
 with test_tabs
-
-fn play_stops(tab: BrowserTab, stops: [List<Text>]) {
-  for buttons in stops {
-    walk_on(tab)
-    play_stop(tab, buttons)
-  }
-}
-
-// The stop or the opening that's shown, the breath, and what the main button offers.
-fn whereabouts(tab: BrowserTab) -> List<Text> { tab.texts(css(".story h2, .breath, #go-on")) }
 
 const coat_opening: List<Text> = ["The Coat", "Breath 0, par 4", "Take the wager"]
 

@@ -3,7 +3,9 @@ import ./beat { Beat }
 import ./chapter { Chapter }
 import ./journey { Journey, Verdict }
 import ./planner
-import ./records { Win }
+import ./records { Records, Win }
+import ./roads/atlas { RoadNumber }
+import ./roads/progress
 import ./tales/all { wagers }
 import ./weather { Element, Strength, Weather }
 import ./wording
@@ -123,14 +125,24 @@ pub fn Play.verdict(self) -> Verdict? {
 }
 
 // The wager that a win leads on to, if there is one.
-pub fn Play.earned_next(self) -> Chapter? {
+pub fn Play.earned_next(self, won: Records, last_road: RoadNumber) -> Chapter? {
   claim if @verdict() != some(:won) { result is none }
-  claim if @verdict() == some(:won) and @chapter is :tale(index) and index < 4 {
-    result == some(:tale(index + 1))
+  claim if @verdict() == some(:won) {
+    match @chapter {
+      :tale(4) => result == some(:road(last_road))
+      :tale(index) => result is some(:tale(next)) and next == index + 1
+      :road(number) => match progress.next_unwon(won, number) {
+        some(next) => result == some(:road(next))
+        none => result is none
+      }
+    }
   }
 
   if @verdict() != some(:won) { return none }
-  if @chapter is :tale(index) and index + 1 < wagers.size { :tale(index + 1) } else { none }
+  match @chapter {
+    :tale(index) => if index + 1 < wagers.size { :tale(index + 1) } else { :road(last_road) }
+    :road(number) => :road(try progress.next_unwon(won, number))
+  }
 }
 
 // The win that's there to be saved.

@@ -1,6 +1,7 @@
 // Steps that the page's tests share.
 import json { Json }
 import test_tabs { BrowserTab, css, open_tab, wait }
+import ./roads/atlas { RoadNumber }
 import ./tales/all { wagers }
 
 // Every frame has to be run, so the tests get by on few.
@@ -22,13 +23,32 @@ pub fn play_stop(tab: BrowserTab, buttons: [Text]) {
   wait(4100ms)
 }
 
-// Plays a whole wager from its prologue to its verdict.
-pub fn play_wager(tab: BrowserTab, stops: [List<Text>]) {
+// Plays a stop with the weather that its hint names.
+pub fn follow_hint(tab: BrowserTab) {
+  tab.click("Hint")
+  hint = tab.texts(css(".hint"))[0]
+  for strength in ["Gentle", "Firm", "Fierce"] {
+    for element in ["gust", "shade", "warmth"] {
+      if hint.contains("{strength.lower_ascii()} {element}") { tab.click("{strength} {element}") }
+    }
+  }
+
+  play_stop(tab, [])
+}
+
+pub fn play_stops(tab: BrowserTab, stops: [List<Text>]) {
   for buttons in stops {
     walk_on(tab)
     play_stop(tab, buttons)
   }
+}
 
+// The stop or the opening that's shown, the breath, and what the main button offers.
+pub fn whereabouts(tab: BrowserTab) -> List<Text> { tab.texts(css(".story h2, .breath, #go-on")) }
+
+// Plays a whole wager from its prologue to its verdict.
+pub fn play_wager(tab: BrowserTab, stops: [List<Text>]) {
+  play_stops(tab, stops)
   walk_on(tab)
   wait(6600ms)
 }
@@ -38,17 +58,21 @@ pub const light_coat: List<List<Text>> = [["Gentle warmth"], ["Gentle gust"], ["
 data Saved { title: Text, breath: Int }
 Saved is Json
 
+pub fn store_win(tab: BrowserTab, title: Str, breath: Int) {
+  tab.store_file("wins/{title}/{breath}", json.fill(`{"title":?,"breath":?}`, title, breath))
+}
+
 pub fn is_saved(tab: BrowserTab, title: Str, breath: Int) -> Bool {
   file = tab.stored_file("wins/{title}/{breath}") else return false
   expect json.try_decode<Saved>(file.text()) == some(Saved { title, breath })
   true
 }
 
-// Every win in the browser's storage, in order. A test can't list files, so this tries each key
-// that a journey could have, which takes over a second.
-pub fn saved_wins(tab: BrowserTab) -> List<(Text, Int)> {
+// Every win in the browser's storage for the five wagers and these roads, in order. A test can't
+// list files, so this tries each key that a journey could have, which takes over a second.
+pub fn saved_wins(tab: BrowserTab, roads: [RoadNumber] = []) -> List<(Text, Int)> {
   var found = List<(Text, Int)>()
-  for wager in wagers {
+  for wager in wagers + atlas.numbers.filter(number => roads.has(number)).map(atlas.road) {
     for breath in 0..=9 * wager.road.size {
       if is_saved(tab, wager.title, breath) { found.push((wager.title, breath)) }
     }

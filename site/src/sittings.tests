@@ -1,8 +1,10 @@
 // Plays the page beside a plain model, which goes by a stopwatch and knows nothing of beats.
 import random
 import test_tabs { BrowserTab, css, wait }
+import ./chapter { Chapter }
 import ./model { Walker }
 import ./playing { is_saved, open_game, saved_wins }
+import ./roads/atlas { RoadNumber }
 import ./tales/all { wagers }
 import ./wager { Wager }
 import ./weather { Weather }
@@ -18,17 +20,18 @@ const pause_ms = 1100
 type Phase = at_home | arriving | leaving
 
 data Sitting {
-  chapter: Int = 0,
+  chapter: Chapter = :tale(0),
+  last_road: RoadNumber = 1,
   made: List<Weather> = [],
   dials: [Int; 3] = [0; 3],
   phase: Phase = :at_home,
   ms: Int = 0,
   wins: List<(Text, Int)> = [],
   // The weather that had been made in each wager, when the player last left it.
-  kept: Map<Int, List<Weather>> = Map(),
+  kept: Map<Chapter, List<Weather>> = Map(),
 }
 
-fn Sitting.wager(self) -> read Wager { wagers[@chapter] }
+fn Sitting.wager(self) -> Wager { @chapter.wager() }
 
 fn Sitting.has_dials(self) -> Bool { @phase == :arriving and @made.size < @wager().road.size }
 
@@ -44,14 +47,32 @@ fn Sitting.is_won(self) -> Bool? {
 fn Sitting.is_at_outcome(self) -> Bool { @phase == :leaving and @ms > scene_ms }
 
 fn Sitting.start_over(edit self) {
-  self = Sitting { chapter: @chapter, wins: @wins, kept: @kept }
+  self = Sitting { chapter: @chapter, last_road: @last_road, wins: @wins, kept: @kept }
 }
 
-fn Sitting.open(edit self, chapter: Int) {
+fn Sitting.open(edit self, chapter: Chapter) {
   @kept[@chapter] = if @is_won() is none { copy @made } else { [] }
   made = copy @kept.get(chapter) else []
   phase: Phase = if made.is_empty() { :at_home } else { :leaving }
-  self = Sitting { chapter, made, phase, ms: scene_ms + 1, wins: @wins, kept: @kept }
+  last_road = chapter.road_number() else @last_road
+  self = Sitting { chapter, last_road, made, phase, ms: scene_ms + 1, wins: @wins, kept: @kept }
+}
+
+// The wager that an entry in the row stands for.
+fn Sitting.entry(self, index: Int) -> Chapter {
+  if index < 5 { :tale(index) } else { :road(@last_road) }
+}
+
+fn Sitting.after_win(self) -> Chapter {
+  match @chapter {
+    :tale(index) => @entry(index + 1)
+    :road(number) => {
+      var next: Int = number
+      while @wins.any(win => win.0 == "Road {next}") { next = next % 500 + 1 }
+
+      :road(next)
+    }
+  }
 }
 
 type Step = stir(Int) | go_on | step_back | start_over | switch(Int) | reload | pause(times: Int)
@@ -60,7 +81,7 @@ fn Sitting.follow(edit self, step: Step) {
   match step {
     :stir(i) => if @has_dials() { @dials[i] = (@dials[i] + 1) % 4 }
     :go_on => if @is_won() is some(is_won) {
-      @open(if is_won and @chapter < 4 { @chapter + 1 } else { @chapter })
+      @open(if is_won { @after_win() } else { @chapter })
     } else if @phase == :at_home or @is_at_outcome() {
       self = Sitting { ..self, phase: :arriving, ms: 0 }
     } else if @has_dials() and @ms >= walk_ms {
@@ -76,7 +97,7 @@ fn Sitting.follow(edit self, step: Step) {
       }
     }
     :start_over => @start_over()
-    :switch(chapter) => if chapter != @chapter { @open(chapter) }
+    :switch(index) => if @entry(index) != @chapter { @open(@entry(index)) }
     :reload => @open(@chapter)
     :pause(times) => @ms += times * pause_ms
   }
@@ -91,7 +112,7 @@ fn take_step(tab: BrowserTab, edit sitting: Sitting, step: Step) {
     :go_on => tab.press("n")
     :step_back => tab.press("b")
     :start_over => if sitting.phase != :at_home { tab.click("Start over") }
-    :switch(chapter) => tab.click(css("nav button:nth-child({chapter + 1})"))
+    :switch(index) => tab.click(css("nav button:nth-child({index + 1})"))
     :reload => tab.reload()
     :pause(times) => wait(Duration.from_ms(times * pause_ms))
   }
@@ -104,7 +125,13 @@ fn take_step(tab: BrowserTab, edit sitting: Sitting, step: Step) {
   }
 
   expect tab.texts(css(".verdict h2")) == verdict
-  expect tab.texts(css("nav [aria-current=true]")) == [sitting.wager().title]
+  names: List<Text> = if sitting.chapter is :road(number) {
+    ["The Open Road", "Road {number}"]
+  } else {
+    [sitting.wager().title]
+  }
+
+  expect tab.texts(css("nav [aria-current=true], .road-number")) == names
   expect tab.is_visible("Walk on") == sitting.is_at_outcome()
   (title, spent) = (sitting.wager().title, sitting.made.sum(model.notches))
   expect is_saved(tab, title, spent) == sitting.wins.has((title, spent))
@@ -173,7 +200,7 @@ fn stray_step(edit rng: random.Rng) -> Step {
     28..=32 => :pause(1)
     33..=36 => :step_back
     37 => :start_over
-    38 => :switch(rng.below(5))
+    38 => :switch(rng.below(6))
     else => :reload
   }
 }
@@ -182,8 +209,8 @@ test "whatever is pressed, the verdict, the breath and the records are the model
   set_time_limit(4m)
   tab = open_game()
   var rng = random.new(1), sitting = Sitting {}, verdicts = List<Bool>()
-  for chapter in 0..wagers.size {
-    take_step(tab, edit sitting, :switch(chapter))
+  for index in 0..=wagers.size {
+    take_step(tab, edit sitting, :switch(index))
     while sitting.is_won() is none {
       step = if rng.chance(0.3) { stray_step(edit rng) } else { sensible_step(sitting) }
       take_step(tab, edit sitting, step)
@@ -192,7 +219,8 @@ test "whatever is pressed, the verdict, the breath and the records are the model
     verdicts.push(sitting.is_won() == some(true))
     for _ in 0..3 { take_step(tab, edit sitting, stray_step(edit rng)) }
 
-    expect saved_wins(tab) == sitting.wins.sorted()
+    roads = (sitting.kept.keys() + [sitting.chapter]).filter_map(seen => seen.road_number())
+    expect saved_wins(tab, roads: roads) == sitting.wins.sorted()
   }
 
   expect verdicts.has(false) and Set.of(sitting.wins.map(win => win.0)).size >= 2

@@ -8,6 +8,8 @@ h2 { font-size: 1.3rem }
 .rival { background: #f3dde4; color: #6d2543 }
 .rival.gone { background: #e2eed3; color: #31521f }
 .helped { color: var(--faint-ink); font-size: 0.85rem; font-style: italic }
+.standing { color: var(--faint-ink); font-size: 0.9rem }
+.best { display: flex; align-items: center; gap: 0.4rem; color: var(--gold-ink); font-weight: 700 }
 .outcome { font-weight: 600 }
 
 #go-on { min-width: 12.5rem; margin-left: auto; font-size: 1.05rem }

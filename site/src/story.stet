@@ -1,17 +1,24 @@
 // The words of the tale, and the button that moves it on.
 import ./beat
+import ./chapters { Mark }
 import ./game
 import ./reasons
+import ./roads/atlas { road_count }
+import ./roads/progress
 import ./tales/all { wagers }
+import ./wins
 import ./wording
 
 pub view Story() {
   <section class="story" aria-label="The story" aria-live="polite">
     wager = game.trip.wager
     if game.now == :prologue {
-      if game.chapter is :tale(index) { <p class="count">"Wager {index + 1} of {wagers.size}"</p> }
+      <p class="count">
+        if game.chapter is :tale(index) { "Wager {index + 1} of {wagers.size}" } else { "The Open Road" }
+      </p>
       <h2 class="title">{wager.title}</h2>
       <p class="goal">{wager.goal}</p>
+      if game.chapter is :road(_) { <Standing/> }
       <p class="banter"><b>"The wind: "</b>{wager.challenge}</p>
       <p class="banter"><b>"The sun: "</b>{wager.advice}</p>
       <p>
@@ -47,16 +54,34 @@ pub view Story() {
   </section>
 }
 
+// The best win on this road, and how many roads have been won.
+view Standing() {
+  tally = progress.tally(wins.tally)
+
+  <div class="standing">
+    if wins.tally.best(game.trip.wager.title) is some(breath) {
+      <p class="best">
+        "Your best win here: {breath.with_noun("breath", "breaths")}"
+        <Mark breath={breath} par={game.trip.wager.par}/>
+      </p>
+    }
+    <p class="tally">"{tally.won} of {road_count} roads won, {tally.feathers} with a feather"</p>
+  </div>
+}
+
 // One button stays in place through every beat, so that it keeps the keyboard's focus.
 pub view MainButton() {
-  live label = match game.now {
+  label = match game.now {
     :prologue => "Take the wager"
     :walking => "Walking…"
     :choosing => "Let {game.trip.wager.traveler} choose"
     :lull | :acting | :explaining => "Watching…"
     :settled => "Walk on"
-    :judged if game.earned_next is not none => "Next wager"
-    :judged => if game.verdict == some(:won) { "Play again" } else { "Try again" }
+    :judged => match game.earned_next() {
+      some(:tale(_)) => "Next wager"
+      some(:road(_)) => if game.chapter is :road(_) { "Next road" } else { "Take the open road" }
+      none => if game.verdict == some(:won) { "Play again" } else { "Try again" }
+    }
   }
 
   <button
@@ -66,6 +91,6 @@ pub view MainButton() {
     aria-disabled={beat.length(game.now) is not none}
     on.click={game.go_on()}
   >
-    {@label}
+    {label}
   </button>
 }

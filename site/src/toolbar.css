@@ -30,8 +30,8 @@ li[aria-current]::before { outline: 3px solid #a8481f55 }
 .hardened::before { background: var(--slate) }
 .disowned::before { background: linear-gradient(135deg, transparent 40%, var(--faint-ink) 0 60%, transparent 0) }
 
-.breath { margin-inline: 0.6rem; color: var(--faint-ink); font-size: 0.9rem; white-space: nowrap }
-.breath b { color: var(--ink) }
+.figures { margin-inline: 0.6rem; line-height: 1.2; color: var(--faint-ink); font-size: 0.9rem; white-space: nowrap }
+.road-number, .breath b { color: var(--ink); font-weight: 700 }
 
 @media (max-width: 70rem) {
   button span { display: none }
@@ -41,5 +41,5 @@ li[aria-current]::before { outline: 3px solid #a8481f55 }
   .route { order: -1; flex: 1 0 100% }
   li { font-size: 0.7rem }
   button { padding-inline: 0.45rem }
-  .breath { margin-inline: 0.2rem; width: min-content; min-width: 3.6rem; font-size: 0.75rem; line-height: 1.1; white-space: normal }
+  .figures { margin-inline: 0.2rem; width: min-content; min-width: 3.6rem; font-size: 0.75rem; line-height: 1.1; white-space: normal }
 }

@@ -24,9 +24,12 @@ pub view Toolbar() {
     on.use={game.ask_for_hint()}
   />
   <Route/>
-  <p class="breath" data-tip="Each notch of weather takes one breath.">
-    "Breath " <b>{game.breath}</b> ", par {game.trip.wager.par}"
-  </p>
+  <div class="figures">
+    if game.chapter is :road(_) { <p class="road-number">{game.trip.wager.title}</p> }
+    <p class="breath" data-tip="Each notch of weather takes one breath.">
+      "Breath " <b>{game.breath}</b> ", par {game.trip.wager.par}"
+    </p>
+  </div>
   <MainButton/>
 }
 

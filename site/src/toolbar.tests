@@ -1,5 +1,5 @@
 import test_tabs { css, wait }
-import ./playing { light_coat, open_game, play_stop, play_wager, walk_on }
+import ./playing { follow_hint, light_coat, open_game, play_stop, play_wager, walk_on }
 
 with test_tabs
 
@@ -117,18 +117,10 @@ test "following the hints wins the hardest wager at par" {
   tab.click("The Skeptic")
   for _ in 0..5 {
     walk_on(tab)
-    tab.click("Hint")
-    hint = tab.texts(css(".hint"))[0]
-    for strength in ["Gentle", "Firm", "Fierce"] {
-      for element in ["gust", "shade", "warmth"] {
-        if hint.contains("{strength.lower_ascii()} {element}") { tab.click("{strength} {element}") }
-      }
-    }
-
-    play_stop(tab, [])
+    follow_hint(tab)
   }
 
   play_wager(tab, [])
   expect tab.texts(css(".score")) == ["8 breaths: the lightest touch there is."]
-  expect tab.is_visible("Play again")
+  expect tab.is_visible("Take the open road")
 }

@@ -1,8 +1,7 @@
-import json
 import test_tabs { BrowserTab, css }
 import ./journey { Journey }
 import ./planner
-import ./playing { is_saved, open_game, play_wager }
+import ./playing { is_saved, open_game, play_wager, store_win }
 import ./tales/all { wagers }
 import ./weather { Element, Weather }
 import ./wording
@@ -28,7 +27,7 @@ test "no saved win is lost when any wager is lost, won, stepped back, started ov
   set_time_limit(4m)
   tab = open_game()
   for (title, breath) in earlier_wins() {
-    tab.store_file("wins/{title}/{breath}", json.fill(`{"title":?,"breath":?}`, title, breath))
+    store_win(tab, title, breath)
   }
 
   tab.reload()
