@@ -45,6 +45,7 @@ main > header, main > footer {
   padding: 0.5rem var(--margin);
 }
 
+main > header { position: relative }
 main > footer { border-top: 1px solid var(--rule); background: var(--paper) }
 h1 { font-size: 1.35rem; font-style: italic; white-space: nowrap }
 

@@ -13,6 +13,7 @@ import ./journeys
 import ./ledger { Ledger }
 import ./play { Play }
 import ./records { Win }
+import ./signpost { Signpost }
 import ./stage { Stage }
 import ./story { Story }
 import ./toolbar { Toolbar }
@@ -41,6 +42,7 @@ view Page() {
     <header>
       <h1>"Reasons of Their Own"</h1>
       <Chapters/>
+      <Signpost/>
       <button
         class="ghost icon"
         aria-label="How to play"

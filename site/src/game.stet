@@ -1,14 +1,17 @@
 // Keeps the state of play, and lets time pass. The rules are in play.stet.
 import tab
+import ./address
 import ./beat
 import ./chapter { Chapter }
 import ./journeys
 import ./play { Play }
+import ./roads/atlas
 import ./scene { Scene }
 import ./weather { Element, Strength, fiercest }
 import ./wins
 
-var state = Play(:tale(0))
+var state = Play(address.road() else :tale(0))
+pub var is_number_refused = address.has_bad_number()
 pub var shows_guide = false
 
 pub live chapter = @state.chapter
@@ -35,7 +38,21 @@ pub live shown_mind = match @played {
 // for storage, and a stop that's been played in the meantime isn't thrown away.
 task come_back {
   await until not journeys.is_loading
-  if @trip.scenes.is_empty() { resume(journeys.open_wager else :tale(0)) }
+  if not @trip.scenes.is_empty() { return }
+
+  // A road that the address asked for outranks the remembered wager.
+  if @chapter is :road(_) {
+    resume(@chapter)
+    journeys.note_open(@chapter)
+  } else {
+    resume(journeys.open_wager else :tale(0))
+  }
+}
+
+task keep_address {
+  restart on @chapter
+
+  address.show(@chapter)
 }
 
 // A beat that's interrupted starts again when the player is back.
@@ -70,6 +87,7 @@ pub fn stir(element: Element) {
 pub fn earned_next() -> Chapter? { @state.earned_next(wins.tally, journeys.last_road) }
 
 pub fn go_on() {
+  forget_refusal()
   if earned_next() is some(next) { return open_chapter(next) }
   was_choosing = @now == :choosing
   @state.go_on()
@@ -83,6 +101,7 @@ pub fn start_over() {
 
 // The wager that's already open is left as it is.
 pub fn open_chapter(wanted: Chapter) {
+  forget_refusal()
   if wanted == @chapter { return }
   resume(wanted)
   journeys.note_open(wanted)
@@ -90,8 +109,21 @@ pub fn open_chapter(wanted: Chapter) {
 
 // Another tab may have opened another road, but that's no reason to leave this one.
 pub fn take_open_road() {
-  if @chapter is :tale(_) { open_chapter(:road(journeys.last_road)) }
+  open_chapter(:road(@chapter.road_number() else journeys.last_road))
 }
+
+// Returns false if that isn't a road's number.
+pub fn go_to_road(typed: Str) -> Bool {
+  number = atlas.read_number(typed) else {
+    @is_number_refused = true
+    return false
+  }
+
+  open_chapter(:road(number))
+  true
+}
+
+pub fn forget_refusal() { @is_number_refused = false }
 
 pub fn step_back() {
   if not @can_step_back { return }

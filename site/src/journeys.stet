@@ -1,4 +1,5 @@
-// The journeys in the browser's storage, and the wager and the road that were last open. All go by a wager's title.
+// The journeys in the browser's storage, and the wager and the road that were last open. All go by
+// a wager's title.
 import json { Json }
 import storage
 import ./chapter { Chapter }

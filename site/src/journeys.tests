@@ -1,6 +1,8 @@
 import random
 import test_tabs { BrowserTab, css, wait }
-import ./playing { light_coat, open_game, play_stop, play_stops, play_wager, saved_wins, walk_on, whereabouts }
+import ./playing {
+  light_coat, open_game, play_stop, play_stops, play_wager, saved_wins, walk_on, whereabouts,
+}
 import ./tales/all { wagers }
 
 with test_tabs

@@ -1,7 +1,8 @@
 // Plays the numbered roads on the page.
 import test_tabs { BrowserTab, css, wait }
 import ./playing {
-  follow_hint, is_saved, open_game, play_stops, play_wager, store_win, walk_on, whereabouts,
+  follow_hint, go_to_road, is_saved, open_game, saved_wins, play_wager, store_win, walk_on,
+  whereabouts,
 }
 import ./roads/atlas
 
@@ -32,6 +33,7 @@ test "the open road starts at road 1, and a win there leads on to road 2" {
   tab.click("The Open Road")
   expect opening(tab) == ["Road 1", barnabys_goal, "0 of 500 roads won, 0 with a feather"]
   expect tab.texts(css("nav [aria-current=true]")) == ["The Open Road"]
+  expect tab.address() == "/?road=1"
 
   win_by_hints(tab, 4)
   expect is_saved(tab, "Road 1", 6) and tab.texts(css(".road-number")) == ["Road 1"]
@@ -102,4 +104,60 @@ test "what the last release saved still counts, and The Skeptic leads to the ope
   ])
   tab.click("Take the open road")
   expect opening(tab) == ["Road 1", barnabys_goal, "0 of 500 roads won, 0 with a feather"]
+}
+
+test "roads 250, 251 and 500 are lost with no weather, and with gentle warmth all day" {
+  set_time_limit(4m)
+  (number, goal, stops) = each(
+    (250, "Get Dr. Quill to dance.", 4),
+    (251, barnabys_goal, 5),
+    (500, "Get Dr. Quill to dance.", 5),
+  )
+  tab = open_game()
+  go_to_road(tab, "{number}")
+  expect opening(tab)[..2] == ["Road {number}", goal] and tab.count(css(".route li")) == stops + 1
+  ways: List<List<Text>> = [[], ["Gentle warmth"]]
+  for buttons in ways {
+    play_wager(tab, List.filled(stops, buttons))
+    expect tab.is_visible("The wager is lost")
+    tab.click("Try again")
+  }
+}
+
+test "Next road goes round from 500, and neither a loss nor a second win changes the tally" {
+  set_time_limit(4m)
+  tab = open_game()
+  for number in 1..=2 { store_win(tab, "Road {number}", atlas.par(number)) }
+
+  go_to_road(tab, "500")
+  win_by_hints(tab, 5)
+  tab.click("Next road")
+  tally = "3 of 500 roads won, 3 with a feather"
+  expect opening(tab) == ["Road 3", "Get Wren to turn for home.", tally]
+
+  go_to_road(tab, "1")
+  play_wager(tab, [[], [], [], []])
+  expect tab.is_visible("The wager is lost")
+  go_to_road(tab, "2")
+  win_by_hints(tab, 4)
+  tab.reload()
+  expect opening(tab) == ["Road 2", crakes_goal, "Your best win here: 5 breaths", tally]
+}
+
+test "two tabs that win different roads at once each save their own win" {
+  set_time_limit(120s)
+  (first, second) = (open_game(address: "/?road=2"), open_game(address: "/?road=7"))
+  for _ in 0..4 {
+    for tab in [first, second] {
+      walk_on(tab)
+      follow_hint(tab)
+    }
+  }
+
+  for tab in [first, second] { tab.click("Walk on") }
+
+  wait(10s)
+  expect saved_wins(first, roads: [2, 7]) == [("Road 2", 5), ("Road 7", 7)]
+  first.click("Next road")
+  expect opening(first)[2] == "2 of 500 roads won, 2 with a feather"
 }

@@ -5,10 +5,15 @@ import ./roads/atlas { RoadNumber }
 import ./tales/all { wagers }
 
 // Every frame has to be run, so the tests get by on few.
-pub fn open_game() -> BrowserTab {
-  tab = open_tab("/")
+pub fn open_game(address: Str = "/", browser: Str = "tab") -> BrowserTab {
+  tab = open_tab(address, browser: browser)
   tab.set_frame_rate(1)
   tab
+}
+
+pub fn go_to_road(tab: BrowserTab, typed: Str) {
+  tab.type("Road number", typed)
+  tab.press("enter")
 }
 
 pub fn walk_on(tab: BrowserTab) {

@@ -3,7 +3,7 @@ import random
 import test_tabs { BrowserTab, css, wait }
 import ./chapter { Chapter }
 import ./model { Walker }
-import ./playing { is_saved, open_game, saved_wins }
+import ./playing { go_to_road, is_saved, open_game, saved_wins }
 import ./roads/atlas { RoadNumber }
 import ./tales/all { wagers }
 import ./wager { Wager }
@@ -75,7 +75,15 @@ fn Sitting.after_win(self) -> Chapter {
   }
 }
 
-type Step = stir(Int) | go_on | step_back | start_over | switch(Int) | reload | pause(times: Int)
+type Step =
+  | stir(Int)
+  | go_on
+  | step_back
+  | start_over
+  | switch(Int)
+  | go_to(RoadNumber)
+  | reload
+  | pause(times: Int)
 
 fn Sitting.follow(edit self, step: Step) {
   match step {
@@ -98,6 +106,7 @@ fn Sitting.follow(edit self, step: Step) {
     }
     :start_over => @start_over()
     :switch(index) => if @entry(index) != @chapter { @open(@entry(index)) }
+    :go_to(number) => if @chapter != :road(number) { @open(:road(number)) }
     :reload => @open(@chapter)
     :pause(times) => @ms += times * pause_ms
   }
@@ -113,6 +122,7 @@ fn take_step(tab: BrowserTab, edit sitting: Sitting, step: Step) {
     :step_back => tab.press("b")
     :start_over => if sitting.phase != :at_home { tab.click("Start over") }
     :switch(index) => tab.click(css("nav button:nth-child({index + 1})"))
+    :go_to(number) => go_to_road(tab, "{number}")
     :reload => tab.reload()
     :pause(times) => wait(Duration.from_ms(times * pause_ms))
   }
@@ -132,6 +142,7 @@ fn take_step(tab: BrowserTab, edit sitting: Sitting, step: Step) {
   }
 
   expect tab.texts(css("nav [aria-current=true], .road-number")) == names
+  expect tab.address() == (if sitting.chapter is :road(number) { "/?road={number}" } else { "/" })
   expect tab.is_visible("Walk on") == sitting.is_at_outcome()
   (title, spent) = (sitting.wager().title, sitting.made.sum(model.notches))
   expect is_saved(tab, title, spent) == sitting.wins.has((title, spent))
@@ -224,4 +235,19 @@ test "whatever is pressed, the verdict, the breath and the records are the model
   }
 
   expect verdicts.has(false) and Set.of(sitting.wins.map(win => win.0)).size >= 2
+}
+
+// These are all Crake's, so a journey or a win that strayed from one would fit another.
+test "however the player goes between a traveler's roads, each keeps its own journey and wins" {
+  set_time_limit(4m)
+  tab = open_game()
+  moves = [Step.go_to(2), :go_to(7), :go_to(252), :switch(1), :switch(5), :reload]
+  var rng = random.new(2), sitting = Sitting {}
+  take_step(tab, edit sitting, :go_to(2))
+  while sitting.wins.size < 2 {
+    step = if rng.chance(0.2) { moves[rng.below(moves.size)] } else { sensible_step(sitting) }
+    take_step(tab, edit sitting, step)
+  }
+
+  expect saved_wins(tab, roads: [2, 7, 252]) == sitting.wins.sorted()
 }

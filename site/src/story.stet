@@ -14,7 +14,11 @@ pub view Story() {
     wager = game.trip.wager
     if game.now == :prologue {
       <p class="count">
-        if game.chapter is :tale(index) { "Wager {index + 1} of {wagers.size}" } else { "The Open Road" }
+        if game.chapter is :tale(index) {
+          "Wager {index + 1} of {wagers.size}"
+        } else {
+          "The Open Road"
+        }
       </p>
       <h2 class="title">{wager.title}</h2>
       <p class="goal">{wager.goal}</p>

@@ -26,9 +26,7 @@ fn lost_wins(tab: BrowserTab) -> List<(Text, Int)> {
 test "no saved win is lost when any wager is lost, won, stepped back, started over or left" {
   set_time_limit(4m)
   tab = open_game()
-  for (title, breath) in earlier_wins() {
-    store_win(tab, title, breath)
-  }
+  for (title, breath) in earlier_wins() { store_win(tab, title, breath) }
 
   tab.reload()
   for chapter, wager in wagers {

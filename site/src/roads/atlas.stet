@@ -20,6 +20,9 @@ pub type RoadNumber = Int where 1 <= it <= road_count
 
 pub const numbers: List<RoadNumber> = List.filled_by(road_count, i => i + 1)
 
+// The road that a person means by what they've typed, or put in an address.
+pub fn read_number(text: Str) -> RoadNumber? { RoadNumber.of(try text.trim().parse_digits(10)) }
+
 type StopIndex = Int where 0 <= it < stop_count
 
 // One of the traveler's stops, as a road has it.

@@ -18,6 +18,17 @@ test "the travelers take turns, with their own goal, memory and calm scene" {
   }
 }
 
+test "each road's number can be read, and nothing else is taken for one" {
+  for number in numbers { expect read_number("{number}") == some(number) }
+
+  expect read_number(" 037 ") == some(37)
+  for text in [
+    "0", "501", "-3", "2.5", "", " ", "news", "1e2", "0x10", "3 7", "7th", "18446744073709551623",
+  ] {
+    expect read_number(text) is none
+  }
+}
+
 // The planner is proved to find the lightest win, so this leaves no lighter one untried.
 test "every road is won in exactly its par, which is at least 4, and never in less" {
   set_time_limit(4m)

@@ -1,0 +1,109 @@
+// Gets from road to road, by typing and by the address.
+import test_tabs { BrowserTab, css }
+import ./playing { go_to_road, open_game, play_stops, walk_on, whereabouts }
+
+with test_tabs
+
+const refusal = "Choose a road from 1 to 500."
+
+fn alerts(tab: BrowserTab) -> List<Text> { tab.texts(css("#refusal p")) }
+
+// The road, its journey, its dials and the address.
+fn standing(tab: BrowserTab) -> List<Text> {
+  tab.texts(css(".story, .dial [aria-pressed=true], .road-number, .breath, #go-on"))
+    + [tab.address()]
+}
+
+test "anything but a road's number is refused, and changes nothing" {
+  set_time_limit(120s)
+  tab = open_game()
+  go_to_road(tab, "7")
+  expect tab.is_focused("Take the wager") and tab.value("Road number") == ""
+  play_stops(tab, [["Gentle shade"]])
+  walk_on(tab)
+  tab.click("Firm gust")
+  before = standing(tab)
+  expect before.has("Road 7") and before.has("Firm") and before.has("/?road=7")
+
+  // The letters of "news" and "ghb" are also the game's keys.
+  for typed in ["0", "501", "-3", "2.5", "", "news", "ghb"] {
+    tab.type("Road number", typed)
+    expect alerts(tab).is_empty()
+    tab.click("Go to road")
+    expect alerts(tab) == [refusal] and standing(tab) == before
+  }
+
+  go_to_road(tab, "7")
+  expect alerts(tab).is_empty() and standing(tab) == before
+  tab.click("The Open Road")
+  expect standing(tab) == before
+}
+
+test "a traveler's roads and wager each keep their own journey, and an address outranks the rest" {
+  set_time_limit(120s)
+  tab = open_game()
+  go_to_road(tab, "37")
+  laid_out = tab.texts(css(".route li, .breath"))
+  play_stops(tab, [["Gentle gust"], ["Firm shade"]])
+  on_37 = whereabouts(tab)
+  go_to_road(tab, "42")
+  play_stops(tab, [["Gentle warmth"]])
+  on_42 = whereabouts(tab)
+  expect on_37 == ["Crake’s wood", "Breath 3, par 6", "Walk on"]
+  expect on_42 == ["Crake’s orchard", "Breath 1, par 6", "Walk on"]
+  tab.click("The Miser")
+  play_stops(tab, [["Gentle gust", "Gentle warmth"]])
+  expect tab.address() == "/"
+  tab.reload()
+  expect whereabouts(tab) == ["Crake’s orchard", "Breath 2, par 8", "Walk on"]
+
+  tab.click("The Open Road")
+  expect whereabouts(tab) == on_42 and tab.address() == "/?road=42"
+  expect whereabouts(open_game(address: "/?road=37")) == on_37
+
+  fresh = open_game(address: "/?road=37", browser: "fresh")
+  expect fresh.texts(css(".title")) == ["Road 37"]
+  expect fresh.texts(css(".route li, .breath")) == laid_out
+}
+
+test "a road that's opened by its address is remembered, and each tab's address keeps its own" {
+  set_time_limit(120s)
+  (first, second) = (open_game(address: "/?road=37"), open_game(address: "/?road=42"))
+  expect open_game().address() == "/?road=42"
+  first.click("The Open Road")
+  first.reload()
+  expect first.texts(css(".title")) == ["Road 37"] and second.texts(css(".title")) == ["Road 42"]
+
+  second.click("The Coat")
+  second.click("The Open Road")
+  expect second.address() == "/?road=37"
+}
+
+test "with a bad number in the address, the page opens as usual and says so" {
+  set_time_limit(120s)
+  for bad in ["501", "0", "", "2.5", "news"] {
+    tab = open_game(address: "/?road={bad}", browser: "fresh")
+    expect whereabouts(tab) == ["The Coat", "Breath 0, par 4", "Take the wager"]
+    expect alerts(tab) == [refusal] and tab.address() == "/"
+    tab.click("Take the wager")
+    expect alerts(tab).is_empty()
+    tab.close()
+  }
+
+  tab = open_game(address: "/?road=9")
+  tab.visit("/?road=501")
+  expect tab.texts(css(".title")) == ["Road 9"]
+  expect alerts(tab) == [refusal] and tab.address() == "/?road=9"
+}
+
+test "a remembered road that can't be used gives road 1" {
+  set_time_limit(120s)
+  tab = open_game()
+  for text in ["nonsense", `"Road 501"`, `"The Miser"`] {
+    tab.store_file("open/road", text)
+    tab.reload()
+    tab.click("The Open Road")
+    expect tab.address() == "/?road=1"
+    tab.click("The Coat")
+  }
+}
