@@ -46,7 +46,10 @@ main > header, main > footer {
 }
 
 main > header { position: relative }
-main > footer { border-top: 1px solid var(--rule); background: var(--paper) }
+
+/* The toolbar has the road's number, which is always in sight. */
+main > footer { position: sticky; bottom: 0; z-index: 2; border-top: 1px solid var(--rule); background: var(--paper) }
+
 h1 { font-size: 1.35rem; font-style: italic; white-space: nowrap }
 
 .desk {
@@ -57,17 +60,18 @@ h1 { font-size: 1.35rem; font-style: italic; white-space: nowrap }
   padding: 0.8rem var(--margin);
 }
 
+/* Whatever is scrolled to has to clear the toolbar, which lies over the page. */
+.desk * { scroll-margin-bottom: 6.5rem }
+
 dialog { width: min(42rem, 100% - 1.5rem); max-width: none; background: var(--card-paper); color: var(--ink) }
 
 /* On a narrow screen the page scrolls, while the traveler and the main button stay in sight. */
 @media (max-width: 56rem) {
   main { --picture: min(21.5rem, 92vw); grid-template-rows: auto var(--picture) 1fr auto; --margin: 0.75rem }
   main > header, main > footer { flex-wrap: wrap; gap: 0.2rem; padding-block: 0.3rem }
-  main > footer { position: sticky; bottom: 0; z-index: 2 }
   h1 { flex: 1; font-size: 1.15rem }
   .desk { grid-template-columns: minmax(0, 1fr); align-content: start; gap: 0.7rem }
 
-  /* Whatever is scrolled to has to clear the picture and the toolbar, which lie over the page. */
-  .desk * { scroll-margin-bottom: 6.5rem }
+  /* Here it has to clear the picture too. */
   @media (min-height: 36rem) { .desk * { scroll-margin-top: calc(var(--picture) - 4rem) } }
 }

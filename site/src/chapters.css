@@ -1,9 +1,17 @@
-nav { display: flex; gap: 0.15rem; margin-left: auto; overflow-x: auto }
+nav { display: flex; flex-wrap: wrap; justify-content: end; gap: 0.15rem; margin-left: auto }
 button { flex: none; padding-inline: 0.65rem; color: var(--faint-ink) }
 button[aria-current="true"] { background: var(--ink); color: var(--paper) }
 button :global(svg) { color: var(--gold) }
 
+@media (max-width: 76rem) {
+  button { gap: 0.2rem; padding-inline: 0.5rem; font-size: 0.85rem }
+}
+
 @media (max-width: 56rem) {
-  nav { order: 1; width: 100% }
-  button { padding-inline: 0.5rem; font-size: 0.85rem }
+  nav { order: 1; justify-content: start; width: 100% }
+}
+
+@media (max-width: 40rem) {
+  nav { display: grid; grid-template-columns: repeat(3, auto); justify-content: stretch }
+  button { min-height: 1.75rem; padding: 0 0.2rem }
 }

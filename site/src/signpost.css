@@ -13,3 +13,7 @@ button { padding-inline: 0.6rem }
   color: #84291a;
   font-weight: 700;
 }
+
+@media (max-width: 56rem) {
+  input { width: 4.9rem; font-size: 16px }
+}

@@ -21,7 +21,7 @@ pub view Signpost() {
       value={edit @typed}
       on.input={game.forget_refusal()}
     />
-    <button aria-label="Go to road">"Go"</button>
+    <button class="ghost" aria-label="Go to road">"Go"</button>
     <div id="refusal" role="alert">
       if game.is_number_refused { <p>"Choose a road from 1 to {road_count}."</p> }
     </div>
