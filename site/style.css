@@ -75,3 +75,21 @@ dialog { width: min(42rem, 100% - 1.5rem); max-width: none; background: var(--ca
   /* Here it has to clear the picture too. */
   @media (min-height: 36rem) { .desk * { scroll-margin-top: calc(var(--picture) - 4rem) } }
 }
+
+/* On a phone that's on its side, the story, the picture and the dials stand side by side. The page
+   doesn't scroll, though a panel can. */
+@media (min-width: 40rem) and (max-height: 32rem) {
+  main {
+    grid-template: auto minmax(0, 1fr) auto / minmax(0, 1.9fr) minmax(0, 3.4fr) minmax(0, 3fr);
+    height: 100dvh;
+    --margin: 0.5rem;
+  }
+
+  main > header, main > footer { grid-column: 1 / -1; flex-wrap: nowrap; gap: 0.2rem; padding-block: 0.15rem }
+  main > header { border-bottom: 1px solid var(--rule) }
+  h1 { position: absolute; clip-path: inset(50%) }
+  .desk { display: contents }
+  .desk > * { grid-area: 2 / 3; margin: 0.25rem; overflow-y: auto }
+  .desk > :first-child { grid-area: 2 / 1; margin: 0; padding: 0.4rem 0.5rem }
+  .desk * { scroll-margin-bottom: 0.25rem }
+}

@@ -168,10 +168,11 @@ test "the page stands up to being pressed at random" {
   open_game().run_random_steps(80)
 }
 
-// Whether all of something is on the screen, between the picture and the toolbar.
+// Whether all of something is on the screen above the toolbar, and below or beside the picture.
 fn is_in_sight(tab: BrowserTab, target: Str, window_height: Int) -> Bool {
   (box, stage) = (tab.bounding_box(target), tab.bounding_box(css(".stage")))
-  top = max(stage.y + stage.height, 0.0)
+  is_beside = box.x + box.width <= stage.x or box.x >= stage.x + stage.width
+  top = max(if is_beside { stage.y } else { stage.y + stage.height }, 0.0)
   bottom = min(tab.bounding_box(css("footer")).y, F64(window_height))
   top <= box.y + 1 and box.y + box.height - 1 <= bottom
 }
@@ -204,7 +205,9 @@ test "in a window of any shape, what the player asks for comes into sight" {
   set_time_limit(120s)
   tab = open_game()
   reach_chapel(tab)
-  for (width, height) in [(320, 580), (360, 640), (740, 340), (800, 600), (1000, 420)] {
+  for (width, height) in [
+    (320, 580), (360, 640), (740, 340), (800, 600), (1000, 420), (1000, 580),
+  ] {
     tab.resize(width, height)
     for (end, key) in [("No gust", "tab"), ("Fierce warmth", "shift+tab")] {
       tab.focus(end)

@@ -27,7 +27,7 @@ i { width: 0.8rem; height: 0.8rem; border-radius: 50%; background: #e7dcc2; tran
 .habit { background: var(--slate) }
 .change { background: var(--gold); box-shadow: 0 0 0.4rem var(--gold) }
 
-@media (max-width: 56rem) {
+@media (max-width: 56rem), (max-height: 32rem) {
   .beliefs { bottom: 0.2rem; gap: 0.1rem 0.4rem }
   .belief { padding-block: 0; border-width: 1px; font-size: 0.72rem; line-height: 1.3 }
   i { width: 0.6rem; height: 0.6rem }

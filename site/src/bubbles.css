@@ -110,11 +110,17 @@
 
 .aim small { margin-left: 0.6rem; color: #f6d365; font-size: inherit }
 
-@media (max-width: 56rem) {
+@media (max-width: 56rem), (max-height: 32rem) {
   .speech { display: none }
   .mind { max-width: 92cqw; translate: -50% 0 }
   .thought, .hush { font-size: 0.95rem }
   .balance { width: 17rem; font-size: 0.85rem; line-height: 1.2 }
   .options, .aim, .balance small { font-size: 0.75rem }
   .aim { padding: 0 0.5rem }
+}
+
+@media (min-width: 40rem) and (max-height: 32rem) {
+  .balance { max-width: 100% }
+  .aim { max-width: 100%; line-height: 1.2; text-align: center }
+  .aim small { display: inline-block }
 }

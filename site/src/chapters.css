@@ -15,3 +15,8 @@ button :global(svg) { color: var(--gold) }
   nav { display: grid; grid-template-columns: repeat(3, auto); justify-content: stretch }
   button { min-height: 1.75rem; padding: 0 0.2rem }
 }
+
+@media (min-width: 40rem) and (max-height: 32rem) {
+  nav { flex: 1; order: 0; justify-content: start; width: auto; margin: 0 }
+  button { min-height: 1.75rem; padding: 0 0.4rem; font-size: 0.8rem }
+}

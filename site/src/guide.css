@@ -34,3 +34,9 @@ h3 { display: flex; align-items: center; gap: 0.45rem; margin-bottom: 0.4rem; co
 .guide ul { margin: 0; padding-left: 1.1rem; list-style: disc }
 .guide button { justify-self: end }
 .guide :global(dl) { columns: 2; display: block }
+
+@media (min-width: 40rem) and (max-height: 32rem) {
+  .primer { align-content: start; gap: 0.25rem; font-size: 0.8rem }
+  .primer li { padding: 0.3rem 0.5rem; line-height: 1.2 }
+  h3 { margin: 0; font-size: 0.9rem }
+}

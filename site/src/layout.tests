@@ -1,6 +1,6 @@
 // What can be seen in small windows.
 import test_tabs { BoundingBox, BrowserTab, css }
-import ./playing { go_to_road, open_game, store_win, walk_on }
+import ./playing { go_to_road, open_game, play_stop, store_win, walk_on }
 import ./tales/all { wagers }
 
 with test_tabs
@@ -49,5 +49,40 @@ test "the road's number is in sight, however the page is scrolled" {
     }
 
     expect not tab.overflows_horizontally(css("html, #go-on"))
+  }
+}
+
+// The picture has the traveler in its middle, from the road up to the balance.
+fn expect_all_in_sight(tab: BrowserTab) {
+  (header, footer) = (tab.bounding_box(css("header")), tab.bounding_box(css("footer")))
+  between = BoundingBox {
+    x: 0,
+    y: header.y + header.height,
+    width: 800,
+    height: footer.y - header.y - header.height,
+  }
+
+  (picture, dials) = (tab.bounding_box(css("canvas")), tab.bounding_box(css(".dials")))
+  expect is_inside(between, window_of(800, 390)) and is_inside(footer, window_of(800, 390))
+  expect is_inside(picture, between) and is_inside(dials, between) and not picture.overlaps(dials)
+  expect picture.width >= 280 and picture.height >= 280
+  expect is_inside(tab.bounding_box(css(".balance")), picture)
+
+  buttons = tab.bounding_boxes(css(".dial button"))
+  expect buttons.size == 12 and buttons.all(box => is_inside(box, dials))
+}
+
+// All three elements are noticed at each stop, which gives the dials the most to say.
+test "at 800 by 390, the traveler, the balance and the dials' buttons are seen together" {
+  set_time_limit(4m)
+  tab = open_with_feathers()
+  tab.resize(800, 390)
+  if each(false, true) { go_to_road(tab, "499") } else { tab.click("The Runaway") }
+
+  for _ in 0..4 {
+    walk_on(tab)
+    tab.click("Hint")
+    expect_all_in_sight(tab)
+    play_stop(tab, ["Firm gust", "Firm shade", "Firm warmth"])
   }
 }

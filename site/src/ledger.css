@@ -34,7 +34,12 @@ li:not(.credited) .finding { color: var(--faint-ink) }
 
 @keyframes grow { from { width: 0 } }
 
-@media (max-width: 40rem) {
+@media (max-width: 40rem), (max-height: 32rem) {
   h3 small { display: block }
   li { grid-template-columns: 6.2rem 1fr 6.5rem; gap: 0.4rem; font-size: 0.8rem; line-height: 1.15 }
+}
+
+@media (min-width: 40rem) and (max-height: 32rem) {
+  .ledger { padding: 0.4rem }
+  li { grid-template-columns: 5rem 1fr 5.5rem }
 }

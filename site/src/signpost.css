@@ -14,6 +14,6 @@ button { padding-inline: 0.6rem }
   font-weight: 700;
 }
 
-@media (max-width: 56rem) {
+@media (max-width: 56rem), (max-height: 32rem) {
   input { width: 4.9rem; font-size: 16px }
 }

@@ -14,3 +14,7 @@ canvas { position: absolute; inset: 0; width: 100%; height: 100% }
 @media (max-width: 56rem) and (min-height: 36rem) {
   .stage { position: sticky; top: -4.5rem; z-index: 1 }
 }
+
+@media (min-width: 40rem) and (max-height: 32rem) {
+  .stage { grid-area: 2 / 2; border-block: 0; border-inline: 2px solid var(--ink) }
+}

@@ -17,7 +17,15 @@ h2 { font-size: 1.3rem }
 /* A narrow picture has no room for the wind's and the sun's words, so they're told here. */
 .banter { display: none; font-style: italic }
 
-@media (max-width: 56rem) {
+@media (max-width: 56rem), (max-height: 32rem) {
   .banter { display: block }
   #go-on { flex: 1; min-width: 0; max-width: 16rem; padding-inline: 0.3rem; font-size: 0.9rem }
+}
+
+@media (min-width: 40rem) and (max-height: 32rem) {
+  .story { gap: 0.3rem; font-size: 0.82rem; line-height: 1.2 }
+  h2, .goal { font-size: 1rem }
+  .title { font-size: 1.3rem }
+  .count, .standing, .hint, .rival, .helped { font-size: 0.75rem }
+  #go-on { flex: 0 0 10.5rem }
 }

@@ -43,3 +43,9 @@ li[aria-current]::before { outline: 3px solid #a8481f55 }
   button { padding-inline: 0.45rem }
   .figures { margin-inline: 0.2rem; width: min-content; min-width: 3.6rem; font-size: 0.75rem; line-height: 1.1; white-space: normal }
 }
+
+@media (min-width: 40rem) and (max-height: 32rem) {
+  .route { order: 0; flex: 1 }
+  li { font-size: 0.7rem; line-height: 1 }
+  .figures { width: auto; font-size: 0.75rem; white-space: nowrap }
+}

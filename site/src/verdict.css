@@ -21,3 +21,9 @@ li { margin: 0.1rem 0 }
 .changed::marker { color: var(--gold) }
 .hardened::marker { color: var(--slate) }
 .disowned { color: var(--faint-ink); list-style: circle }
+
+@media (min-width: 40rem) and (max-height: 32rem) {
+  .verdict { grid-template-columns: minmax(0, 1fr); align-content: start; gap: 0.4rem; padding: 0.4rem 0.6rem; font-size: 0.85rem }
+  h2 { font-size: 1.15rem }
+  h3, ol { font-size: 0.8rem }
+}
