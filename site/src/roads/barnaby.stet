@@ -63,8 +63,8 @@ const mill = Stop {
   about: :ease,
   reluctance: 0,
   habit: Act {
-    label: "Keep hands in pockets",
-    deed: "He explains that his hands are busy keeping warm.",
+    label: "Leave it be",
+    deed: "He says that he has heard of people being carried off.",
     gesture: :huddle,
     boast: "I don’t hold with things that flap.",
   },
@@ -73,7 +73,7 @@ const mill = Stop {
     deed: "He takes the string, and lets out a little more than he needs to.",
     gesture: :wave,
     boast: "There’s a good deal of the boy in me yet.",
-    undoing: "He hands back the string, and puts his hands away.",
+    undoing: "He hands back the string as if it had bitten him.",
   },
   gust: Nudge {
     toward: :change,
@@ -140,7 +140,7 @@ const forge = Stop {
 }
 
 const wood = Stop {
-  name: "The bluebell wood",
+  name: "The pine wood",
   place: :wood,
   setting: "A path wanders off among the trees. It goes where the road does, but it takes its time.",
   about: :ease,
@@ -153,7 +153,7 @@ const wood = Stop {
   },
   change: Act {
     label: "Take a stroll",
-    deed: "He strolls in among the bluebells, humming.",
+    deed: "He strolls in over the needles, humming.",
     gesture: :gaze,
     boast: "I’m a great one for a ramble.",
     undoing: "He backs out the way he came, picking off burrs.",
@@ -165,13 +165,13 @@ const wood = Stop {
   },
   shade: Nudge {
     toward: :change,
-    effect: "The bluebells seem to glow.",
+    effect: "It looks hushed and soft underfoot.",
     excuse: "It was so dark that I lost the road.",
     cover: "It’s always dim in here.",
   },
   warmth: Nudge {
     toward: :change,
-    effect: "It smells of warm pine.",
+    effect: "It smells of warm resin.",
     excuse: "I only went in to get away from the sun.",
   },
 }
