@@ -57,6 +57,12 @@ pub view Guide(on.close) {
         </li>
       </ul>
       <p>"Each notch takes one breath. Win at par to earn a feather."</p>
+      <p>
+        <b>"The Open Road "</b>
+        "has 500 numbered roads, on which the five travelers take turns. Each is a wager of its own, with its own journey, par and feather. "
+        "Roads 1 to 250 have four stops before the calm one, and the rest have five. "
+        "Type a number to go to any road. It’s the same road for everyone, so you can share its address."
+      </p>
       <shortcuts.Sheet commands={commands.all}/>
       <button class="primary" on.click={on.close()}>"Back to the road"</button>
     </div>

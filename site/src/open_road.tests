@@ -161,3 +161,9 @@ test "two tabs that win different roads at once each save their own win" {
   first.click("Next road")
   expect opening(first)[2] == "2 of 500 roads won, 2 with a feather"
 }
+
+test "How to play explains the roads" {
+  tab = open_game()
+  tab.click("How to play")
+  expect tab.has_text(css(".guide"), "The Open Road has 500 numbered roads")
+}
