@@ -1,9 +1,9 @@
 import random
 import test_tabs { BrowserTab, css, wait }
 import ./playing {
-  light_coat, open_game, play_stop, play_stops, play_wager, saved_wins, walk_on, whereabouts,
+  go_to_road, light_coat, open_game, play_stop, play_stops, play_wager, saved_wins, walk_on,
+  whereabouts,
 }
-import ./tales/all { wagers }
 
 with test_tabs
 
@@ -219,19 +219,27 @@ fn account(tab: BrowserTab) -> (List<Text>, List<Text>) {
   (tab.texts(css(".story, .aim, .thought, .ledger, .route, .breath, #go-on")), beliefs)
 }
 
-fn leave_and_return(tab: BrowserTab, title: Str, edit rng: random.Rng) {
+fn open(tab: BrowserTab, chapter: Chapter) {
+  if chapter is :road(number) { go_to_road(tab, "{number}") } else { tab.click(chapter.title()) }
+}
+
+fn leave_and_return(tab: BrowserTab, chapter: Chapter, edit rng: random.Rng) {
   if rng.chance(0.5) { return tab.reload() }
-  tab.click(if title == "The Coat" { "The Miser" } else { "The Coat" })
+  tab.click(if chapter == :tale(0) { "The Miser" } else { "The Coat" })
   if rng.chance(0.5) { tab.reload() }
-  tab.click(title)
+  open(tab, chapter)
 }
 
 test "whenever a journey is left, it comes back as it was played, and can be stepped back" {
   set_time_limit(4m)
-  chapter = each(0..wagers.size)
-  (tab, wager) = (open_game(), wagers[chapter])
-  tab.click(wager.title)
-  var rng = random.new(chapter), accounts = [account(tab)].list()
+
+  // Road 253 has five stops and a fork.
+  chapters = List.filled_by(5, index => Chapter.tale(index)) + [:road(253)]
+  index = each(0..6)
+  (tab, chapter) = (open_game(), chapters[index])
+  wager = chapter.wager()
+  open(tab, chapter)
+  var rng = random.new(index), accounts = [account(tab)].list()
   for _ in wager.road {
     walk_on(tab)
     for key in ["g", "s", "w"] {
@@ -249,13 +257,13 @@ test "whenever a journey is left, it comes back as it was played, and can be ste
       tab.press(key)
     }
 
-    leave_and_return(tab, wager.title, edit rng)
+    leave_and_return(tab, chapter, edit rng)
     expect accounts.last() == account(tab)
   }
 
   for earlier in reverse accounts[..wager.road.size] {
     tab.click("Step back")
-    leave_and_return(tab, wager.title, edit rng)
+    leave_and_return(tab, chapter, edit rng)
     expect account(tab) == earlier
   }
 }

@@ -1,5 +1,6 @@
 import ./mind { Trait }
 import ./model { Walker }
+import ./roads/atlas
 import ./samples { grove, walker, watched_grove }
 import ./tales/all { wagers }
 import ./tales/coat
@@ -81,7 +82,15 @@ fn every_state(wager: Wager) -> List<Journey> {
 }
 
 test "from every state of every real wager, the plan is the model's lightest win" {
-  wager = wagers[each(0..wagers.size)]
+  check_every_state(wagers[each(0..wagers.size)])
+}
+
+test "from every state of every road, the plan is the model's lightest win" {
+  set_time_limit(4m)
+  check_every_state(atlas.road(each(1..=500)))
+}
+
+fn check_every_state(wager: Wager) {
   var known = Map<Walker, Int?>()
   states = every_state(wager)
   expect as_walker(states[0]) == model.set_out(wager)

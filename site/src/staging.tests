@@ -1,4 +1,5 @@
 import ./model
+import ./roads/atlas { RoadNumber }
 import ./tales/all { wagers }
 import ./tales/coat
 import ./tales/miser
@@ -53,8 +54,9 @@ fn staged(trip: Journey, position: Size, now: Beat) -> (Pose, List<Site>) {
 
 test "until a scene is over, an act looks the same whatever will come of it" (
   earlier: [Weather; 5],
+  number: RoadNumber,
 ) {
-  for wager in wagers {
+  for wager in wagers + [atlas.road(number)] {
     var trip = Journey(wager)
     for position in 0..wager.road.size {
       var looks = Map<(Choice, Beat), (Pose, List<Site>)>()

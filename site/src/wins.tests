@@ -1,7 +1,8 @@
 import test_tabs { BrowserTab, css }
 import ./journey { Journey }
 import ./planner
-import ./playing { is_saved, open_game, play_wager, store_win }
+import ./playing { go_to_road, is_saved, open_game, play_wager, store_win }
+import ./roads/atlas
 import ./tales/all { wagers }
 import ./weather { Element, Weather }
 import ./wording
@@ -14,7 +15,7 @@ fn buttons_for(weather: Weather) -> List<Text> {
 
 // Each wager's lightest win, the next lightest, and the heaviest that there could be.
 fn earlier_wins() -> List<(Text, Int)> {
-  wagers.flat_map(wager => {
+  (wagers + [atlas.road(2), atlas.road(3)]).flat_map(wager => {
     [wager.par, wager.par + 1, 9 * wager.road.size].map(breath => (copy wager.title, breath))
   })
 }
@@ -29,8 +30,13 @@ test "no saved win is lost when any wager is lost, won, stepped back, started ov
   for (title, breath) in earlier_wins() { store_win(tab, title, breath) }
 
   tab.reload()
-  for chapter, wager in wagers {
-    tab.click(css("nav button:nth-child({chapter + 1})"))
+  for index, wager in wagers + [atlas.road(2)] {
+    if index < wagers.size {
+      tab.click(css("nav button:nth-child({index + 1})"))
+    } else {
+      go_to_road(tab, "2")
+    }
+
     play_wager(tab, List.filled(wager.road.size, List<Text>()))
     expect tab.is_visible("The wager is lost") and lost_wins(tab).is_empty()
 

@@ -10,6 +10,7 @@
 // share these numbers and have wins saved under them, so never change a line.
 import ../mind { Beliefs, Conviction, Mind, Trait }
 import ../stop { Stop }
+import ../tales/all { wagers }
 import ../wager { Leg, Wager }
 import ./traveler { Traveler, stop_count }
 import ./travelers
@@ -48,7 +49,7 @@ pub fn title(number: RoadNumber) -> Text { "Road {number}" }
 pub fn par(number: RoadNumber) -> Int { layouts[number - 1].par }
 
 pub fn road(number: RoadNumber) -> Wager {
-  spec tale = travelers.in_turn[(number - 1) % 5].tale
+  spec tale = wagers[(number - 1) % 5]
   claim never panics
   claim result.title == title(number) and result.par == par(number)
   claim result.traveler == tale.traveler and result.person == tale.person

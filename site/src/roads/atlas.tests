@@ -4,7 +4,6 @@ import sha256
 import ../journey { Journey }
 import ../model { Walker }
 import ../planner
-import ../tales/all { wagers }
 import ../weather { Element, Weather }
 
 test "the travelers take turns, with their own goal, memory and calm scene" {

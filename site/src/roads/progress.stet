@@ -32,6 +32,9 @@ pub fn next_unwon(records: Records, after: RoadNumber) -> RoadNumber? {
 pub data Tally { won: Int, feathers: Int }
 
 pub fn tally(records: Records) -> Tally {
+  claim result.won == atlas.numbers.count(number => has_won(records, number))
+  claim 0 <= result.feathers <= result.won <= 500
+
   Tally {
     won: atlas.numbers.count(number => records.best(atlas.title(number)) is not none),
     feathers: atlas.numbers.count(number => {
