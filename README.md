@@ -105,10 +105,12 @@ These hold for any road, traveler and weather.
   never strengthens the belief in it. More belief, or more weather that points toward the change,
   never turns a choice back to the habit.
 - From any point on the way, the planner's plan wins and no win takes less breath. It finds no plan
-  only if there's no way left to win.
+  only if there's no way left to win. If a win that's as light has the traveler keep the change at
+  this stop, so does the plan.
 - A wager's record is the least breath of its own wins and of any record from an earlier release.
 
-These hold for the five wagers, whatever is pressed, stepped back or switched.
+These hold for the five wagers and the five hundred roads, whatever is pressed, stepped back or
+switched.
 
 - The sky is calm and can't be changed, from the walk to the last stop until the verdict.
 - There's a verdict to show, and a win to record, only once each beat of the calm scene has ended in
@@ -123,34 +125,55 @@ These hold for the five wagers, whatever is pressed, stepped back or switched.
 - Stepping back takes away just the last weather that was made and what followed it, and leaves that
   weather on the dials. No hint outlasts its stop.
 - No onlooker waits at a last stop, so a winning change is always kept as the traveler's own idea.
-- The skeptic alone has a long memory, nobody sets out watching for anything, and no two wagers share
-  a record.
+- Dr. Quill alone has a long memory, and nobody sets out watching for anything.
+- The travelers take turns on the roads, each with the goal, memory and calm scene of their own wager.
+- A win has the title of the wager or road where it was played, and no two of the 505 share a title.
+  That wins and journeys are stored and looked up under the right title is only tested.
+- A win of a road leads to the nearest higher one that has no record, going round from 500 to 1, and
+  to none only if every other has one. The tally's count of roads won is the number that have a
+  record. Its count of feathers, and the button that follows that lead, are only tested.
 
 The proofs stop at the values that the page draws from, and say nothing of a call that panics.
 Indexes and sums that aren't proved safe are checked at run time.
 
 ## What's only tested
 
+- That every road is won in exactly its par and never in less. The tests try all five hundred, with
+  the proved planner and with a plain model. It isn't a claim, since that search is more than the
+  compiler will run for a constant. They also check each road's length, that its par is at least 4,
+  and that the same weather all day loses it. No journey meets a stop twice, no two roads have the
+  same stops in the same order, and each stop is on at least ten roads.
+- That no road has changed. A test has a fingerprint of all that decides how they play. The roads
+  share stops with the five wagers, so a change to the rules of one of those stops fails it too.
+- That words and pictures suit their order. Barnaby's coat comes off only at the last stop before the
+  calm one, and then he always wins. Wren's crossroads always leads to the wood or the village. That
+  the other stops make sense in any order has only been read.
+- Typing a number, the address, the remembered road, and what each opening shows.
 - That each beat lasts as long as it should, that the page draws the verdict when there's one to
   show, and that a recorded win reaches the browser's storage. The page is played at random beside a
   plain model, and the calm scene is left at each of its beats. Two tabs win at once, and a win is
   made while storage is full. Each win is saved under a key of its own, so that tabs can't overwrite
   each other's. A real race and a killed browser have only been tried by hand.
-- That no saved win is lost as each of the five wagers is lost, won, stepped back, started over and
-  left.
-- That journeys are saved and come back. Each wager is left at every stop, by a reload or for another
-  wager. Other tests have two tabs, full storage, and kept journeys that are damaged or too long.
-  Storage that's refused or never answers has only been tried by hand.
+- That no saved win is lost as each of the five wagers, and a road, is lost, won, stepped back,
+  started over and left.
+- That journeys are saved and come back. Each of the five wagers, and a road, is left at every stop,
+  by a reload or for another wager. Other tests go at random between one traveler's roads, and have
+  two tabs, full storage, and kept journeys that are damaged or too long. Storage that's refused or
+  never answers has only been tried by hand.
 - That the story waits for the player. Each beat of a wager is interrupted by the guide, by a hidden
   tab and by both.
 - That each wager's par is its lightest win, and that a hint's words give the plan's first weather.
   The rules and the planner are also compared with a plain model, from every state that the five
-  wagers can reach.
+  wagers and the roads can reach.
 - That neither the map nor the picture gives away whether an act will last, and that hints and
-  focused dials come into sight in a small window.
+  focused dials come into sight in a small window. Other tests measure the six entries, the road's
+  number, and the picture and dials at 800 by 390.
 - All else that the page shows and does. The tests read back the words and meters, and a few pixels
   of the canvas: the sky, the coat, the river and the ring of blame. The rest of the drawing has only
   been looked at.
+
+Speed has only been measured by hand, in Chromium with every road won. Over all five hundred roads,
+the slowest took 40 ms to open and 53 ms to give its first hint.
 
 ## The code
 
@@ -161,11 +184,15 @@ It's all in site/src.
 | The rules | weather, mind, stop, reasons, scene, wager, journey, planner, records |
 | The planner's lemmas | proofs/ |
 | The five stories | tales/, and cast |
-| The state of play | play and beat have its rules, game keeps it, and commands has the keys |
+| The numbered roads | roads/, where atlas.txt has a line for each, and each traveler has a file of stops |
+| The state of play | play, chapter and beat have its rules, game keeps it, and commands has the keys |
+| The page's address | address |
 | The browser's storage | wins and journeys |
 | The words and controls | app and the views that it imports, and wording |
 | The canvas | stage, staging, and picture/ |
 
 The page uses Stet's look, icons, dialog, tooltips and shortcuts. The row of wagers isn't
 widgets/tabs, because an arrow key selects a tab at once, which would cut a scene short and
-clear the dials.
+clear the dials. The road's number is a plain field and not widgets/combobox, since there's nothing
+to suggest. Its refusal isn't one of widgets/toasts, which would lie over the main button, far from
+the field.
