@@ -69,7 +69,7 @@ dialog { width: min(42rem, 100% - 1.5rem); max-width: none; background: var(--ca
 @media (max-width: 56rem) {
   main { --picture: min(21.5rem, 92vw); grid-template-rows: auto var(--picture) 1fr auto; --margin: 0.75rem }
   main > header, main > footer { flex-wrap: wrap; gap: 0.2rem; padding-block: 0.3rem }
-  h1 { flex: 1; font-size: 1.15rem }
+  h1 { flex: 1; font-size: 1.15rem; line-height: 1; white-space: normal }
   .desk { grid-template-columns: minmax(0, 1fr); align-content: start; gap: 0.7rem }
 
   /* Here it has to clear the picture too. */

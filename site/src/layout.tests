@@ -86,3 +86,16 @@ test "at 800 by 390, the traveler, the balance and the dials' buttons are seen t
     play_stop(tab, ["Firm gust", "Firm shade", "Firm warmth"])
   }
 }
+
+test "a refused number's sentence covers no control, and neither the story nor the balance" {
+  tab = open_game()
+  walk_on(tab)
+  go_to_road(tab, "0")
+  for (width, height) in [(390, 800), (800, 390), (1280, 800)] {
+    tab.resize(width, height)
+    sentence = tab.bounding_box(css("#refusal p"))
+    expect is_inside(sentence, window_of(width, height))
+    expect not tab.bounding_boxes(css("button, input, .story, .balance"))
+      .any(box => box.overlaps(sentence))
+  }
+}

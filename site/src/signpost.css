@@ -17,3 +17,8 @@ button { padding-inline: 0.6rem }
 @media (max-width: 56rem), (max-height: 32rem) {
   input { width: 4.9rem; font-size: 16px }
 }
+
+/* The dials are under the field here, so this goes over the picture's sky. */
+@media (min-width: 40rem) and (max-height: 32rem) {
+  #refusal { right: 38%; font-size: 0.9rem }
+}
