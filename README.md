@@ -24,6 +24,20 @@ The story waits for you. While the guide is open or the tab is hidden, no walk, 
 beat of the calm scene ends, so no verdict comes and no win is saved. When you're back, the beat that
 was interrupted gets its whole time again.
 
+## Skipping
+
+**A question for the owner:** should the calm scene be skippable too? It isn't, since SPEC.md says
+that a wager is judged after a full scene of calm weather. So its 6.5 seconds are the one place where
+the main button still reads "Watching…", and N does nothing.
+
+- During any walk, and any act or explanation before the calm scene, the main button reads "Skip", and
+  N does the same. A walk is skipped to the stop's dials, with its weather and its hint as they were.
+  An act or an explanation is skipped to the outcome. The picture cuts there too.
+- The last stop has no dials, so the walk to it is skipped to the start of the calm scene.
+- A skip is free, and gives just what waiting would have. Whatever comes next takes its whole time.
+- A press that begins on "Skip" can only skip, even if it's held until the wait is over. A double click
+  on "Skip" is one skip, and so is a key that's held down.
+
 ## The rules
 
 - Each notch of weather and each step of belief pushes a choice by one. A tie goes to the old habit.
