@@ -40,9 +40,13 @@ pub type Play {
   // A hint goes when its stop is played.
   claim @hint is none
     or (@now is :walking | :choosing and @trip.scenes.size < @trip.wager.road.size)
-  // Only time can begin the calm scene or move it along. The player can just watch it, or leave.
+  // Only time can move the calm scene along. The player can just watch it, or leave.
   claim every method except [end_beat] {
-    if @now == :lull or @trip.is_over() { identical(self, old self) }
+    if @trip.is_over() or (@now == :lull and old @now != :walking) { identical(self, old self) }
+  }
+  // It begins only when the walk to it has ended or been skipped.
+  claim every method except [end_beat, skip] {
+    if @now == :lull { identical(self, old self) }
   }
 
 pub fn Play.new(chapter: Chapter) -> Play {
@@ -185,6 +189,33 @@ pub fn Play.end_beat(edit self) {
   }
 }
 
+// A wager is judged after a full scene of calm weather, so no beat of that scene can be skipped.
+pub fn Play.can_skip(self) -> Bool {
+  claim result
+    == (@now == :walking or (@now is :acting | :explaining and @position() < @trip.wager.road.size))
+
+  @now is :walking | :acting | :explaining and not @trip.is_over()
+}
+
+// Ends the walk, or the act and its explanation, as if their time were up.
+pub fn Play.skip(edit self) {
+  spec is_at_end = (old self).position() == old @trip.wager.road.size
+  claim match old @now {
+    :walking => identical(self, Play { ..old self, now: if is_at_end { :lull } else { :choosing } })
+    :acting | :explaining if not is_at_end =>
+      identical(self, Play { ..old self, now: :settled, sky: Weather {} })
+    else => identical(self, old self)
+  }
+
+  // A skip plays no stop, takes no breath, stays at its stop, and brings no verdict.
+  claim identical(@trip, old @trip) and @position() == (old self).position()
+  claim @verdict() == (old self).verdict()
+
+  if not @can_skip() { return }
+  if @now == :acting { @end_beat() }
+  @end_beat()
+}
+
 pub fn Play.set_weather(edit self, element: Element, strength: Strength) {
   claim identical(self, Play { ..old self, sky: @sky })
   claim every other: Element {
@@ -195,8 +226,7 @@ pub fn Play.set_weather(edit self, element: Element, strength: Strength) {
   if @can_set_weather() { @sky.set(element, strength) }
 }
 
-// Does whatever the main button offers within this wager. Nothing can hurry a beat that ends by
-// itself.
+// Does whatever the main button offers within this wager, once the story is waiting for the player.
 pub fn Play.go_on(edit self) {
   claim match old @now {
     :prologue | :settled => identical(self, Play { ..old self, now: :walking })

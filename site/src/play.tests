@@ -39,6 +39,47 @@ test "a win is neither shown nor saved until each beat of the calm scene has end
   expect play.verdict() == some(:won) and play.win() == some(Win("The Coat", 4))
 }
 
+test "the walk to the calm scene can be skipped, but none of the scene itself" {
+  var play = walked(:tale(0), light_touch)
+  for expected in [Beat.lull, :acting, :explaining, :judged] {
+    play.skip()
+    expect play.now == expected and not play.can_skip()
+    play.end_beat()
+  }
+}
+
+// Lets time pass until the story waits for the player, or the calm scene begins.
+fn wait_out(edit play: Play) {
+  while play.now != :lull and beat.length(play.now) is not none { play.end_beat() }
+}
+
+test "a skip gives just what waiting would have, and another straight after it does nothing" (
+  stops: [(Weather, Bool); 5],
+  number: RoadNumber,
+) {
+  for chapter in List.filled_by(5, index => Chapter.tale(index)) + [:road(number)] {
+    var hasty = walked(chapter, []), patient = walked(chapter, [])
+    for (weather, sees_act) in stops[..chapter.wager().road.size] {
+      for element in Element.all {
+        hasty.set_weather(element, weather.strength(element))
+        patient.set_weather(element, weather.strength(element))
+      }
+
+      for is_walk in [true, false] {
+        if sees_act and not is_walk { hasty.end_beat() }
+        wait_out(edit patient)
+        for _ in 0..2 {
+          hasty.skip()
+          expect hasty == patient
+        }
+
+        hasty.go_on()
+        patient.go_on()
+      }
+    }
+  }
+}
+
 test "a calm scene that's stepped out of has to be played again from its start" {
   var play = walked(:tale(0), light_touch)
   for _ in 0..3 { play.end_beat() }
