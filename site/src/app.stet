@@ -20,8 +20,8 @@ import ./toolbar { Toolbar }
 import ./verdict { Verdict }
 import ./wins
 
-// No control can hurry a beat, which only the task that keeps time may end.
-claim never uses Play.end_beat except [game.keep_time]
+// A control can hurry a beat only by Play.skip, which leaves the calm scene alone.
+claim never uses Play.end_beat except [game.keep_time, Play.skip]
 
 // No control can go around Play.win, which decides whether there's a win to save.
 claim never uses Win.new except [Play.win]

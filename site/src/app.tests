@@ -53,9 +53,11 @@ test "the verdict waits for the whole of a calm scene, which has no dials" {
   }
 
   tab.click("Walk on")
-  for _ in 0..8 {
+  for second in 0..8 {
     expect tab.count(css(".dial")) == 0 and tab.count(css(".verdict")) == 0
-    tab.press("enter")
+
+    // Any sooner, this would skip the walk.
+    if second >= 3 { tab.press("enter") }
     wait(1s)
   }
 

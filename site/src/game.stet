@@ -25,6 +25,7 @@ pub live here = @trip.stop_at(@position)
 pub live is_last_stop = @position == @trip.wager.road.size
 pub live played: Scene? = @trip.scenes.get(@position)
 pub live can_set_weather = @state.can_set_weather()
+pub live can_skip = @state.can_skip()
 pub live breath = @trip.breath() + (if @now.follows_act() { 0 } else { @sky.breath() })
 pub live can_step_back = not @trip.scenes.is_empty()
 
@@ -88,6 +89,7 @@ pub fn earned_next() -> Chapter? { @state.earned_next(wins.tally, journeys.last_
 
 pub fn go_on() {
   forget_refusal()
+  if @can_skip { return @state.skip() }
   if earned_next() is some(next) { return open_chapter(next) }
   was_choosing = @now == :choosing
   @state.go_on()

@@ -58,6 +58,9 @@ pub view Guide(on.close) {
       </ul>
       <p>"Each notch takes one breath. Win at par to earn a feather."</p>
       <p>
+        "Press Skip or N to cut a walk or an act short, at no cost, though the calm scene always plays in full."
+      </p>
+      <p>
         <b>"The Open Road "</b>
         "has 500 numbered roads, on which the five travelers take turns. Each is a wager of its own, with its own journey, par and feather. "
         "Roads 1 to 250 have four stops before the calm one, and the rest have five. "

@@ -46,6 +46,10 @@ fn Sitting.is_won(self) -> Bool? {
 
 fn Sitting.is_at_outcome(self) -> Bool { @phase == :leaving and @ms > scene_ms }
 
+fn Sitting.offers_skip(self) -> Bool {
+  (@phase == :arriving and @ms < walk_ms) or (@phase == :leaving and @ms < scene_ms)
+}
+
 fn Sitting.start_over(edit self) {
   self = Sitting { chapter: @chapter, last_road: @last_road, wins: @wins, kept: @kept }
 }
@@ -92,7 +96,11 @@ fn Sitting.follow(edit self, step: Step) {
       @open(if is_won { @after_win() } else { @chapter })
     } else if @phase == :at_home or @is_at_outcome() {
       self = Sitting { ..self, phase: :arriving, ms: 0 }
-    } else if @has_dials() and @ms >= walk_ms {
+    } else if @phase == :leaving {
+      @ms = scene_ms + 1
+    } else if @ms < walk_ms {
+      @ms = walk_ms
+    } else if @has_dials() {
       @made.push(Weather { gust: @dials[0], shade: @dials[1], warmth: @dials[2] })
       self = Sitting { ..self, dials: [0; 3], phase: :leaving, ms: 0 }
     }
@@ -144,6 +152,7 @@ fn take_step(tab: BrowserTab, edit sitting: Sitting, step: Step) {
   expect tab.texts(css("nav [aria-current=true], .road-number")) == names
   expect tab.address() == (if sitting.chapter is :road(number) { "/?road={number}" } else { "/" })
   expect tab.is_visible("Walk on") == sitting.is_at_outcome()
+  expect tab.is_visible("Skip") == sitting.offers_skip()
   (title, spent) = (sitting.wager().title, sitting.made.sum(model.notches))
   expect is_saved(tab, title, spent) == sitting.wins.has((title, spent))
   expect tab.texts(css("nav button:has(svg)"))
@@ -177,11 +186,17 @@ fn reach_calm(tab: BrowserTab, edit sitting: Sitting) {
   while not sitting.is_in_calm() { take_step(tab, edit sitting, sensible_step(sitting)) }
 }
 
-// The pauses end in the walk, the lull, the act, and 100 ms before the verdict.
+// The pauses end in the walk, the lull, the act, and 100 ms before the verdict. Going on skips the
+// walk, so that's first left without it.
 test "a calm scene that's left at any beat gives no verdict and no record" {
   set_time_limit(120s)
   tab = open_game()
   var sitting = Sitting {}
+  reach_calm(tab, edit sitting)
+  for step in [Step.pause(1), :stir(0), :step_back, :pause(9)] {
+    take_step(tab, edit sitting, step)
+  }
+
   for (times, exit) in [
     (1, Step.step_back),
     (3, :step_back),

@@ -77,9 +77,8 @@ view Standing() {
 pub view MainButton() {
   label = match game.now {
     :prologue => "Take the wager"
-    :walking => "Walking…"
     :choosing => "Let {game.trip.wager.traveler} choose"
-    :lull | :acting | :explaining => "Watching…"
+    :walking | :lull | :acting | :explaining => if game.can_skip { "Skip" } else { "Watching…" }
     :settled => "Walk on"
     :judged => match game.earned_next() {
       some(:tale(_)) => "Next wager"
@@ -92,7 +91,7 @@ pub view MainButton() {
     id="go-on"
     class="primary"
     autofocus
-    aria-disabled={beat.length(game.now) is not none}
+    aria-disabled={beat.length(game.now) is not none and not game.can_skip}
     on.click={game.go_on()}
   >
     {label}
