@@ -14,6 +14,9 @@ var state = Play(address.road() else :tale(0))
 pub var is_number_refused = address.has_bad_number()
 pub var shows_guide = false
 
+// The picture cuts whenever this goes up.
+pub var skips = 0
+
 pub live chapter = @state.chapter
 pub live trip = @state.trip
 pub live now = @state.now
@@ -89,11 +92,16 @@ pub fn earned_next() -> Chapter? { @state.earned_next(wins.tally, journeys.last_
 
 pub fn go_on() {
   forget_refusal()
-  if @can_skip { return @state.skip() }
+  if @can_skip { return skip() }
   if earned_next() is some(next) { return open_chapter(next) }
   was_choosing = @now == :choosing
   @state.go_on()
   if was_choosing { keep_journey() }
+}
+
+fn skip() {
+  @state.skip()
+  @skips += 1
 }
 
 pub fn start_over() {

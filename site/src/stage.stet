@@ -2,7 +2,7 @@
 import browser
 import ./beat
 import ./game
-import ./picture/frame { Bounds, Frame, stop_spacing, verge }
+import ./picture/frame { Air, Bounds, Frame, stop_spacing, verge }
 import ./picture/pen { Pen }
 import ./picture/tableau { Tableau }
 import ./staging
@@ -46,12 +46,20 @@ fn animate(canvas: HTMLCanvasElement) {
   pen = Pen { context: canvas.get_context("2d") else return }
   var moment = Frame { distance: destination() }
   var shown = @wanted
+  var skips_seen = game.skips
   var last_time = await Window.next_frame()
   loop {
     time = await Window.next_frame()
     seconds = (time - last_time) / 1000
     advance(edit moment, seconds)
     shown = shown.toward(wanted_at(moment.distance), seconds)
+    if skips_seen != game.skips {
+      // Nothing is left easing in, so no weather lingers into the calm scene either.
+      moment.air = wanted_air()
+      shown = Tableau { ..@wanted, credit_drawn: 1 }
+      skips_seen = game.skips
+    }
+
     last_time = time
     moment.bounds = fit(canvas, pen) else continue
     shown.paint(pen, moment)
@@ -91,10 +99,14 @@ fn destination() -> F64 {
   stop_spacing * F64(if game.now == :prologue { -1 } else { game.position })
 }
 
+fn wanted_air() -> Air {
+  day_gone = F64(game.position) / F64(game.trip.wager.road.size)
+  Air.of(game.sky, day_gone.powi(3))
+}
+
 fn advance(edit moment: Frame, seconds: F64) {
   is_still = Window.matches_media("(prefers-reduced-motion: reduce)")
-  day_gone = F64(game.position) / F64(game.trip.wager.road.size)
-  moment.air.drift_toward(game.sky, day_gone.powi(3), 1 - (-3.5 * seconds).exp())
+  moment.air.drift_toward(wanted_air(), 1 - (-3.5 * seconds).exp())
 
   // The traveler walks forward, but going back to an earlier stop is a cut.
   stride = stop_spacing * seconds * 1000 / F64(beat.walk_time.ms())

@@ -146,3 +146,34 @@ test "a traveler who reaches a stop behind the guide stands there, and doesn't m
     expect shows_boot(tab, -8) and shows_boot(tab, 14)
   }
 }
+
+// A frame or two is too short for anything to ease in.
+fn skip_and_look(tab: BrowserTab) {
+  tab.click("Skip")
+  wait(40ms)
+}
+
+test "a skip takes the picture straight to the stop, and then to the outcome" {
+  tab = open_game()
+  tab.set_frame_rate(30)
+  tab.click("Take the wager")
+  wait(300ms)
+  calm = sky_color(tab)
+  skip_and_look(tab)
+  expect shows_boot(tab, -8) and shows_boot(tab, 14)
+
+  // The coat is opened by force, so it's shut again at the outcome, when the sun has gone in.
+  for button in ["Fierce warmth", "Let Barnaby choose"] { tab.click(button) }
+
+  wait(1s)
+  expect shows_shirt(tab) and sky_color(tab) != calm and not is_ringed(tab, false, 82)
+  skip_and_look(tab)
+  expect not shows_shirt(tab) and sky_color(tab) == calm and is_ringed(tab, false, 82)
+
+  // The next walk isn't cut short.
+  tab.click("Walk on")
+  wait(100ms)
+  expect not shows_river(tab)
+  skip_and_look(tab)
+  expect shows_river(tab)
+}

@@ -42,11 +42,20 @@ pub fn Bounds.face_at(self, x: F64, y: F64) -> Element? {
 // The weather as it's drawn, which follows the player's smoothly. Each amount is from 0 to 1.
 pub data Air { gust: F64 = 0.0, shade: F64 = 0.0, warmth: F64 = 0.0, dusk: F64 = 0.0 }
 
-pub fn Air.drift_toward(edit self, weather: Weather, dusk: F64, amount: F64) {
-  @gust = blend(@gust, F64(weather.gust) / F64(fiercest), amount)
-  @shade = blend(@shade, F64(weather.shade) / F64(fiercest), amount)
-  @warmth = blend(@warmth, F64(weather.warmth) / F64(fiercest), amount)
-  @dusk = blend(@dusk, dusk, amount / 3)
+pub fn Air.of(weather: Weather, dusk: F64) -> Air {
+  Air {
+    gust: F64(weather.gust) / F64(fiercest),
+    shade: F64(weather.shade) / F64(fiercest),
+    warmth: F64(weather.warmth) / F64(fiercest),
+    dusk,
+  }
+}
+
+pub fn Air.drift_toward(edit self, wanted: Air, amount: F64) {
+  @gust = blend(@gust, wanted.gust, amount)
+  @shade = blend(@shade, wanted.shade, amount)
+  @warmth = blend(@warmth, wanted.warmth, amount)
+  @dusk = blend(@dusk, wanted.dusk, amount / 3)
 }
 
 pub data Frame {
