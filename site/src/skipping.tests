@@ -109,6 +109,47 @@ test "a key that's held down skips once, and doesn't go on to play the stop or t
   }
 }
 
+type Press = double_click | held_mouse | held_space | short_space
+
+// A held press lasts until the wait is over, when the button offers something else.
+fn press_skip(tab: BrowserTab, press: Press) {
+  match press {
+    :double_click => tab.double_click("Skip")
+    :held_mouse => {
+      tab.point_at("Skip", 20, 10)
+      tab.pointer_down()
+      wait(5s)
+      tab.pointer_up()
+    }
+    :held_space => {
+      tab.key_down("space")
+      wait(5s)
+      tab.key_repeat("space")
+      tab.key_up("space")
+    }
+    :short_space => tab.press("space")
+  }
+}
+
+test "a press that begins on Skip neither plays the stop nor walks on, but the next press does" {
+  set_time_limit(120s)
+  press = Press.all[each(0..Press.all.size)]
+  tab = open_game()
+  tab.click("Take the wager")
+  press_skip(tab, press)
+  expect whereabouts(tab) == at_hayfield
+
+  tab.click("Let Barnaby choose")
+  press_skip(tab, press)
+  expect whereabouts(tab) == ["The hayfield", "Breath 0, par 4", "Walk on"]
+
+  tab.press("enter")
+  expect tab.texts(css("#go-on")) == ["Skip"]
+  press_skip(tab, press)
+  tab.press("space")
+  expect tab.count(css(".deed")) == 1
+}
+
 test "N skips nothing behind the guide, which tells of it, or in the road's number field" {
   tab = open_game()
   click_each(tab, ["Take the wager", "How to play"])

@@ -73,6 +73,13 @@ view Standing() {
   </div>
 }
 
+// The mouse and the space bar click when they're let go, and the wait may be over by then. A press
+// that began on Skip mustn't play the stop or walk on, and nor may the rest of a double click.
+// This isn't MainButton's own var, since the compiler then can't tell that it never saves a win.
+var began_on_skip = false
+
+fn is_press_spent() -> Bool { @began_on_skip and not game.can_skip }
+
 // One button stays in place through every beat, so that it keeps the keyboard's focus.
 pub view MainButton() {
   label = match game.now {
@@ -92,7 +99,13 @@ pub view MainButton() {
     class="primary"
     autofocus
     aria-disabled={beat.length(game.now) is not none and not game.can_skip}
-    on.click={game.go_on()}
+    on.mousedown={@began_on_skip = game.can_skip or (event.click_count == 2 and @began_on_skip)}
+    on.keydown.space={if not event.repeat { @began_on_skip = game.can_skip }}
+    on.keyup.space={if is_press_spent() { event.prevent_default() }}
+    on.click={
+      is_by_mouse = event.click_count > 0
+      if not (is_by_mouse and is_press_spent()) { game.go_on() }
+    }
   >
     {label}
   </button>
