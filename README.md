@@ -128,7 +128,11 @@ switched.
 
 - The sky is calm and can't be changed, from the walk to the last stop until the verdict.
 - There's a verdict to show, and a win to record, only once each beat of the calm scene has ended in
-  turn. The player can leave that scene, but no control can end a beat or make up a win.
+  turn. The player can leave that scene, but no control can end one of its beats or make up a win.
+- A skip leaves the journey, the dials and the hint just as waiting would have. It goes from a walk to
+  that stop's dials or the start of the calm scene, and from an earlier stop's act or explanation to
+  its outcome. Anywhere else it does nothing, so it never plays a stop, takes a breath, walks on or
+  brings a verdict. That a press of Skip or N makes one skip, and nothing more, is only tested.
 - A journey that's resumed from the weather that it gave to be kept has just the scenes that were
   played before the calm one, and waits at the last one's outcome. After a verdict it gives the
   opening, and so does one that's too long for its road. No kept journey comes back with a verdict.
@@ -176,6 +180,9 @@ Indexes and sums that aren't proved safe are checked at run time.
   never answers has only been tried by hand.
 - That the story waits for the player. Each beat of a wager is interrupted by the guide, by a hidden
   tab and by both.
+- That the button, N and the picture follow the rules of skipping, with held keys, a held mouse and
+  double clicks, and that the next beat gets its whole time. The random player skips too. Touch
+  screens haven't been tried.
 - That each wager's par is its lightest win, and that a hint's words give the plan's first weather.
   The rules and the planner are also compared with a plain model, from every state that the five
   wagers and the roads can reach.

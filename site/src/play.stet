@@ -216,6 +216,27 @@ pub fn Play.skip(edit self) {
   @end_beat()
 }
 
+// What's left once a beat's time is up.
+spec fn waited(play: Play) -> Play {
+  var later = play
+  later.end_beat()
+  later
+}
+
+// A skip gives just what waiting would have. An act has its explanation to wait through as well.
+pub proof fn skipping_is_waiting(play: Play) {
+  require play.can_skip()
+
+  spec patient = if play.now == :acting { waited(waited(play)) } else { waited(play) }
+  claim identical(skipped(play), patient)
+}
+
+spec fn skipped(play: Play) -> Play {
+  var later = play
+  later.skip()
+  later
+}
+
 pub fn Play.set_weather(edit self, element: Element, strength: Strength) {
   claim identical(self, Play { ..old self, sky: @sky })
   claim every other: Element {
