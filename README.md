@@ -118,41 +118,39 @@ These hold for any road, traveler and weather.
 - Gentle weather that isn't being watched for is never blamed, and a fierce push toward a change
   never strengthens the belief in it. More belief, or more weather that points toward the change,
   never turns a choice back to the habit.
-- From any point on the way, the planner's plan wins and no win takes less breath. It finds no plan
-  only if there's no way left to win. If a win that's as light has the traveler keep the change at
-  this stop, so does the plan.
+- The planner, which finds the hints, finds a win from any stop where one is left, and no other win
+  takes less breath. If a win that's as light has the traveler keep the change at this stop, so does
+  the planner's.
 - A wager's record is the least breath of its own wins and of any record from an earlier release.
 
-These hold for the five wagers and the five hundred roads, whatever is pressed, stepped back or
-switched.
+These hold for the five wagers and the five hundred roads, at every point of play.
 
 - The sky is calm and can't be changed, from the walk to the last stop until the verdict.
-- There's a verdict to show, and a win to record, only once each beat of the calm scene has ended in
-  turn. The player can leave that scene, but no control can end one of its beats or make up a win.
-- A skip leaves the journey, the dials and the hint just as waiting would have. It goes from a walk to
-  that stop's dials or the start of the calm scene, and from an earlier stop's act or explanation to
-  its outcome. Anywhere else it does nothing, so it never plays a stop, takes a breath, walks on or
-  brings a verdict. That a press of Skip or N makes one skip, and nothing more, is only tested.
-- A journey that's resumed from the weather that it gave to be kept has just the scenes that were
-  played before the calm one, and waits at the last one's outcome. After a verdict it gives the
-  opening, and so does one that's too long for its road. No kept journey comes back with a verdict.
-  Saving that weather and reading it back are only tested.
-- Only wins.stet and journeys.stet use storage, and only wins.stet opens the collection of wins. A
-  control can write only by keeping a journey or noting the open wager, and the end of a beat only by
-  keeping a journey or saving a win. That those two small files take no win away is only tested.
+- There's no verdict, and no win to save, until the calm scene has played to its end. The player can
+  leave that scene, but no control can hurry it or save a win.
+- A skip leaves the journey, the dials and the hint just as waiting would have. It stays at its stop,
+  and never plays it, takes a breath or brings a verdict. It isn't proved that pressing "Skip" only
+  skips, and on a touch screen a tap can play the stop or walk on (see REVIEWS.md).
+- A kept journey comes back with just the scenes that were played before the calm one, and waits at
+  the last one's outcome. One that has had its verdict, or is too long for its road, gives the opening.
 - Stepping back takes away just the last weather that was made and what followed it, and leaves that
   weather on the dials. No hint outlasts its stop.
 - No onlooker waits at a last stop, so a winning change is always kept as the traveler's own idea.
 - Dr. Quill alone has a long memory, and nobody sets out watching for anything.
 - The travelers take turns on the roads, each with the goal, memory and calm scene of their own wager.
 - A win has the title of the wager or road where it was played, and no two of the 505 share a title.
-  That wins and journeys are stored and looked up under the right title is only tested.
-- A win of a road leads to the nearest higher one that has no record, going round from 500 to 1, and
-  to none only if every other has one. The tally's count of roads won is the number that have a
-  record. Its count of feathers, and the button that follows that lead, are only tested.
+- After a win, the next road is the nearest higher one that isn't won, going round from 500 to 1.
+  There's none only if every other is won.
+- The tally of roads won is the number that have a record. Its count of feathers is only tested.
+- Only two small files, wins.stet and journeys.stet, can reach the browser's storage.
 
-The proofs stop at the values that the page draws from, and say nothing of a call that panics.
-Indexes and sums that aren't proved safe are checked at run time.
+These proofs share three gaps.
+
+- **Saving is only tested.** No proof says that wins and journeys are saved when they should be, are
+  read back for the right wager, or are never lost or overwritten.
+- **The page is only tested.** No proof says that a button or a key calls on the right rule, that a
+  scene lasts as long as it should, or that the words and the picture show what the rules decided.
+- **A panic isn't ruled out.** Indexes and sums that aren't proved safe are checked at run time.
 
 ## What's only tested
 
@@ -181,8 +179,8 @@ Indexes and sums that aren't proved safe are checked at run time.
 - That the story waits for the player. Each beat of a wager is interrupted by the guide, by a hidden
   tab and by both.
 - That the button, N and the picture follow the rules of skipping, with held keys, a held mouse and
-  double clicks, and that the next beat gets its whole time. The random player skips too. Touch
-  screens haven't been tried.
+  double clicks, and that the next beat gets its whole time. The random player skips too. No test
+  skips by touch, where there's a known bug (see REVIEWS.md).
 - That each wager's par is its lightest win, and that a hint's words give the plan's first weather.
   The rules and the planner are also compared with a plain model, from every state that the five
   wagers and the roads can reach.
