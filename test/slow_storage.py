@@ -1,7 +1,9 @@
 #!/usr/bin/env python3
 """Loads the built page while a second tab keeps the browser's storage busy."""
 import concurrent.futures
+import functools
 import json
+import random
 import sys
 import time
 
@@ -133,7 +135,38 @@ def playing_without_the_journeys_leaves_them_alone(browser):
     expect(tab.address, "/?road=37")
 
 
+def press_at_random(tab, rng):
+    for _ in range(60):
+        control = rng.choice(["The Coat", "The Miser", "The Open Road", "Start over", "Step back"])
+        if rng.random() < 0.8:
+            tab.press(rng.choice("nnnnngswbh"))
+        elif place := tab.find(control):
+            tab.click_at(**place)
+
+
+def without_wins(contents):
+    return {key: value for key, value in contents.items() if not key.startswith("wins/")}
+
+
+def nothing_that_is_pressed_changes_what_was_never_read(browser, seed):
+    rng, gives_up = random.Random(seed), seed % 2 == 1
+    tab, storage, before = reload_while_busy(browser)
+    press_at_random(tab, rng)
+    if gives_up:
+        tab.click(WITHOUT)
+        press_at_random(tab, rng)
+
+    assert without_wins(storage.release()) == before, seed
+    if gives_up:
+        press_at_random(tab, rng)
+        assert without_wins(storage.contents()) == before, seed
+        tab.visit("/")
+    expect_at(tab, TOLL_BRIDGE)
+
+
 CASES = [
+    *(functools.partial(nothing_that_is_pressed_changes_what_was_never_read, seed=seed)
+      for seed in range(4)),
     the_page_waits_and_then_opens_as_usual,
     playing_without_the_journeys_leaves_them_alone,
 ]

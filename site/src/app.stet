@@ -34,9 +34,13 @@ claim never uses storage.records except [wins.saved, journeys.kept, journeys.ope
 // Nothing is saved in local storage, where another tab or a killed browser could undo it.
 claim never uses Storage.set except [Storage.set_file]
 
+// A page that hasn't found what's kept can't save over it.
+claim before journeys.write_journey(_, _) { journeys.are_found() returned true }
+claim before journeys.write_open(_) { journeys.are_found() returned true }
+
 view Page() {
   // A control can keep a journey, but can't write or remove a win.
-  claim never uses Storage.set except [journeys.keep, journeys.note_open]
+  claim never uses Storage.set except [journeys.write_journey, journeys.write_open]
 
   <main class.loading={journeys.is_loading} on.keydown={commands.hear(event)}>
     <header>

@@ -65,7 +65,7 @@ task keep_time {
   restart on @now, @position
 
   // The end of a beat writes nothing else, so it has no way to remove a win.
-  claim never uses Storage.set except [wins.save, journeys.keep]
+  claim never uses Storage.set except [wins.save, journeys.write_journey, journeys.write_open]
 
   await sleep(beat.length(@now) else return)
   @state.end_beat()

@@ -23,17 +23,23 @@ pub fn weather_of(wager: Chapter) -> List<Weather> {
   @kept.all.get(wager.title())?.weathers else []
 }
 
-pub fn note_open(wager: Chapter) {
+pub fn note_open(wager: Chapter) { write_open(wager) }
+
+pub fn keep(wager: Chapter, weathers: [Weather]) {
+  write_journey(wager.title(), weathers)
+
+  // Another tab may have opened another wager since this one was opened.
+  note_open(wager)
+}
+
+pub fn are_found() -> Bool { not @is_loading }
+
+fn write_open(wager: Chapter) {
   @opened.set("wager", wager.title())
   if wager is :road(_) { @opened.set("road", wager.title()) }
 }
 
-pub fn keep(wager: Chapter, weathers: [Weather]) {
-  title = wager.title()
-
-  // Removing a journey that has ended works even when storage is full.
+// Removing a journey that has ended works even when storage is full.
+fn write_journey(title: Str, weathers: [Weather]) {
   if weathers.is_empty() { @kept.remove(title) } else { @kept.set(title, Kept { weathers }) }
-
-  // Another tab may have opened another wager since this one was opened.
-  note_open(wager)
 }
