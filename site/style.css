@@ -34,10 +34,6 @@ main {
   --margin: max(1.25rem, 50vw - 40rem);
 }
 
-/* The first wager's opening would flash by before a kept journey. Slow storage gets a second. */
-main.loading { animation: unseen 1s }
-@keyframes unseen { from, to { opacity: 0 } }
-
 main > header, main > footer {
   display: flex;
   align-items: center;

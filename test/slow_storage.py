@@ -164,11 +164,56 @@ def nothing_that_is_pressed_changes_what_was_never_read(browser, seed):
     expect_at(tab, TOLL_BRIDGE)
 
 
+def a_late_answer_is_never_used(browser):
+    tab, storage, before = reload_while_busy(browser)
+    tab.visit("/?road=5")
+    tab.click(WITHOUT)
+    expect(lambda: tab.texts(".title"), ["Road 5"])
+    play_stops(tab, ["g"])
+    storage.release()
+    tab.click("The Miser")
+    expect_at(tab, MISER_OPENING)
+    tab.click("The Open Road")
+    expect(lambda: tab.texts(".title"), ["Road 5"])
+    assert storage.contents() == before
+
+
+def a_win_without_the_journeys_is_saved_once_storage_answers(browser):
+    tab, storage, before = reload_while_busy(browser)
+    tab.click(WITHOUT, "The Miser")
+    play_stops(tab, ["gw", "gss", "gw", "g"])
+    tab.press("n")
+    skip(tab)
+    expect(lambda: tab.texts(".verdict h2"), ["The wager is won"])
+    storage.release()
+    expect(storage.contents, {**before, "wins/The Miser/8": {"title": "The Miser", "breath": 8}})
+
+
+def an_address_counts_as_it_does_in_a_quick_load(browser):
+    tab, storage, _ = reload_while_busy(browser)
+    tab.visit("/?road=501")
+    expect(lambda: tab.texts("[role=status]"), [LOOKING])
+    tab.press("n")
+    storage.release()
+    expect_at(tab, TOLL_BRIDGE)
+    assert tab.texts("#refusal p") == ["Choose a road from 1 to 500."]
+
+    storage.hold()
+    tab.visit("/?road=5")
+    expect(lambda: tab.texts("[role=status]"), [LOOKING])
+    storage.release()
+    expect(lambda: tab.texts(".title"), ["Road 5"])
+    expect(lambda: storage.contents()["open/road"], "Road 5")
+
+
 CASES = [
     *(functools.partial(nothing_that_is_pressed_changes_what_was_never_read, seed=seed)
       for seed in range(4)),
     the_page_waits_and_then_opens_as_usual,
     playing_without_the_journeys_leaves_them_alone,
+    a_late_answer_is_never_used,
+    a_win_without_the_journeys_is_saved_once_storage_answers,
+    an_address_counts_as_it_does_in_a_quick_load,
 ]
 
 

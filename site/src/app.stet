@@ -11,6 +11,7 @@ import ./game
 import ./guide { Guide, HandsOff, Primer }
 import ./journeys
 import ./ledger { Ledger }
+import ./looking { Looking }
 import ./play { Play }
 import ./records { Win }
 import ./signpost { Signpost }
@@ -42,7 +43,11 @@ view Page() {
   // A control can keep a journey, but can't write or remove a win.
   claim never uses Storage.set except [journeys.write_journey, journeys.write_open]
 
-  <main class.loading={journeys.is_loading} on.keydown={commands.hear(event)}>
+  if game.is_ready { <Game/> } else { <Looking/> }
+}
+
+view Game() {
+  <main on.keydown={commands.hear(event)}>
     <header>
       <h1>"Reasons of Their Own"</h1>
       <Chapters/>

@@ -14,6 +14,9 @@ var state = Play(address.road() else :tale(0))
 pub var is_number_refused = address.has_bad_number()
 pub var shows_guide = false
 
+// Until the first wager has been opened, the state is only a stand-in, and no control is drawn.
+pub var is_ready = false
+
 // The picture cuts whenever this goes up.
 pub var skips = 0
 
@@ -38,11 +41,9 @@ pub live shown_mind = match @played {
   else => @trip.mind()
 }
 
-// This runs just once, so another tab can't change what's on this one's screen. Play doesn't wait
-// for storage, and a stop that's been played in the meantime isn't thrown away.
+// This runs just once, so another tab can't change what's on this one's screen.
 task come_back {
-  await until not journeys.is_loading
-  if not @trip.scenes.is_empty() { return }
+  await until not journeys.is_looking
 
   // A road that the address asked for outranks the remembered wager.
   if @chapter is :road(_) {
@@ -51,6 +52,8 @@ task come_back {
   } else {
     resume(journeys.open_wager else :tale(0))
   }
+
+  @is_ready = true
 }
 
 task keep_address {

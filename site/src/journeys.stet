@@ -13,26 +13,49 @@ Kept is Json
 live kept = storage.records<Kept>("journeys", shows_notice: false)
 live opened = storage.records<Text>("open", shows_notice: false)
 
-pub live is_loading = @kept.is_loading or @opened.is_loading
+// Once the search is over, it stays as it ended until a reload.
+type Search = under_way | found | given_up
+
+var search = Search.under_way
+
+// A tab that hasn't found the remembered road goes by the last that it opened itself.
+var own_road: RoadNumber = 1
+
+pub live is_looking = @search == :under_way
 pub live open_wager = remembered("wager")
-pub live last_road: RoadNumber = remembered("road")?.road_number() else 1
+pub live last_road: RoadNumber = remembered("road")?.road_number() else @own_road
 
-fn remembered(key: Str) -> Chapter? { Chapter.titled(try @opened.all.get(key)) }
+task hear_answer {
+  run while @is_looking
 
-pub fn weather_of(wager: Chapter) -> List<Weather> {
-  @kept.all.get(wager.title())?.weathers else []
+  await until not (@kept.is_loading or @opened.is_loading)
+  @search = :found
 }
 
-pub fn note_open(wager: Chapter) { write_open(wager) }
+pub fn give_up() {
+  if @is_looking { @search = :given_up }
+}
+
+fn are_found() -> Bool { @search == :found }
+
+fn remembered(key: Str) -> Chapter? {
+  if are_found() { Chapter.titled(try @opened.all.get(key)) } else { none }
+}
+
+pub fn weather_of(wager: Chapter) -> List<Weather> {
+  if are_found() { @kept.all.get(wager.title())?.weathers else [] } else { [] }
+}
+
+pub fn note_open(wager: Chapter) {
+  if are_found() { write_open(wager) } else if wager is :road(number) { @own_road = number }
+}
 
 pub fn keep(wager: Chapter, weathers: [Weather]) {
-  write_journey(wager.title(), weathers)
+  if are_found() { write_journey(wager.title(), weathers) }
 
   // Another tab may have opened another wager since this one was opened.
   note_open(wager)
 }
-
-pub fn are_found() -> Bool { not @is_loading }
 
 fn write_open(wager: Chapter) {
   @opened.set("wager", wager.title())
