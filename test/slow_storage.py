@@ -73,7 +73,7 @@ def play_stops(tab, stops):
         expect(lambda: tab.texts("#go-on"), ["Walk on"])
 
 
-def reload_while_busy(browser):
+def keep_a_journey(browser):
     """Leaves road 37 remembered and Crake at the toll bridge. Gives what was stored by then, too."""
     tab = Tab(browser, "/")
     go_to_road(tab, 37)
@@ -81,7 +81,11 @@ def reload_while_busy(browser):
     play_stops(tab, ["gw", "gss", "gw"])
     storage = Storage(browser)
     expect(lambda: len(storage.contents()["journeys/The Miser"]["weathers"]), 3)
-    before = storage.contents()
+    return tab, storage, storage.contents()
+
+
+def reload_while_busy(browser):
+    tab, storage, before = keep_a_journey(browser)
     storage.hold()
     tab.reload()
     expect(lambda: len(tab.texts("main")), 1)
@@ -206,6 +210,27 @@ def an_address_counts_as_it_does_in_a_quick_load(browser):
     expect(lambda: storage.contents()["open/road"], "Road 5")
 
 
+def a_page_that_was_refused_plays_on_and_saves_over_nothing(browser):
+    tab, storage, before = keep_a_journey(browser)
+    tab.call("Page.addScriptToEvaluateOnNewDocument",
+             source="indexedDB.open = () => { throw new DOMException('', 'SecurityError') }")
+    tab.reload()
+    expect_at(tab, COAT_OPENING)
+    go_to_road(tab, 9)
+    tab.click("The Miser")
+    play_stops(tab, ["g"])
+    tab.click("The Open Road")
+    expect(tab.address, "/?road=9")
+    tab.click("The Miser")
+    expect_at(tab, ["Crake’s orchard", "Breath 1, par 8", "Walk on"])
+    asks_first = "!dispatchEvent(new Event('beforeunload', {cancelable: true}))"
+    assert tab.run(asks_first)
+
+    tab.run("delete indexedDB.open")
+    play_stops(tab, ["g"])
+    assert storage.release() == before
+
+
 CASES = [
     *(functools.partial(nothing_that_is_pressed_changes_what_was_never_read, seed=seed)
       for seed in range(4)),
@@ -214,6 +239,7 @@ CASES = [
     a_late_answer_is_never_used,
     a_win_without_the_journeys_is_saved_once_storage_answers,
     an_address_counts_as_it_does_in_a_quick_load,
+    a_page_that_was_refused_plays_on_and_saves_over_nothing,
 ]
 
 
