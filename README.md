@@ -99,7 +99,7 @@ road can open the wager that's in another. No journey is lost by that.
   refused, play goes on. Wins are unharmed in each case. The page gives no notice of a journey that
   couldn't be saved, but the browser asks before the tab is closed or reloaded.
 
-### Slow storage
+### Slow or refused storage
 
 - Until storage answers, no wager is shown, and none can be played or opened. After a second, the page
   says "Looking for your journeys…". When the answer comes, it opens just as a quick load does.
@@ -108,7 +108,8 @@ road can open the wager that's in another. No journey is lost by that.
   kept journey, remembered wager or remembered road. Wins are still saved if they can be.
 - That press opens the address's road, or else The Coat. The Open Road then gives the last road that
   this tab opened, or else road 1.
-- Storage that's refused lets play go on at once.
+- Storage that's refused lets play go on at once. A page that was refused as it loaded keeps its
+  journeys and its last road to itself until a reload, so it never saves over what it couldn't read.
 
 ## What's proved
 

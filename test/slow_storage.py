@@ -229,6 +229,8 @@ def a_page_that_was_refused_plays_on_and_saves_over_nothing(browser):
     tab.run("delete indexedDB.open")
     play_stops(tab, ["g"])
     assert storage.release() == before
+    tab.click("Start over")
+    assert storage.release() == before and not tab.run(asks_first)
 
 
 CASES = [

@@ -1,5 +1,6 @@
 // The journeys in the browser's storage, and the wager and the road that were last open. All go by
 // a wager's title.
+import browser
 import json { Json }
 import storage
 import ./chapter { Chapter }
@@ -14,12 +15,15 @@ live kept = storage.records<Kept>("journeys", shows_notice: false)
 live opened = storage.records<Text>("open", shows_notice: false)
 
 // Once the search is over, it stays as it ended until a reload.
-type Search = under_way | found | given_up
+type Search = under_way | found | refused | given_up
 
 var search = Search.under_way
 
 // A tab that hasn't found the remembered road goes by the last that it opened itself.
 var own_road: RoadNumber = 1
+
+// Storage that refused to be read may work later, so these stay in the tab.
+var own_journeys = Map<Chapter, List<Weather>>()
 
 pub live is_looking = @search == :under_way
 pub live open_wager = remembered("wager")
@@ -29,7 +33,13 @@ task hear_answer {
   run while @is_looking
 
   await until not (@kept.is_loading or @opened.is_loading)
-  @search = :found
+  @search = if @kept.is_unavailable or @opened.is_unavailable { :refused } else { :found }
+}
+
+task ask_before_leaving {
+  run while @own_journeys.any((_, weathers) => not weathers.is_empty())
+
+  window.on_beforeunload(leaving => leaving.prevent_default())
 }
 
 pub fn give_up() {
@@ -43,7 +53,11 @@ fn remembered(key: Str) -> Chapter? {
 }
 
 pub fn weather_of(wager: Chapter) -> List<Weather> {
-  if are_found() { @kept.all.get(wager.title())?.weathers else [] } else { [] }
+  if are_found() {
+    @kept.all.get(wager.title())?.weathers else []
+  } else {
+    @own_journeys.get(wager) else []
+  }
 }
 
 pub fn note_open(wager: Chapter) {
@@ -52,6 +66,7 @@ pub fn note_open(wager: Chapter) {
 
 pub fn keep(wager: Chapter, weathers: [Weather]) {
   if are_found() { write_journey(wager.title(), weathers) }
+  if @search == :refused { @own_journeys[wager] = weathers }
 
   // Another tab may have opened another wager since this one was opened.
   note_open(wager)
