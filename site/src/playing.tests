@@ -1,12 +1,20 @@
 // Steps that the page's tests share.
 import json { Json }
-import test_tabs { BrowserTab, css, open_tab, wait }
+import test_tabs { BrowserTab, css, open_blank_tab, open_tab, wait }
 import ./roads/atlas { RoadNumber }
 import ./tales/all { wagers }
 
 // Every frame has to be run, so the tests get by on few.
 pub fn open_game(address: Str = "/", browser: Str = "tab") -> BrowserTab {
   tab = open_tab(address, browser: browser)
+  tab.set_frame_rate(1)
+  tab
+}
+
+pub fn open_touch_game() -> BrowserTab {
+  tab = open_blank_tab()
+  tab.add_touch_screen()
+  tab.visit("/")
   tab.set_frame_rate(1)
   tab
 }

@@ -1,6 +1,6 @@
 // The player can skip any wait but the calm scene.
 import test_tabs { BrowserTab, css, wait }
-import ./playing { go_to_road, is_saved, light_coat, open_game, whereabouts }
+import ./playing { go_to_road, is_saved, light_coat, open_game, open_touch_game, whereabouts }
 
 with test_tabs
 
@@ -148,6 +148,36 @@ test "a press that begins on Skip neither plays the stop nor walks on, but the n
   press_skip(tab, press)
   tab.press("space")
   expect tab.count(css(".deed")) == 1
+}
+
+fn touch_skip_across_its_end(tab: BrowserTab, after: Duration) {
+  wait(after)
+  tab.finger_down("Skip", 20, 10)
+  wait(200ms)
+  tab.finger_up()
+  wait(5s)
+}
+
+test "a finger that's on Skip as the walk ends doesn't play the stop, but a new tap does" {
+  tab = open_touch_game()
+  tab.tap("Take the wager")
+  touch_skip_across_its_end(tab, 2300ms)
+  expect whereabouts(tab) == at_hayfield and tab.is_disabled("Step back")
+  tab.tap("Let Barnaby choose")
+  expect tab.count(css(".deed")) == 1
+}
+
+test "a finger that's on Skip as the act ends doesn't walk on" {
+  tab = open_touch_game()
+  tab.tap("Take the wager")
+  wait(3s)
+  tab.tap("Fierce warmth")
+  tab.tap("Let Barnaby choose")
+  touch_skip_across_its_end(tab, 3900ms)
+  expect tab.texts(css(".outcome, #go-on")) == [
+    "Barnaby puts it down to the warmth, so it doesn’t last. He does every button up again.",
+    "Walk on",
+  ]
 }
 
 test "N skips nothing behind the guide, which tells of it, or in the road's number field" {
