@@ -35,8 +35,9 @@ the main button still reads "Watching…", and N does nothing.
   An act or an explanation is skipped to the outcome. The picture cuts there too.
 - The last stop has no dials, so the walk to it is skipped to the start of the calm scene.
 - A skip is free, and gives just what waiting would have. Whatever comes next takes its whole time.
-- A press that begins on "Skip" can only skip, even if it's held until the wait is over. A double click
-  on "Skip" is one skip, and so is a key that's held down.
+- A press on the main button does what the button offered when that press began, whatever it's made
+  with. If the offer has changed by the time that it's let go, it does nothing.
+- A double click on "Skip" is one skip, and so is a key that's held down.
 
 ## The rules
 
@@ -141,8 +142,8 @@ These hold for the five wagers and the five hundred roads, at every point of pla
 - There's no verdict, and no win to save, until the calm scene has played to its end. The player can
   leave that scene, but no control can hurry it or save a win.
 - A skip leaves the journey, the dials and the hint just as waiting would have. It stays at its stop,
-  and never plays it, takes a breath or brings a verdict. It isn't proved that pressing "Skip" only
-  skips, and on a touch screen a tap can play the stop or walk on (see REVIEWS.md).
+  and never plays it, takes a breath or brings a verdict. That pressing "Skip" only skips is tested,
+  and not proved.
 - A kept journey comes back with just the scenes that were played before the calm one, and waits at
   the last one's outcome. One that has had its verdict, or is too long for its road, gives the opening.
 - Stepping back takes away just the last weather that was made and what followed it, and leaves that
@@ -191,8 +192,10 @@ These proofs share three gaps.
 - That the story waits for the player. Each beat of a wager is interrupted by the guide, by a hidden
   tab and by both.
 - That the button, N and the picture follow the rules of skipping, with held keys, a held mouse and
-  double clicks, and that the next beat gets its whole time. The random player skips too. No test
-  skips by touch, where there's a known bug (see REVIEWS.md).
+  double clicks, and that the next beat gets its whole time. The random player skips too.
+- That a press does what it was offered, or nothing. The mouse, a finger and the space bar each hold
+  the main button at every point of a wager, while time passes or keys are pressed, and two hold it
+  at once. A pen has only been tried by hand.
 - That each wager's par is its lightest win, and that a hint's words give the plan's first weather.
   The rules and the planner are also compared with a plain model, from every state that the five
   wagers and the roads can reach.

@@ -1,7 +1,7 @@
 // Keeps the state of play, and lets time pass. The rules are in play.stet.
 import tab
 import ./address
-import ./beat
+import ./beat { Beat }
 import ./chapter { Chapter }
 import ./journeys
 import ./play { Play }
@@ -92,6 +92,28 @@ pub fn stir(element: Element) {
 // This isn't a live value, since the compiler can't tell that one that reads the wins never saves
 // one, as app.stet claims.
 pub fn earned_next() -> Chapter? { @state.earned_next(wins.tally, journeys.last_road) }
+
+// All that decides what the main button does, and where.
+pub data Offer {
+  is_ready: Bool,
+  chapter: Chapter,
+  position: Size,
+  now: Beat,
+  is_skip: Bool,
+  next: Chapter?,
+}
+
+pub fn offer() -> Offer {
+  Offer {
+    is_ready: @is_ready,
+    chapter: @chapter,
+    position: @position,
+    // An act and its explanation are skipped as one.
+    now: if @now == :explaining { :acting } else { @now },
+    is_skip: @can_skip,
+    next: earned_next(),
+  }
+}
 
 pub fn go_on() {
   forget_refusal()

@@ -2,6 +2,7 @@
 import ./beat
 import ./chapters { Mark }
 import ./game
+import ./press
 import ./reasons
 import ./roads/atlas { road_count }
 import ./roads/progress
@@ -73,13 +74,6 @@ view Standing() {
   </div>
 }
 
-// The mouse and the space bar click when they're let go, and the wait may be over by then. A press
-// that began on Skip mustn't play the stop or walk on, and nor may the rest of a double click.
-// This isn't MainButton's own var, since the compiler then can't tell that it never saves a win.
-var began_on_skip = false
-
-fn is_press_spent() -> Bool { @began_on_skip and not game.can_skip }
-
 // One button stays in place through every beat, so that it keeps the keyboard's focus.
 pub view MainButton() {
   label = match game.now {
@@ -99,13 +93,9 @@ pub view MainButton() {
     class="primary"
     autofocus
     aria-disabled={beat.length(game.now) is not none and not game.can_skip}
-    on.mousedown={@began_on_skip = game.can_skip or (event.click_count == 2 and @began_on_skip)}
-    on.keydown.space={if not event.repeat { @began_on_skip = game.can_skip }}
-    on.keyup.space={if is_press_spent() { event.prevent_default() }}
-    on.click={
-      is_by_mouse = event.click_count > 0
-      if not (is_by_mouse and is_press_spent()) { game.go_on() }
-    }
+    on.keydown={press.key_down(event)}
+    on.keyup={press.key_up(event)}
+    on.click={press.click(event.click_count)}
   >
     {label}
   </button>
