@@ -26,14 +26,11 @@ was interrupted gets its whole time again.
 
 ## Skipping
 
-**A question for the owner:** should the calm scene be skippable too? It isn't, since SPEC.md says
-that a wager is judged after a full scene of calm weather. So its 6.5 seconds are the one place where
-the main button still reads "Watching…", and N does nothing.
-
 - During any walk, and any act or explanation before the calm scene, the main button reads "Skip", and
   N does the same. A walk is skipped to the stop's dials, with its weather and its hint as they were.
   An act or an explanation is skipped to the outcome. The picture cuts there too.
-- The last stop has no dials, so the walk to it is skipped to the start of the calm scene.
+- The calm scene can't be skipped, though the walk to it can. For its 6.5 seconds the main button
+  reads "Watching…", and N does nothing.
 - A skip is free, and gives just what waiting would have. Whatever comes next takes its whole time.
 - A press on the main button does what the button offered when that press began, whatever it's made
   with. If the offer has changed by the time that it's let go, it does nothing.
