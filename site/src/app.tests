@@ -1,5 +1,5 @@
 import test_tabs { BrowserTab, css, wait }
-import ./playing { light_coat, open_game, play_stop, play_wager, walk_on }
+import ./playing { is_in_sight, light_coat, open_game, play_stop, play_wager, walk_on }
 
 with test_tabs
 
@@ -168,15 +168,6 @@ test "on a phone, nothing runs off the side and the main button stays on the scr
 test "the page stands up to being pressed at random" {
   set_time_limit(120s)
   open_game().run_random_steps(80)
-}
-
-// Whether all of something is on the screen above the toolbar, and below or beside the picture.
-fn is_in_sight(tab: BrowserTab, target: Str, window_height: Int) -> Bool {
-  (box, stage) = (tab.bounding_box(target), tab.bounding_box(css(".stage")))
-  is_beside = box.x + box.width <= stage.x or box.x >= stage.x + stage.width
-  top = max(if is_beside { stage.y } else { stage.y + stage.height }, 0.0)
-  bottom = min(tab.bounding_box(css("footer")).y, F64(window_height))
-  top <= box.y + 1 and box.y + box.height - 1 <= bottom
 }
 
 fn reach_chapel(tab: BrowserTab) {

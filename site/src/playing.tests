@@ -59,6 +59,15 @@ pub fn play_stops(tab: BrowserTab, stops: [List<Text>]) {
 // The stop or the opening that's shown, the breath, and what the main button offers.
 pub fn whereabouts(tab: BrowserTab) -> List<Text> { tab.texts(css(".story h2, .breath, #go-on")) }
 
+// Whether all of something is on the screen above the toolbar, and below or beside the picture.
+pub fn is_in_sight(tab: BrowserTab, target: Str, window_height: Int) -> Bool {
+  (box, stage) = (tab.bounding_box(target), tab.bounding_box(css(".stage")))
+  is_beside = box.x + box.width <= stage.x or box.x >= stage.x + stage.width
+  top = max(if is_beside { stage.y } else { stage.y + stage.height }, 0.0)
+  bottom = min(tab.bounding_box(css("footer")).y, F64(window_height))
+  top <= box.y + 1 and box.y + box.height - 1 <= bottom
+}
+
 // Plays a whole wager from its prologue to its verdict.
 pub fn play_wager(tab: BrowserTab, stops: [List<Text>]) {
   play_stops(tab, stops)
