@@ -24,6 +24,10 @@ The story waits for you. While the guide is open or the tab is hidden, no walk, 
 beat of the calm scene ends, so no verdict comes and no win is saved. When you're back, the beat that
 was interrupted gets its whole time again.
 
+Whenever the story turns to another stop, the page scrolls just enough to show its name, its words
+and its onlooker, and the focus stays where it was. You can then scroll away, and the end of the walk
+doesn't pull you back.
+
 ## Skipping
 
 - During any walk, and any act or explanation before the calm scene, the main button reads "Skip", and
@@ -196,9 +200,9 @@ These proofs share three gaps.
 - That each wager's par is its lightest win, and that a hint's words give the plan's first weather.
   The rules and the planner are also compared with a plain model, from every state that the five
   wagers and the roads can reach.
-- That neither the map nor the picture gives away whether an act will last, and that hints and
-  focused dials come into sight in a small window. Other tests measure the six entries, the road's
-  number, and the picture and dials at 800 by 390.
+- That neither the map nor the picture gives away whether an act will last, and that new stops,
+  hints and focused dials come into sight in a small window. Other tests measure the six entries, the
+  road's number, and the picture and dials at 800 by 390.
 - All else that the page shows and does. The tests read back the words and meters, and a few pixels
   of the canvas: the sky, the coat, the river and the ring of blame. The rest of the drawing has only
   been looked at.

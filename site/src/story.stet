@@ -10,8 +10,18 @@ import ./tales/all { wagers }
 import ./wins
 import ./wording
 
+// The player may have scrolled away to the last stop's dials. In a short window, the story is a
+// panel that scrolls by itself.
+task show_new_stop {
+  run while game.now != :prologue
+  restart on game.chapter, game.position
+
+  Window.scroll("story", 0, 0)
+  Window.scroll_into_view("story")
+}
+
 pub view Story() {
-  <section class="story" aria-label="The story" aria-live="polite">
+  <section id="story" class="story" aria-label="The story" aria-live="polite">
     wager = game.trip.wager
     if game.now == :prologue {
       <p class="count">
