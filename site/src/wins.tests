@@ -1,7 +1,7 @@
-import test_tabs { BrowserTab, css }
+import test_tabs { BrowserTab, css, wait }
 import ./journey { Journey }
 import ./planner
-import ./playing { go_to_road, is_saved, open_game, play_wager, store_win }
+import ./playing { go_to_road, is_saved, light_coat, open_game, play_wager, store_win }
 import ./roads/atlas
 import ./tales/all { wagers }
 import ./weather { Element, Weather }
@@ -51,4 +51,27 @@ test "no saved win is lost when any wager is lost, won, stepped back, started ov
     tab.reload()
     expect lost_wins(tab).is_empty() and tab.count(css("nav svg")) == wagers.size
   }
+}
+
+test "wins that there was no room for are saved once there is, with nothing to press" {
+  set_time_limit(120s)
+  tab = open_game()
+  tab.set_storage_full(true)
+  play_wager(tab, light_coat)
+  tab.click("The Open Road")
+  play_wager(tab, [
+    ["Gentle gust", "Gentle warmth"],
+    ["Gentle gust", "Gentle warmth"],
+    ["Gentle shade"],
+    ["Gentle gust"],
+  ])
+  expect tab.screen().contains("couldn't be saved")
+
+  tab.set_storage_full(false)
+  wait(10s)
+  expect not tab.screen().contains("couldn't be saved")
+  tab.reload()
+  expect tab.attribute(css("nav button:first-child svg"), "aria-label")
+    == some("won with the lightest touch")
+  expect tab.texts(css(".tally")) == ["1 of 500 roads won, 1 with a feather"]
 }
