@@ -1,9 +1,11 @@
+import random
 import test_tabs { BrowserTab, css, wait }
 import ./journey { Journey }
 import ./planner
 import ./playing { go_to_road, is_saved, light_coat, open_game, play_wager, store_win }
 import ./roads/atlas
 import ./tales/all { wagers }
+import ./wager { Wager }
 import ./weather { Element, Weather }
 import ./wording
 
@@ -74,4 +76,73 @@ test "wins that there was no room for are saved once there is, with nothing to p
   expect tab.attribute(css("nav button:first-child svg"), "aria-label")
     == some("won with the lightest touch")
   expect tab.texts(css(".tally")) == ["1 of 500 roads won, 1 with a feather"]
+}
+
+// Something that a player might do next, short of winning again.
+fn carry_on(tab: BrowserTab, edit rng: random.Rng) {
+  match rng.below(7) {
+    0 => tab.click(css("nav button:nth-child({rng.below(6) + 1})"))
+    1 => {
+      tab.click("How to play")
+      tab.click("Back to the road")
+    }
+    2 => {
+      tab.hide()
+      tab.show()
+    }
+    3 => tab.store_file("wins/The Skeptic/9", none)
+    else => tab.press(["n", "b", "g"][rng.below(3)])
+  }
+}
+
+fn win_quickly(tab: BrowserTab, wager: Wager) {
+  tab.click(wager.title)
+  plan = planner.lightest_win(Journey(wager)) else panic("every wager can be won")
+  for weather in plan.weathers {
+    keys = "g".repeat(weather.gust) + "s".repeat(weather.shade) + "w".repeat(weather.warmth)
+    for key in "nn{keys}nn".chars { tab.press("{key}") }
+  }
+
+  tab.click("Walk on")
+  wait(9s)
+}
+
+test "however long storage is full, and whatever the player does, each win is saved in ten seconds" {
+  set_time_limit(4m)
+  seed = each(0..4)
+  (tab, won) = (open_game(), wagers[..seed % 2 + 1])
+  var rng = random.new(seed)
+  tab.set_storage_full(true)
+  for wager in won { win_quickly(tab, wager) }
+
+  // On a phone the notice lies over the main button, so trying again mustn't bring it back.
+  tab.click("Dismiss")
+  for _ in 0..3 * seed {
+    carry_on(tab, edit rng)
+    wait(Duration.from_ms(rng.below(20_000)))
+    expect not tab.screen().contains("couldn't be saved")
+  }
+
+  tab.set_storage_full(false)
+  for _ in 0..20 {
+    if seed > 0 { carry_on(tab, edit rng) }
+    wait(500ms)
+  }
+
+  expect won.all(wager => is_saved(tab, wager.title, wager.par))
+}
+
+test "a win isn't tried again behind the guide or in a hidden tab, but is once the player is back" {
+  set_time_limit(120s)
+  (tab, is_hidden) = (open_game(), each(false, true))
+  tab.set_storage_full(true)
+  win_quickly(tab, wagers[0])
+  if is_hidden { tab.hide() } else { tab.click("How to play") }
+  tab.set_storage_full(false)
+  wait(20s)
+  expect not is_saved(tab, "The Coat", 4)
+
+  if is_hidden { tab.show() } else { tab.click("Back to the road") }
+  wait(1s)
+  expect is_saved(tab, "The Coat", 4)
 }
