@@ -101,8 +101,10 @@ road can open the wager that's in another. No journey is lost by that.
   refused, play goes on. Wins are unharmed in each case. The page gives no notice of a journey that
   couldn't be saved, but the browser asks before the tab is closed or reloaded.
 
-### Slow or refused storage
+## Slow, full or refused storage
 
+- A win that can't be saved gets a notice. While the page is in sight and the guide is closed, it's
+  saved within ten seconds of there being room, with nothing to press, and the notice goes.
 - Until storage answers, no wager is shown, and none can be played or opened. After a second, the page
   says "Looking for your journeys…". When the answer comes, it opens just as a quick load does.
 - After five seconds, it also offers "Play without them". From that press until a reload, every wager

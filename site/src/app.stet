@@ -30,6 +30,7 @@ claim never uses Win.new except [Play.win]
 // Only the passing of time saves a win, and nothing else opens the place where they're saved.
 // package.stet keeps other files from going to storage directly.
 claim never uses wins.save except [game.keep_time]
+claim never uses wins.try_again except [game.keep_wins]
 claim never uses storage.records except [wins.saved, journeys.kept, journeys.opened]
 
 // Nothing is saved in local storage, where another tab or a killed browser could undo it.

@@ -34,6 +34,7 @@ pub live can_set_weather = @state.can_set_weather()
 pub live can_skip = @state.can_skip()
 pub live breath = @trip.breath() + (if @now.follows_act() { 0 } else { @sky.breath() })
 pub live can_step_back = not @trip.scenes.is_empty()
+live is_player_here = tab.visible and not @shows_guide
 
 // A scene is worked out all at once, but its effect on the traveler isn't shown until it ends.
 pub live shown_mind = match @played {
@@ -64,7 +65,7 @@ task keep_address {
 
 // A beat that's interrupted starts again when the player is back.
 task keep_time {
-  run while tab.visible and not @shows_guide
+  run while @is_player_here
   restart on @now, @position
 
   // The end of a beat writes nothing else, so it has no way to remove a win.
@@ -74,6 +75,18 @@ task keep_time {
   @state.end_beat()
   if @state.win() is some(win) { wins.save(win) }
   if @verdict is not none { keep_journey() }
+}
+
+// Nothing tells a page when there's room again.
+task keep_wins {
+  run while @is_player_here and wins.has_failed
+
+  claim never uses Storage.set except [wins.try_again]
+
+  loop {
+    wins.try_again()
+    await sleep(2s)
+  }
 }
 
 fn resume(wanted: Chapter) { @state = Play.resume(wanted, journeys.weather_of(wanted)) }

@@ -10,4 +10,16 @@ live earlier = storage.slot("records", Records())
 
 pub live tally = @earlier.value.with_wins(@saved.all.values())
 
-pub fn save(win: Win) { @saved.set(win.key(), win) }
+pub live has_failed = @saved.has_failed
+
+var latest: Win? = none
+
+pub fn save(win: Win) {
+  @latest = win
+  @saved.set(win.key(), win)
+}
+
+// Any save takes with it all that have failed.
+pub fn try_again() {
+  if @latest is some(win) { @saved.set(win.key(), win) }
+}

@@ -112,6 +112,9 @@ test "however long storage is full, and whatever the player does, each win is sa
   seed = each(0..4)
   (tab, won) = (open_game(), wagers[..seed % 2 + 1])
   var rng = random.new(seed)
+
+  // The last win may be one that's there already.
+  if seed == 3 { store_win(tab, wagers[1].title, wagers[1].par) }
   tab.set_storage_full(true)
   for wager in won { win_quickly(tab, wager) }
 
