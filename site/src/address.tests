@@ -107,3 +107,28 @@ test "a remembered road that can't be used gives road 1" {
     tab.click("The Coat")
   }
 }
+
+fn open_road_5_twice() -> BrowserTab {
+  tab = open_game(address: "/?road=5")
+  tab.visit("/?road=5#top")
+  tab
+}
+
+test "after Back within the page, the road stays as it is, and the address names it" {
+  tab = open_road_5_twice()
+  go_to_road(tab, "9")
+  play_stops(tab, [["Gentle gust"]])
+  before = standing(tab)
+  expect before.has("Road 9") and before.has("Walk on") and before.has("/?road=9")
+  tab.back()
+  expect standing(tab) == before
+  tab.reload()
+  expect standing(tab) == before
+}
+
+test "after Back within the page, one of the five wagers stays open, under no road's address" {
+  tab = open_road_5_twice()
+  tab.click("The Miser")
+  tab.back()
+  expect tab.texts(css(".title")) == ["The Miser"] and tab.address() == "/"
+}
