@@ -1,4 +1,5 @@
 // Gets from road to road, by typing and by the address.
+import random
 import test_tabs { BrowserTab, css }
 import ./playing { go_to_road, open_game, play_stops, walk_on, whereabouts }
 
@@ -131,4 +132,40 @@ test "after Back within the page, one of the five wagers stays open, under no ro
   tab.click("The Miser")
   tab.back()
   expect tab.texts(css(".title")) == ["The Miser"] and tab.address() == "/"
+}
+
+test "however the player goes back and forward within the page, the address names the open road" {
+  set_time_limit(120s)
+  seed = each(0..3)
+  tab = open_game(address: "/?road=5")
+  var rng = random.new(seed), title = "Road 5", behind = 0, ahead = 0
+  for step in 0..40 {
+    match rng.below(8) {
+      0 => {
+        tab.visit("{tab.address().cut('#').0}#{step}")
+        (behind, ahead) = (behind + 1, 0)
+      }
+      1 => {
+        title = ["The Coat", "The Miser"][rng.below(2)]
+        tab.click(title)
+      }
+      2 | 3 => {
+        number = rng.below(500) + 1
+        title = "Road {number}"
+        go_to_road(tab, "{number}")
+      }
+      4 | 5 => if behind > 0 {
+        tab.back()
+        (behind, ahead) = (behind - 1, ahead + 1)
+      }
+      else => if ahead > 0 {
+        tab.forward()
+        (behind, ahead) = (behind + 1, ahead - 1)
+      }
+    }
+
+    expect tab.texts(css(".title")) == [title]
+    expect tab.address().cut('#').0
+      == (if title.strip_prefix("Road ") is some(number) { "/?road={number}" } else { "/" })
+  }
 }

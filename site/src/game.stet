@@ -57,6 +57,9 @@ task come_back {
   @is_ready = true
 }
 
+// Every page test checks this after each event, whatever has changed the wager or the address.
+tested claim address.road() == (if @chapter is :road(_) { some(@chapter) } else { none })
+
 task keep_address {
   restart on @chapter
 
