@@ -77,6 +77,8 @@ win and feather, and every rule on this page applies to it.
 - While road 37 is open, the address ends in `?road=37`, and during the five wagers it names no road.
   An address with a road outranks the remembered wager, and counts as opening that road. With a bad
   number, the page opens as usual and shows that same sentence. Changing roads adds no step for Back.
+- When Back or Forward stays within the page, the open wager stays as it is, and the address is put
+  right.
 - After a win, "Next road" opens the next higher road that isn't won, going round from 500 to 1. With
   none left, it's "Play again".
 

@@ -61,7 +61,8 @@ task come_back {
 tested claim address.road() == (if @chapter is :road(_) { some(@chapter) } else { none })
 
 task keep_address {
-  restart on @chapter
+  // Back or Forward within the page can bring back an older address.
+  restart on @chapter, address.road()
 
   address.show(@chapter)
 }
