@@ -6,8 +6,9 @@ miser, a runaway, a duelist and a skeptic. The Open Road has five hundred more.
 
 It's written in Stet, whose pages are experimental, and it has only been tried in Chromium.
 
-    stet run --watch    # serves it at http://127.0.0.1:8080, and needs Node 22.15 or later
-    stet test           # most of the page's tests need Chromium
+    stet run --watch     # serves it at http://127.0.0.1:8080, and needs Node 22.15 or later
+    stet test            # most of the page's tests need Chromium
+    stet test --scripts  # also tries slow storage, and needs Python 3
     stet prove
 
 ## How to play
@@ -160,11 +161,14 @@ These hold for the five wagers and the five hundred roads, at every point of pla
 - After a win, the next road is the nearest higher one that isn't won, going round from 500 to 1.
   There's none only if every other is won.
 - The tally of roads won is the number that have a record. Its count of feathers is only tested.
+- No control, no beat and no load writes a journey, or the remembered wager or road, without first
+  checking that the page has found what's kept. That the check passes only once storage has answered,
+  and never after a refusal or "Play without them", is only tested.
 - Only two small files, wins.stet and journeys.stet, can reach the browser's storage.
 
 These proofs share three gaps.
 
-- **Saving is only tested.** No proof says that wins and journeys are saved when they should be, are
+- **The rest of saving is only tested.** No proof says that wins and journeys are saved when they should be, are
   read back for the right wager, or are never lost or overwritten.
 - **The page is only tested.** No proof says that a button or a key calls on the right rule, that a
   scene lasts as long as it should, or that the words and the picture show what the rules decided.
@@ -182,18 +186,24 @@ These proofs share three gaps.
 - That words and pictures suit their order. Barnaby's coat comes off only at the last stop before the
   calm one, and then he always wins. Wren's crossroads always leads to the wood or the village. That
   the other stops make sense in any order has only been read.
-- Typing a number, the address, the remembered road, and what each opening shows.
+- Typing a number, the remembered road, and what each opening shows.
+- That the address names the open road and no other. Every page test checks that after each event,
+  and one goes back and forward at random.
 - That each beat lasts as long as it should, that the page draws the verdict when there's one to
   show, and that a recorded win reaches the browser's storage. The page is played at random beside a
-  plain model, and the calm scene is left at each of its beats. Two tabs win at once, and a win is
-  made while storage is full. Each win is saved under a key of its own, so that tabs can't overwrite
-  each other's. A real race and a killed browser have only been tried by hand.
+  plain model, and the calm scene is left at each of its beats. Two tabs win at once. Each win is
+  saved under a key of its own, so that tabs can't overwrite each other's. A real race and a killed
+  browser have only been tried by hand.
+- That wins made while storage is full are saved within ten seconds of there being room, whatever the
+  player does meanwhile, and that trying again doesn't bring back a notice that was dismissed.
 - That no saved win is lost as each of the five wagers, and a road, is lost, won, stepped back,
   started over and left.
 - That journeys are saved and come back. Each of the five wagers, and a road, is left at every stop,
   by a reload or for another wager. Other tests go at random between one traveler's roads, and have
-  two tabs, full storage, and kept journeys that are damaged or too long. Storage that's refused or
-  never answers has only been tried by hand.
+  two tabs, full storage, and kept journeys that are damaged or too long.
+- That slow or refused storage costs no kept journey, and that a win waits for slow storage. A page
+  test can't slow storage down, so test/slow_storage.py drives the built page in Chromium, while a
+  second tab keeps storage busy. It also presses keys and buttons at random.
 - That the story waits for the player. Each beat of a wager is interrupted by the guide, by a hidden
   tab and by both.
 - That the button, N and the picture follow the rules of skipping, with held keys, a held mouse and
@@ -216,7 +226,7 @@ the slowest took 40 ms to open and 53 ms to give its first hint.
 
 ## The code
 
-It's all in site/src.
+It's all in site/src, but for the script in test/.
 
 | Part | Files |
 |-|-|
@@ -224,7 +234,8 @@ It's all in site/src.
 | The planner's lemmas | proofs/ |
 | The five stories | tales/, and cast |
 | The numbered roads | roads/, where atlas.txt has a line for each, and each traveler has a file of stops |
-| The state of play | play, chapter and beat have its rules, game keeps it, and commands has the keys |
+| The state of play | play, chapter and beat have its rules, and game keeps it |
+| Keys and presses | commands has the keys, and press decides whether a press on the main button counts |
 | The page's address | address |
 | The browser's storage | wins and journeys |
 | The words and controls | app and the views that it imports, and wording |

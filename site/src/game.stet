@@ -44,6 +44,8 @@ pub live shown_mind = match @played {
 
 // This runs just once, so another tab can't change what's on this one's screen.
 task come_back {
+  claim never uses Storage.set except [journeys.write_open]
+
   await until not journeys.is_looking
 
   // A road that the address asked for outranks the remembered wager.
@@ -110,7 +112,7 @@ pub fn stir(element: Element) {
 // one, as app.stet claims.
 pub fn earned_next() -> Chapter? { @state.earned_next(wins.tally, journeys.last_road) }
 
-// All that decides what the main button does, and where.
+// All that decides what the main button does. Two presses do the same if their offers are equal.
 pub data Offer {
   is_ready: Bool,
   chapter: Chapter,
