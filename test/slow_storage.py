@@ -80,7 +80,7 @@ def keep_a_journey(browser):
     tab.click("The Miser")
     play_stops(tab, ["gw", "gss", "gw"])
     storage = Storage(browser)
-    expect(lambda: len(storage.contents()["journeys/The Miser"]["weathers"]), 3)
+    expect(lambda: len(storage.contents().get("journeys/The Miser", {}).get("weathers", [])), 3)
     return tab, storage, storage.contents()
 
 
