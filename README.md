@@ -168,8 +168,8 @@ These hold for the five wagers and the five hundred roads, at every point of pla
 
 These proofs share three gaps.
 
-- **The rest of saving is only tested.** No proof says that wins and journeys are saved when they should be, are
-  read back for the right wager, or are never lost or overwritten.
+- **The rest of saving is only tested.** No proof says that wins and journeys are saved when they
+  should be, are read back for the right wager, or are never lost or overwritten.
 - **The page is only tested.** No proof says that a button or a key calls on the right rule, that a
   scene lasts as long as it should, or that the words and the picture show what the rules decided.
 - **A panic isn't ruled out.** Indexes and sums that aren't proved safe are checked at run time.
