@@ -224,6 +224,15 @@ These proofs share three gaps.
 Speed has only been measured by hand, in Chromium with every road won. Over all five hundred roads,
 the slowest took 40 ms to open and 53 ms to give its first hint.
 
+## Known limits
+
+- A Skip that's pressed just after a wait has ended plays the stop or walks on.
+- Enter twice on Step back plays the stop again, since the first moves the focus to the main button.
+- A double click on "Take the wager" or "Let Barnaby choose" skips what follows.
+- At 667 by 331 or 844 by 340, a tap on the balance can reach a face behind it.
+- With forced colors, the belief meters and the balance's track are blank.
+- The keys go by the letter, so W does nothing with a Russian layout.
+
 ## The code
 
 It's all in site/src, but for the script in test/.
