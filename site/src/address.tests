@@ -1,7 +1,7 @@
 // Gets from road to road, by typing and by the address.
 import random
 import test_tabs { BrowserTab, css }
-import ./playing { go_to_road, open_game, play_stops, walk_on, whereabouts }
+import ./playing { dials, go_to_road, open_game, play_stops, walk_on, whereabouts }
 
 with test_tabs
 
@@ -11,8 +11,7 @@ fn alerts(tab: BrowserTab) -> List<Text> { tab.texts(css("#refusal p")) }
 
 // The road, its journey, its dials and the address.
 fn standing(tab: BrowserTab) -> List<Text> {
-  tab.texts(css(".story, .dial [aria-pressed=true], .road-number, .breath, #go-on"))
-    + [tab.address()]
+  tab.texts(css(".story, .road-number, .breath, #go-on")) + dials(tab) + [tab.address()]
 }
 
 test "anything but a road's number is refused, and changes nothing" {

@@ -1,12 +1,13 @@
 import test_tabs { BrowserTab, css, wait }
-import ./playing { is_in_sight, light_coat, open_game, play_stop, play_wager, walk_on }
+import ./playing {
+  belief, dials, is_in_sight, light_coat, open_game, play_stop, play_stops, play_wager, walk_on,
+}
 
 with test_tabs
 
 test "a gentle sun lets Barnaby take the credit" {
   tab = open_game()
-  walk_on(tab)
-  play_stop(tab, ["Gentle warmth"])
+  play_stops(tab, [["Gentle warmth"]])
   expect tab.texts(css(".deed")) == ["He undoes his buttons, one by one."]
   expect tab.texts(css(".thought")) == ["I suppose I’m not one to fuss about buttons."]
   expect tab.texts(css(".outcome"))
@@ -25,8 +26,7 @@ test "the traveler acts first, and finds a reason afterward" {
 
 test "a fierce sun gets the blame, and he buttons up again" {
   tab = open_game()
-  walk_on(tab)
-  play_stop(tab, ["Fierce warmth"])
+  play_stops(tab, [["Fierce warmth"]])
   expect tab.texts(css(".thought")) == ["It’s only this blasted sun."]
   expect tab.texts(css(".outcome"))
     == ["Barnaby puts it down to the warmth, so it doesn’t last. He does every button up again."]
@@ -34,14 +34,13 @@ test "a fierce sun gets the blame, and he buttons up again" {
 
 test "the dials say what each element does, what has cover and what's watched for" {
   tab = open_game()
-  walk_on(tab)
-  play_stop(tab, ["Gentle warmth"])
+  play_stops(tab, [["Gentle warmth"]])
   walk_on(tab)
   expect tab.texts(css(".toward")) == ["→ Go bareheaded", "→ Keep the hat on", "→ Go bareheaded"]
   expect tab.texts(css(".gust .tag")) == ["Seems a notch weaker. Bridges are always breezy."]
   expect tab.texts(css(".shade .tag")).is_empty()
   expect tab.texts(css(".warmth .tag")) == ["Seems a notch stronger. Barnaby noticed it before."]
-  expect tab.texts(css(".dial [aria-pressed=true]")) == ["None", "None", "None"]
+  expect dials(tab) == ["None", "None", "None"]
 }
 
 test "the verdict waits for the whole of a calm scene, which has no dials" {
@@ -75,21 +74,10 @@ test "force loses the wager, which can be tried again" {
   expect tab.is_visible("The wager is won")
 }
 
-test "a double click on the main button doesn't use up a stop" {
-  tab = open_game()
-  tab.double_click(css("#go-on"))
-  wait(3s)
-  expect tab.is_visible("Let Barnaby choose")
-  tab.double_click(css("#go-on"))
-  wait(10s)
-  expect tab.is_visible("Walk on") and tab.is_visible("The hayfield")
-}
-
 test "the parson gets the credit for Crake's penny, unless a gust sends him away" {
   tab = open_game()
   tab.click("The Miser")
-  walk_on(tab)
-  play_stop(tab, ["Gentle gust", "Gentle warmth"])
+  play_stops(tab, [["Gentle gust", "Gentle warmth"]])
   walk_on(tab)
   expect tab.is_visible("The parson is watching.")
   play_stop(tab, ["Firm shade"])
@@ -112,10 +100,7 @@ fn reach_skeptics_bridge(tab: BrowserTab) {
     ["Gentle shade", "Gentle warmth"],
   ]
   tab.click("The Skeptic")
-  for buttons in stops {
-    walk_on(tab)
-    play_stop(tab, buttons)
-  }
+  play_stops(tab, stops)
 
   walk_on(tab)
 }
@@ -128,7 +113,7 @@ test "Dr. Quill keeps a habit that she blames on the shade, though she was ready
   expect tab.texts(css(".deed")) == ["She uses his stick to gauge the current."]
   expect tab.texts(css(".outcome"))
     == ["Dr. Quill puts it down to the shade, and thinks no more about it."]
-  expect tab.attribute(css(".belief"), "aria-label") == some("Follows a fancy, 2 of 3")
+  expect belief(tab) == some("Follows a fancy, 2 of 3")
 
   play_wager(tab, [])
   expect tab.is_visible("The wager is lost")
@@ -172,8 +157,7 @@ test "the page stands up to being pressed at random" {
 
 fn reach_chapel(tab: BrowserTab) {
   tab.click("The Miser")
-  walk_on(tab)
-  play_stop(tab, ["Gentle gust", "Gentle warmth"])
+  play_stops(tab, [["Gentle gust", "Gentle warmth"]])
   walk_on(tab)
 }
 

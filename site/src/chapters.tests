@@ -1,5 +1,5 @@
 import test_tabs { css, wait }
-import ./playing { light_coat, open_game, play_wager, walk_on }
+import ./playing { belief, dials, light_coat, open_game, play_wager, walk_on }
 
 with test_tabs
 
@@ -8,7 +8,7 @@ test "a win leads on to the next wager" {
   play_wager(tab, light_coat)
   tab.click("Next wager")
   expect tab.texts(css(".goal")) == ["Get Crake to share his supper."]
-  expect tab.attribute(css(".belief"), "aria-label") == some("Tight-fisted, 2 of 3")
+  expect belief(tab) == some("Tight-fisted, 2 of 3")
 }
 
 test "choosing another wager in the middle of a scene leaves nothing of the first" {
@@ -19,7 +19,7 @@ test "choosing another wager in the middle of a scene leaves nothing of the firs
   tab.click("The Miser")
   wait(5s)
   tab.click("Take the wager")
-  expect tab.texts(css(".dial [aria-pressed=true]")) == ["None", "None", "None"]
+  expect dials(tab) == ["None", "None", "None"]
   expect tab.is_disabled("Step back")
 }
 

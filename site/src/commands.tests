@@ -1,9 +1,7 @@
-import test_tabs { BrowserTab, css, role, wait }
-import ./playing { open_game, walk_on }
+import test_tabs { css, role, wait }
+import ./playing { dials, open_game, walk_on }
 
 with test_tabs
-
-fn dials(tab: BrowserTab) -> List<Text> { tab.texts(css(".dial [aria-pressed=true]")) }
 
 test "a stop can be played and taken back from the keyboard" {
   tab = open_game()
@@ -21,15 +19,6 @@ test "a stop can be played and taken back from the keyboard" {
   tab.press("b")
   tab.press("h")
   expect tab.is_visible("Try gentle warmth.")
-}
-
-test "holding Enter doesn't play a stop" {
-  tab = open_game()
-  tab.key_down("enter")
-  wait(3s)
-  tab.key_repeat("enter")
-  tab.key_up("enter")
-  expect tab.is_visible("Let Barnaby choose")
 }
 
 test "the guide keeps the game's keys to itself until it's closed" {

@@ -1,18 +1,13 @@
 import random
 import test_tabs { BrowserTab, css, wait }
 import ./playing {
-  go_to_road, light_coat, open_game, play_stop, play_stops, play_wager, saved_wins, walk_on,
-  whereabouts,
+  belief, dials, feather, go_to_road, light_coat, mark_on, open_game, play_stop, play_stops,
+  play_wager, saved_wins, walk_on, whereabouts,
 }
 
 with test_tabs
 
 const coat_opening: List<Text> = ["The Coat", "Breath 0, par 4", "Take the wager"]
-
-fn has_coat_feather(tab: BrowserTab) -> Bool {
-  tab.attribute(css("nav button:first-child svg"), "aria-label")
-    == some("won with the lightest touch")
-}
 
 test "a reload comes back to the last outcome, without the dials or a stop that was stepped back" {
   tab = open_game()
@@ -24,12 +19,12 @@ test "a reload comes back to the last outcome, without the dials or a stop that 
   expect whereabouts(tab) == ["The old bridge", "Breath 2, par 4", "Walk on"]
   expect tab.texts(css(".outcome"))
     == ["Barnaby takes the credit, and moves a step toward “Easygoing.”"]
-  expect tab.attribute(css(".belief"), "aria-label") == some("Easygoing, 1 of 3")
+  expect belief(tab) == some("Easygoing, 1 of 3")
   expect tab.is_focused("Walk on")
 
   tab.click("Step back")
   expect tab.is_visible("The old bridge") and tab.count(css(".hint")) == 0
-  expect tab.texts(css(".dial [aria-pressed=true]")) == ["Gentle", "None", "None"]
+  expect dials(tab) == ["Gentle", "None", "None"]
   expect tab.count(css(".warmth .watched")) == 1
   tab.reload()
   expect whereabouts(tab) == ["The hayfield", "Breath 1, par 4", "Walk on"]
@@ -71,7 +66,7 @@ test "a calm scene that's left by a reload plays again in full, and its verdict 
   wait(100ms)
   expect tab.is_visible("The wager is won")
   tab.reload()
-  expect whereabouts(tab) == coat_opening and has_coat_feather(tab)
+  expect whereabouts(tab) == coat_opening and mark_on(tab, "The Coat") == feather
 }
 
 test "stepping back from a verdict keeps the journey again, and Next wager finds its own" {
@@ -117,7 +112,7 @@ test "a kept journey that can't be read or doesn't fit its road is ignored, and 
   for text in unfit {
     tab.store_file("journeys/The Coat", text)
     tab.reload()
-    expect whereabouts(tab) == coat_opening and has_coat_feather(tab)
+    expect whereabouts(tab) == coat_opening and mark_on(tab, "The Coat") == feather
   }
 
   for text in ["nonsense", `"The Tortoise"`] {

@@ -1,8 +1,8 @@
 // Plays the numbered roads on the page.
 import test_tabs { BrowserTab, css, wait }
 import ./playing {
-  follow_hint, go_to_road, is_saved, open_game, saved_wins, play_wager, store_win, walk_on,
-  whereabouts,
+  check_mark, feather, follow_hint, go_to_road, is_saved, mark_on, open_game, play_wager,
+  saved_wins, store_win, walk_on, whereabouts,
 }
 import ./roads/atlas
 
@@ -55,13 +55,13 @@ test "an opening shows the road's best win, with a feather only at par" {
   tab.click("The Open Road")
   expect opening(tab)[2..]
     == ["Your best win here: 7 breaths", "1 of 500 roads won, 0 with a feather"]
-  expect tab.attribute(css(".best svg"), "aria-label") == some("won")
+  expect tab.attribute(css(".best svg"), "aria-label") == check_mark
 
   store_win(tab, "Road 1", 6)
   tab.reload()
   expect opening(tab)[2..]
     == ["Your best win here: 6 breaths", "1 of 500 roads won, 1 with a feather"]
-  expect tab.attribute(css(".best svg"), "aria-label") == some("won with the lightest touch")
+  expect tab.attribute(css(".best svg"), "aria-label") == feather
 }
 
 test "winning the last road that's left offers to play it again" {
@@ -91,8 +91,7 @@ test "what the last release saved still counts, and The Skeptic leads to the ope
   tab.store_file("open/wager", `"The Miser"`)
   tab.reload()
   expect whereabouts(tab) == ["The chapel", "Breath 5, par 8", "Walk on"]
-  expect tab.attribute(css("nav button:first-child svg"), "aria-label")
-    == some("won with the lightest touch")
+  expect mark_on(tab, "The Coat") == feather
 
   tab.click("The Skeptic")
   play_wager(tab, [

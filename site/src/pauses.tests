@@ -1,7 +1,7 @@
 // Time stands still for a player who is reading the guide, or is in another tab.
 import random
 import test_tabs { BrowserTab, becomes_true, css, wait }
-import ./playing { is_saved, light_coat, open_game, play_stop, walk_on }
+import ./playing { click_each, is_saved, light_coat, open_game, play_stops }
 
 with test_tabs
 
@@ -21,10 +21,7 @@ test "the calm scene waits behind the guide, and in a hidden tab" {
   set_time_limit(120s)
   absence = each(Absence.guide, Absence.hidden_tab)
   tab = open_game()
-  for buttons in light_coat {
-    walk_on(tab)
-    play_stop(tab, buttons)
-  }
+  play_stops(tab, light_coat)
 
   tab.click("Walk on")
   wait(3s)
@@ -70,8 +67,7 @@ test "no beat ends while the player is away, and each still gets the time that i
   for buttons in light_coat {
     tab.click(css("#go-on"))
     interrupt(tab, 2400ms, absences, edit rng)
-    for button in buttons { tab.click(button) }
-
+    click_each(tab, buttons)
     tab.click("Let Barnaby choose")
     for length in [1500ms, 2500ms] { interrupt(tab, length, absences, edit rng) }
   }

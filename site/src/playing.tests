@@ -24,6 +24,10 @@ pub fn go_to_road(tab: BrowserTab, typed: Str) {
   tab.press("enter")
 }
 
+pub fn click_each(tab: BrowserTab, buttons: [Text]) {
+  for button in buttons { tab.click(button) }
+}
+
 pub fn walk_on(tab: BrowserTab) {
   tab.click(css("#go-on"))
   wait(2500ms)
@@ -31,7 +35,7 @@ pub fn walk_on(tab: BrowserTab) {
 
 // Presses some of the weather's buttons, and waits until the scene is over.
 pub fn play_stop(tab: BrowserTab, buttons: [Text]) {
-  for button in buttons { tab.click(button) }
+  click_each(tab, buttons)
   tab.click(css("#go-on"))
   wait(4100ms)
 }
@@ -58,6 +62,23 @@ pub fn play_stops(tab: BrowserTab, stops: [List<Text>]) {
 
 // The stop or the opening that's shown, the breath, and what the main button offers.
 pub fn whereabouts(tab: BrowserTab) -> List<Text> { tab.texts(css(".story h2, .breath, #go-on")) }
+
+pub const at_hayfield: List<Text> = ["The hayfield", "Breath 0, par 4", "Let Barnaby choose"]
+
+// The strengths that are chosen for gust, shade and warmth.
+pub fn dials(tab: BrowserTab) -> List<Text> { tab.texts(css(".dial [aria-pressed=true]")) }
+
+// What the meter says, on a road that has only one.
+pub fn belief(tab: BrowserTab) -> Text? { tab.attribute(css(".belief"), "aria-label") }
+
+pub const feather: Text? = "won with the lightest touch"
+pub const check_mark: Text? = "won"
+
+// The label of the mark beside one of the five wagers' titles.
+pub fn mark_on(tab: BrowserTab, title: Str) -> Text? {
+  index = wagers.find_where(wager => wager.title == title) else panic("there's no such wager")
+  tab.attribute(css("nav button:nth-child({index + 1}) svg"), "aria-label")
+}
 
 // Whether all of something is on the screen above the toolbar, and below or beside the picture.
 pub fn is_in_sight(tab: BrowserTab, target: Str, window_height: Int) -> Bool {

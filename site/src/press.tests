@@ -1,6 +1,6 @@
 // A press on the main button does what the button offered when it began, or nothing.
 import test_tabs { BrowserTab, css, wait }
-import ./playing { open_touch_game }
+import ./playing { at_hayfield, open_game, open_touch_game, whereabouts }
 
 with test_tabs
 
@@ -94,4 +94,105 @@ test "a press that has outlasted its offer isn't revived by another that begins 
       let_go(tab, late)
     }
   }
+}
+
+test "a double click on the main button doesn't use up a stop" {
+  tab = open_game()
+  tab.double_click(css("#go-on"))
+  wait(3s)
+  expect tab.is_visible("Let Barnaby choose")
+  tab.double_click(css("#go-on"))
+  wait(10s)
+  expect tab.is_visible("Walk on") and tab.is_visible("The hayfield")
+}
+
+test "holding Enter doesn't play a stop" {
+  tab = open_game()
+  tab.key_down("enter")
+  wait(3s)
+  tab.key_repeat("enter")
+  tab.key_up("enter")
+  expect tab.is_visible("Let Barnaby choose")
+}
+
+test "a key that's held down skips once, and doesn't go on to play the stop or to walk on" {
+  key = each("n", "enter")
+  tab = open_game()
+  for (button, reached) in [
+    ("Take the wager", "Let Barnaby choose"),
+    ("Let Barnaby choose", "Walk on"),
+  ] {
+    expect tab.is_disabled("Step back")
+    tab.click(button)
+    tab.key_down(key)
+    for _ in 0..5 {
+      expect whereabouts(tab) == ["The hayfield", "Breath 0, par 4", reached]
+      wait(1s)
+      tab.key_repeat(key)
+    }
+
+    tab.key_up(key)
+    expect whereabouts(tab) == ["The hayfield", "Breath 0, par 4", reached]
+  }
+}
+
+type Press = double_click | short_space | held(Means)
+
+// A held press lasts until the wait is over, when the button offers something else.
+fn press_skip(tab: BrowserTab, press: Press, held_for: Duration = 5s) {
+  expect tab.texts(css("#go-on")) == ["Skip"]
+  match press {
+    :double_click => tab.double_click("Skip")
+    :short_space => tab.press("space")
+    :held(means) => {
+      hold(tab, means)
+      wait(held_for)
+      if means == :space { tab.key_repeat("space") }
+      let_go(tab, means)
+    }
+  }
+}
+
+test "a press that begins on Skip neither plays the stop nor walks on, but the next press does" {
+  set_time_limit(120s)
+  press = each(Press.double_click, Press.short_space, Press.held(:mouse), Press.held(:space))
+  tab = open_game()
+  tab.click("Take the wager")
+  press_skip(tab, press)
+  expect whereabouts(tab) == at_hayfield
+
+  tab.click("Let Barnaby choose")
+  press_skip(tab, press)
+  expect whereabouts(tab) == ["The hayfield", "Breath 0, par 4", "Walk on"]
+
+  tab.press("enter")
+  press_skip(tab, press)
+  tab.press("space")
+  expect tab.count(css(".deed")) == 1
+}
+
+test "a finger that's on Skip as the walk ends doesn't play the stop, but a new tap does" {
+  tab = open_touch_game()
+  tab.tap("Take the wager")
+  wait(2300ms)
+  press_skip(tab, :held(:finger), held_for: 200ms)
+  wait(5s)
+  expect whereabouts(tab) == at_hayfield and tab.is_disabled("Step back")
+  tab.tap("Let Barnaby choose")
+  expect tab.count(css(".deed")) == 1
+}
+
+test "a finger that's on Skip as the act ends doesn't walk on" {
+  tab = open_touch_game()
+  tab.tap("Take the wager")
+  wait(3s)
+  tab.tap("Fierce warmth")
+  tab.tap("Let Barnaby choose")
+  wait(3900ms)
+  press_skip(tab, :held(:finger), held_for: 200ms)
+  wait(5s)
+  expect tab.texts(css(".outcome, #go-on")) == [
+    "Barnaby puts it down to the warmth, so it doesn’t last. He does every button up again.",
+    "Walk on",
+  ]
 }

@@ -1,12 +1,10 @@
 // Reads back the balance, the ledger and the beliefs, against answers that were worked out by hand.
 import test_tabs { BrowserTab, css, wait }
-import ./playing { open_game, play_stop, walk_on }
+import ./playing { belief, open_game, play_stop, play_stops, walk_on }
 
 with test_tabs
 
 fn balance(tab: BrowserTab) -> List<Text> { tab.texts(css(".favorite, .balance small")) }
-
-fn belief(tab: BrowserTab) -> Text? { tab.attribute(css(".belief"), "aria-label") }
 
 test "the balance follows the dials" {
   tab = open_game()
@@ -25,10 +23,7 @@ test "the balance follows the dials" {
 
 test "the ledger shows how plain each cause was, and what became of it" {
   tab = open_game()
-  walk_on(tab)
-  play_stop(tab, ["Gentle warmth"])
-  walk_on(tab)
-  play_stop(tab, ["Gentle gust", "Gentle shade", "Firm warmth"])
+  play_stops(tab, [["Gentle warmth"], ["Gentle gust", "Gentle shade", "Firm warmth"]])
   expect tab.texts(css(".cause")) == ["Own character", "The gust", "The shade", "The warmth"]
   expect tab.texts(css(".finding")) == [
     "Noticed, but passed over",
@@ -55,12 +50,10 @@ test "a belief moves once the scene is over, and only if the traveler took the c
   wait(2s)
   expect belief(tab) == some("Undecided") and tab.count(css(".scale .habit, .scale .change")) == 0
 
-  walk_on(tab)
-  play_stop(tab, ["Fierce gust"])
+  play_stops(tab, [["Fierce gust"]])
   expect belief(tab) == some("Undecided")
 
-  walk_on(tab)
-  play_stop(tab, ["Firm shade", "Gentle warmth"])
+  play_stops(tab, [["Firm shade", "Gentle warmth"]])
   expect belief(tab) == some("Easygoing, 1 of 3") and tab.count(css(".scale .change")) == 1
 }
 
@@ -70,7 +63,6 @@ test "the goal counts the steps of belief that are still needed" {
   expect tab.texts(css(".aim small")) == ["2 steps of belief to go"]
   play_stop(tab, ["Gentle warmth"])
   expect tab.texts(css(".aim small")) == ["1 step of belief to go"]
-  walk_on(tab)
-  play_stop(tab, ["Gentle gust"])
+  play_stops(tab, [["Gentle gust"]])
   expect tab.texts(css(".aim small")) == ["Enough belief, if it holds"]
 }

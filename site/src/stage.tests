@@ -1,5 +1,5 @@
 import test_tabs { BrowserTab, TestColor, css, wait }
-import ./playing { light_coat, open_game, play_stop, walk_on }
+import ./playing { click_each, dials, light_coat, open_game, play_stop, play_stops, walk_on }
 
 with test_tabs
 
@@ -37,10 +37,7 @@ test "the last scene's sky is the same, whatever was blowing before it or is pre
   set_time_limit(120s)
   tab = open_game()
   tab.set_reduced_motion(true)
-  for buttons in light_coat[..2] {
-    walk_on(tab)
-    play_stop(tab, buttons)
-  }
+  play_stops(tab, light_coat[..2])
 
   walk_on(tab)
   calm = sky_in_last_act(tab, [])
@@ -68,7 +65,7 @@ test "pressing a face in the sky stirs its element, and pressing the road does n
     tab.pointer_up()
   }
 
-  expect tab.texts(css(".dial [aria-pressed=true]")) == ["Gentle", "None", "Firm"]
+  expect dials(tab) == ["Gentle", "None", "Firm"]
 }
 
 // Whether the ring of blame is round the face that's so many units from an edge of the picture.
@@ -85,8 +82,7 @@ fn is_ringed(tab: BrowserTab, from_left: Bool, down: F64) -> Bool {
 
 test "the picture rings the face that was blamed, and no other" {
   tab = open_game()
-  walk_on(tab)
-  play_stop(tab, ["Gentle gust", "Fierce warmth"])
+  play_stops(tab, [["Gentle gust", "Fierce warmth"]])
   wait(1s)
   expect is_ringed(tab, false, 82) and not is_ringed(tab, true, 88)
 
@@ -163,8 +159,7 @@ test "a skip takes the picture straight to the stop, and then to the outcome" {
   expect shows_boot(tab, -8) and shows_boot(tab, 14)
 
   // The coat is opened by force, so it's shut again at the outcome, when the sun has gone in.
-  for button in ["Fierce warmth", "Let Barnaby choose"] { tab.click(button) }
-
+  click_each(tab, ["Fierce warmth", "Let Barnaby choose"])
   wait(1s)
   expect shows_shirt(tab) and sky_color(tab) != calm and not is_ringed(tab, false, 82)
   skip_and_look(tab)

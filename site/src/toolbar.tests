@@ -1,5 +1,7 @@
 import test_tabs { css, wait }
-import ./playing { follow_hint, light_coat, open_game, play_stop, play_wager, walk_on }
+import ./playing {
+  belief, dials, follow_hint, light_coat, open_game, play_stop, play_stops, play_wager, walk_on,
+}
 
 with test_tabs
 
@@ -12,8 +14,8 @@ test "stepping back restores the stop, with its dials as they were left" {
   tab.click("Fierce shade")
   tab.click("Step back")
   expect tab.is_visible("The hayfield") and tab.is_focused("Let Barnaby choose")
-  expect tab.texts(css(".dial [aria-pressed=true]")) == ["Gentle", "None", "None"]
-  expect tab.attribute(css(".belief"), "aria-label") == some("Buttoned up, 1 of 3")
+  expect dials(tab) == ["Gentle", "None", "None"]
+  expect belief(tab) == some("Buttoned up, 1 of 3")
   expect tab.count(css(".watched")) == 0
 }
 
@@ -61,10 +63,7 @@ test "of two hints that are equally light, the one whose change lasts is given" 
     ["Gentle shade", "Gentle warmth"],
     ["Gentle gust", "Gentle shade"],
   ]
-  for buttons in stops {
-    walk_on(tab)
-    play_stop(tab, buttons)
-  }
+  play_stops(tab, stops)
 
   walk_on(tab)
   tab.click("Hint")

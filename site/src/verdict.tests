@@ -1,5 +1,8 @@
-import test_tabs { BrowserTab, css, wait }
-import ./playing { light_coat, open_game, play_stop, play_wager, saved_wins, walk_on }
+import test_tabs { css, wait }
+import ./playing {
+  check_mark, feather, light_coat, mark_on, open_game, play_stop, play_stops, play_wager,
+  saved_wins, walk_on,
+}
 
 with test_tabs
 
@@ -9,30 +12,26 @@ const heavy_coat: List<List<Text>> = [
   ["Firm shade", "Gentle warmth"],
 ]
 
-fn coat_badge(tab: BrowserTab) -> Text? {
-  tab.attribute(css("nav button:first-child svg"), "aria-label")
-}
-
 test "a win is scored against par, and is remembered after a reload" {
   tab = open_game()
   play_wager(tab, heavy_coat)
   expect tab.texts(css(".score")) == ["6 breaths. It can be done in 4."]
   tab.reload()
-  expect coat_badge(tab) == some("won") and tab.count(css("nav svg")) == 1
+  expect mark_on(tab, "The Coat") == check_mark and tab.count(css("nav svg")) == 1
 }
 
 test "a lighter win replaces a record, and a heavier one doesn't" {
   set_time_limit(120s)
   tab = open_game()
   tab.store(:local, "records", `{"least_breath":{"The Coat":5}}`)
-  expect coat_badge(tab) == some("won")
+  expect mark_on(tab, "The Coat") == check_mark
   play_wager(tab, light_coat)
   expect tab.texts(css(".score")) == ["4 breaths: the lightest touch there is."]
-  expect coat_badge(tab) == some("won with the lightest touch")
+  expect mark_on(tab, "The Coat") == feather
 
   tab.click("Start over")
   play_wager(tab, heavy_coat)
-  expect coat_badge(tab) == some("won with the lightest touch")
+  expect mark_on(tab, "The Coat") == feather
   expect saved_wins(tab) == [("The Coat", 4), ("The Coat", 6)]
 }
 
@@ -47,13 +46,8 @@ test "wins in two tabs at once are each saved under their own wager, beside the 
     ["Gentle gust", "Gentle shade"],
     ["Gentle gust"],
   ]
-  for (tab, stops) in [(first, light_coat), (second, homeward)] {
-    for buttons in stops {
-      walk_on(tab)
-      play_stop(tab, buttons)
-    }
-  }
-
+  play_stops(first, light_coat)
+  play_stops(second, homeward)
   first.click("Walk on")
   second.click("Walk on")
   wait(10s)
@@ -70,7 +64,7 @@ test "a win isn't lost to another tab's save of the same moment, or to a killed 
   for left_behind in [some(`{"least_breath":{"The Miser":11}}`), none] {
     tab.store(:local, "records", left_behind)
     tab.reload()
-    expect coat_badge(tab) == some("won with the lightest touch")
+    expect mark_on(tab, "The Coat") == feather
   }
 }
 
@@ -115,7 +109,7 @@ test "a win that there's no room for is reported, and is saved with the next" {
   tab.set_storage_full(true)
   play_wager(tab, light_coat)
   expect tab.screen().contains("couldn't be saved") and saved_wins(tab).is_empty()
-  expect coat_badge(tab) == some("won with the lightest touch")
+  expect mark_on(tab, "The Coat") == feather
 
   tab.set_storage_full(false)
   tab.click("Start over")
@@ -147,8 +141,7 @@ test "losing a wager doesn't take away the feather that it had" {
   tab.click("Start over")
   play_wager(tab, [[], [], [], []])
   expect tab.is_visible("The wager is lost")
-  badge = css("nav button:nth-child(2) svg")
-  expect tab.attribute(badge, "aria-label") == some("won with the lightest touch")
+  expect mark_on(tab, "The Miser") == feather
   tab.reload()
-  expect tab.attribute(badge, "aria-label") == some("won with the lightest touch")
+  expect mark_on(tab, "The Miser") == feather
 }

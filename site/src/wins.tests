@@ -2,7 +2,9 @@ import random
 import test_tabs { BrowserTab, css, wait }
 import ./journey { Journey }
 import ./planner
-import ./playing { go_to_road, is_saved, light_coat, open_game, play_wager, store_win }
+import ./playing {
+  feather, go_to_road, is_saved, light_coat, mark_on, open_game, play_wager, store_win,
+}
 import ./roads/atlas
 import ./tales/all { wagers }
 import ./wager { Wager }
@@ -73,8 +75,7 @@ test "wins that there was no room for are saved once there is, with nothing to p
   wait(10s)
   expect not tab.screen().contains("couldn't be saved")
   tab.reload()
-  expect tab.attribute(css("nav button:first-child svg"), "aria-label")
-    == some("won with the lightest touch")
+  expect mark_on(tab, "The Coat") == feather
   expect tab.texts(css(".tally")) == ["1 of 500 roads won, 1 with a feather"]
 }
 
