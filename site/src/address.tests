@@ -2,6 +2,8 @@
 import random
 import test_tabs { BrowserTab, css }
 import ./playing { dials, go_to_road, open_game, play_stops, walk_on, whereabouts }
+import ./weather { Weather }
+import ./winning
 
 with test_tabs
 
@@ -19,7 +21,7 @@ test "anything but a road's number is refused, and changes nothing" {
   tab = open_game()
   go_to_road(tab, "7")
   expect tab.is_focused("Take the wager") and tab.value("Road number") == ""
-  play_stops(tab, [["Gentle shade"]])
+  play_stops(tab, [Weather { shade: 1 }])
   walk_on(tab)
   tab.click("Firm gust")
   before = standing(tab)
@@ -44,15 +46,15 @@ test "a traveler's roads and wager each keep their own journey, and an address o
   tab = open_game()
   go_to_road(tab, "37")
   laid_out = tab.texts(css(".route li, .breath"))
-  play_stops(tab, [["Gentle gust"], ["Firm shade"]])
+  play_stops(tab, [Weather { gust: 1 }, Weather { shade: 2 }])
   on_37 = whereabouts(tab)
   go_to_road(tab, "42")
-  play_stops(tab, [["Gentle warmth"]])
+  play_stops(tab, [Weather { warmth: 1 }])
   on_42 = whereabouts(tab)
   expect on_37 == ["Crake’s wood", "Breath 3, par 6", "Walk on"]
   expect on_42 == ["Crake’s orchard", "Breath 1, par 6", "Walk on"]
   tab.click("The Miser")
-  play_stops(tab, [["Gentle gust", "Gentle warmth"]])
+  play_stops(tab, winning.miser[..1])
   expect tab.address() == "/"
   tab.reload()
   expect whereabouts(tab) == ["Crake’s orchard", "Breath 2, par 8", "Walk on"]
@@ -117,7 +119,7 @@ fn open_road_5_twice() -> BrowserTab {
 test "after Back within the page, the road stays as it is, and the address names it" {
   tab = open_road_5_twice()
   go_to_road(tab, "9")
-  play_stops(tab, [["Gentle gust"]])
+  play_stops(tab, [Weather { gust: 1 }])
   before = standing(tab)
   expect before.has("Road 9") and before.has("Walk on") and before.has("/?road=9")
   tab.back()

@@ -1,13 +1,15 @@
 import test_tabs { BrowserTab, css, wait }
 import ./playing {
-  belief, dials, is_in_sight, light_coat, open_game, play_stop, play_stops, play_wager, walk_on,
+  belief, dials, is_in_sight, open_game, play_stop, play_stops, play_wager, walk_on,
 }
+import ./weather { Weather }
+import ./winning
 
 with test_tabs
 
 test "a gentle sun lets Barnaby take the credit" {
   tab = open_game()
-  play_stops(tab, [["Gentle warmth"]])
+  play_stops(tab, [Weather { warmth: 1 }])
   expect tab.texts(css(".deed")) == ["He undoes his buttons, one by one."]
   expect tab.texts(css(".thought")) == ["I suppose I’m not one to fuss about buttons."]
   expect tab.texts(css(".outcome"))
@@ -26,7 +28,7 @@ test "the traveler acts first, and finds a reason afterward" {
 
 test "a fierce sun gets the blame, and he buttons up again" {
   tab = open_game()
-  play_stops(tab, [["Fierce warmth"]])
+  play_stops(tab, [Weather { warmth: 3 }])
   expect tab.texts(css(".thought")) == ["It’s only this blasted sun."]
   expect tab.texts(css(".outcome"))
     == ["Barnaby puts it down to the warmth, so it doesn’t last. He does every button up again."]
@@ -34,7 +36,7 @@ test "a fierce sun gets the blame, and he buttons up again" {
 
 test "the dials say what each element does, what has cover and what's watched for" {
   tab = open_game()
-  play_stops(tab, [["Gentle warmth"]])
+  play_stops(tab, [Weather { warmth: 1 }])
   walk_on(tab)
   expect tab.texts(css(".toward")) == ["→ Go bareheaded", "→ Keep the hat on", "→ Go bareheaded"]
   expect tab.texts(css(".gust .tag")) == ["Seems a notch weaker. Bridges are always breezy."]
@@ -45,10 +47,10 @@ test "the dials say what each element does, what has cover and what's watched fo
 
 test "the verdict waits for the whole of a calm scene, which has no dials" {
   tab = open_game()
-  for buttons in light_coat {
+  for weather in winning.coat {
     walk_on(tab)
     expect tab.count(css(".dial")) == 3
-    play_stop(tab, buttons)
+    play_stop(tab, weather)
   }
 
   tab.click("Walk on")
@@ -67,40 +69,34 @@ test "the verdict waits for the whole of a calm scene, which has no dials" {
 test "force loses the wager, which can be tried again" {
   set_time_limit(120s)
   tab = open_game()
-  play_wager(tab, [["Fierce warmth"], ["Fierce warmth"], ["Fierce warmth"]])
+  play_wager(tab, [Weather { warmth: 3 }, Weather { warmth: 3 }, Weather { warmth: 3 }])
   expect tab.is_visible("The wager is lost")
   tab.click("Try again")
-  play_wager(tab, light_coat)
+  play_wager(tab, winning.coat)
   expect tab.is_visible("The wager is won")
 }
 
 test "the parson gets the credit for Crake's penny, unless a gust sends him away" {
   tab = open_game()
   tab.click("The Miser")
-  play_stops(tab, [["Gentle gust", "Gentle warmth"]])
+  play_stops(tab, winning.miser[..1])
   walk_on(tab)
   expect tab.is_visible("The parson is watching.")
-  play_stop(tab, ["Firm shade"])
+  play_stop(tab, Weather { shade: 2 })
   expect tab.texts(css(".thought")) == ["Well, the parson was looking straight at me."]
   expect tab.texts(css(".credited .cause")) == ["The parson"]
 
   tab.click("Step back")
   tab.click("Gentle gust")
   expect tab.is_visible("The parson is out of sight.")
-  play_stop(tab, [])
+  play_stop(tab, Weather {})
   expect tab.texts(css(".credited .cause")) == ["Own character"]
   expect tab.texts(css(".rival .finding")) == ["Went unnoticed"]
 }
 
 fn reach_skeptics_bridge(tab: BrowserTab) {
-  stops: List<List<Text>> = [
-    ["Gentle gust"],
-    ["Gentle warmth"],
-    ["Gentle gust", "Gentle shade"],
-    ["Gentle shade", "Gentle warmth"],
-  ]
   tab.click("The Skeptic")
-  play_stops(tab, stops)
+  play_stops(tab, winning.skeptic_another_way[..4])
 
   walk_on(tab)
 }
@@ -109,7 +105,7 @@ test "Dr. Quill keeps a habit that she blames on the shade, though she was ready
   set_time_limit(120s)
   tab = open_game()
   reach_skeptics_bridge(tab)
-  play_stop(tab, ["Gentle shade"])
+  play_stop(tab, Weather { shade: 1 })
   expect tab.texts(css(".deed")) == ["She uses his stick to gauge the current."]
   expect tab.texts(css(".outcome"))
     == ["Dr. Quill puts it down to the shade, and thinks no more about it."]
@@ -124,13 +120,13 @@ test "Dr. Quill undoes a change that she blames on her publisher, and keeps one 
   set_time_limit(120s)
   tab = open_game()
   reach_skeptics_bridge(tab)
-  play_stop(tab, [])
+  play_stop(tab, Weather {})
   expect tab.texts(css(".outcome")) == [
     "Dr. Quill puts it down to her publisher, so it doesn’t last. She records it as an experiment.",
   ]
 
   tab.click("Step back")
-  play_stop(tab, ["Gentle gust", "Gentle shade"])
+  play_stop(tab, Weather { gust: 1, shade: 1 })
   expect tab.texts(css(".outcome"))
     == ["Dr. Quill takes the credit, and moves a step toward “Follows a fancy.”"]
   play_wager(tab, [])
@@ -146,7 +142,7 @@ test "on a phone, nothing runs off the side and the main button stays on the scr
   expect not tab.overflows_horizontally(css("html"))
   button = tab.bounding_box(css("#go-on"))
   expect button.y + button.height <= 700 and not tab.overflows_horizontally(css("#go-on"))
-  play_stop(tab, ["Fierce warmth"])
+  play_stop(tab, Weather { warmth: 3 })
   expect not tab.overflows_horizontally(css("html"))
 }
 
@@ -157,7 +153,7 @@ test "the page stands up to being pressed at random" {
 
 fn reach_chapel(tab: BrowserTab) {
   tab.click("The Miser")
-  play_stops(tab, [["Gentle gust", "Gentle warmth"]])
+  play_stops(tab, winning.miser[..1])
   walk_on(tab)
 }
 

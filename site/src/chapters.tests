@@ -1,11 +1,12 @@
 import test_tabs { css, wait }
-import ./playing { belief, dials, light_coat, open_game, play_wager, walk_on }
+import ./playing { belief, dials, open_game, play_wager, walk_on }
+import ./winning
 
 with test_tabs
 
 test "a win leads on to the next wager" {
   tab = open_game()
-  play_wager(tab, light_coat)
+  play_wager(tab, winning.coat)
   tab.click("Next wager")
   expect tab.texts(css(".goal")) == ["Get Crake to share his supper."]
   expect belief(tab) == some("Tight-fisted, 2 of 3")

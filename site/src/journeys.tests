@@ -1,9 +1,10 @@
 import random
 import test_tabs { BrowserTab, css, wait }
 import ./playing {
-  belief, dials, feather, go_to_road, light_coat, mark_on, open_game, play_stop, play_stops,
-  play_wager, saved_wins, walk_on, whereabouts,
+  belief, dials, feather, go_to_road, mark_on, open_game, play_stop, play_stops, play_wager,
+  saved_wins, walk_on, whereabouts,
 }
+import ./winning
 
 with test_tabs
 
@@ -11,7 +12,7 @@ const coat_opening: List<Text> = ["The Coat", "Breath 0, par 4", "Take the wager
 
 test "a reload comes back to the last outcome, without the dials or a stop that was stepped back" {
   tab = open_game()
-  play_stops(tab, light_coat[..2])
+  play_stops(tab, winning.coat[..2])
   walk_on(tab)
   tab.click("Firm shade")
   tab.click("Hint")
@@ -36,9 +37,9 @@ test "a reload comes back to the last outcome, without the dials or a stop that 
 
 test "each wager keeps its own journey, and a reload opens the wager that was open" {
   tab = open_game()
-  play_stops(tab, light_coat[..1])
+  play_stops(tab, winning.coat[..1])
   tab.click("The Miser")
-  play_stops(tab, [["Gentle gust", "Gentle warmth"]])
+  play_stops(tab, winning.miser[..1])
   tab.reload()
   expect whereabouts(tab) == ["Crake’s orchard", "Breath 2, par 8", "Walk on"]
 
@@ -52,7 +53,7 @@ test "each wager keeps its own journey, and a reload opens the wager that was op
 test "a calm scene that's left by a reload plays again in full, and its verdict ends the journey" {
   set_time_limit(120s)
   tab = open_game()
-  play_stops(tab, light_coat)
+  play_stops(tab, winning.coat)
   tab.click("Walk on")
   wait(8s)
   tab.reload()
@@ -73,14 +74,14 @@ test "stepping back from a verdict keeps the journey again, and Next wager finds
   set_time_limit(120s)
   tab = open_game()
   tab.click("The Miser")
-  play_stops(tab, [["Gentle gust", "Gentle warmth"]])
+  play_stops(tab, winning.miser[..1])
   tab.click("The Coat")
-  play_wager(tab, light_coat)
+  play_wager(tab, winning.coat)
   tab.click("Step back")
   tab.reload()
   expect whereabouts(tab) == ["The old bridge", "Breath 2, par 4", "Walk on"]
 
-  play_wager(tab, light_coat[2..])
+  play_wager(tab, winning.coat[2..])
   tab.click("Next wager")
   expect whereabouts(tab) == ["Crake’s orchard", "Breath 2, par 8", "Walk on"]
   tab.reload()
@@ -96,7 +97,7 @@ fn calm_stops(count: Size) -> Text {
 test "a kept journey that can't be read or doesn't fit its road is ignored, and harms no win" {
   set_time_limit(120s)
   tab = open_game()
-  play_wager(tab, light_coat)
+  play_wager(tab, winning.coat)
   tab.store_file("journeys/The Coat", calm_stops(3))
   tab.reload()
   expect whereabouts(tab) == ["The orchard", "Breath 0, par 4", "Walk on"]
@@ -121,7 +122,7 @@ test "a kept journey that can't be read or doesn't fit its road is ignored, and 
     expect whereabouts(tab) == coat_opening
   }
 
-  play_stops(tab, light_coat[..1])
+  play_stops(tab, winning.coat[..1])
   tab.reload()
   expect whereabouts(tab) == ["The hayfield", "Breath 1, par 4", "Walk on"]
   expect saved_wins(tab) == [("The Coat", 4)]
@@ -130,17 +131,17 @@ test "a kept journey that can't be read or doesn't fit its road is ignored, and 
 test "play goes on while storage is full, and the journey is kept once there's room" {
   set_time_limit(120s)
   tab = open_game()
-  play_wager(tab, light_coat)
+  play_wager(tab, winning.coat)
   tab.set_storage_full(true)
   tab.click("Start over")
-  play_stops(tab, light_coat[..1])
+  play_stops(tab, winning.coat[..1])
   tab.click("The Miser")
   tab.click("The Coat")
   expect whereabouts(tab) == ["The hayfield", "Breath 1, par 4", "Walk on"]
   expect not tab.screen().contains("couldn't be saved")
 
   tab.set_storage_full(false)
-  play_stops(tab, light_coat[1..2])
+  play_stops(tab, winning.coat[1..2])
   tab.reload()
   expect whereabouts(tab) == ["The old bridge", "Breath 2, par 4", "Walk on"]
   expect saved_wins(tab) == [("The Coat", 4)]
@@ -148,7 +149,7 @@ test "play goes on while storage is full, and the journey is kept once there's r
 
 test "Start over ends the kept journey even while storage is full" {
   tab = open_game()
-  play_stops(tab, light_coat[..1])
+  play_stops(tab, winning.coat[..1])
   tab.set_storage_full(true)
   tab.click("Start over")
   tab.reload()
@@ -158,9 +159,9 @@ test "Start over ends the kept journey even while storage is full" {
 test "two tabs on one wager each show their own journey, and a reload gets the last that was saved" {
   set_time_limit(120s)
   (first, second) = (open_game(), open_game())
-  play_stops(first, light_coat[..2])
+  play_stops(first, winning.coat[..2])
   expect whereabouts(second) == coat_opening
-  play_stops(second, [["Fierce warmth"]])
+  play_stops(second, [Weather { warmth: 3 }])
   expect whereabouts(first) == ["The old bridge", "Breath 2, par 4", "Walk on"]
 
   // Walking on, using the dials and leaving the wager don't save the older journey again.
@@ -179,7 +180,7 @@ test "two tabs on one wager each show their own journey, and a reload gets the l
 
 test "a tab with no stop played leaves another tab's journey alone, unless it starts over" {
   (idle, busy) = (open_game(), open_game())
-  play_stops(busy, light_coat[..1])
+  play_stops(busy, winning.coat[..1])
   walk_on(idle)
   idle.press("b")
   busy.reload()
@@ -241,7 +242,7 @@ test "whenever a journey is left, it comes back as it was played, and can be ste
       for _ in 0..rng.below(3) { tab.press(key) }
     }
 
-    play_stop(tab, [])
+    play_stop(tab, Weather {})
     accounts.push(account(tab))
 
     // The stop is played again, and left anywhere from its act to the next stop's dials.

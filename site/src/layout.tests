@@ -2,6 +2,7 @@
 import test_tabs { BoundingBox, BrowserTab, css }
 import ./playing { go_to_road, open_game, play_stop, store_win, walk_on }
 import ./tales/all { wagers }
+import ./weather { Weather }
 
 with test_tabs
 
@@ -83,7 +84,7 @@ test "at 800 by 390, the traveler, the balance and the dials' buttons are seen t
     walk_on(tab)
     tab.click("Hint")
     expect_all_in_sight(tab)
-    play_stop(tab, ["Firm gust", "Firm shade", "Firm warmth"])
+    play_stop(tab, Weather { gust: 2, shade: 2, warmth: 2 })
   }
 }
 

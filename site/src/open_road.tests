@@ -2,9 +2,11 @@
 import test_tabs { BrowserTab, css, wait }
 import ./playing {
   check_mark, feather, follow_hint, go_to_road, is_saved, mark_on, open_game, play_wager,
-  saved_wins, store_win, walk_on, whereabouts,
+  saved_wins, store_win, whereabouts,
 }
 import ./roads/atlas
+import ./weather { Weather }
+import ./winning
 
 with test_tabs
 
@@ -12,10 +14,7 @@ with test_tabs
 fn opening(tab: BrowserTab) -> List<Text> { tab.texts(css(".title, .goal, .best, .tally")) }
 
 fn win_by_hints(tab: BrowserTab, stops: Int) {
-  for _ in 0..stops {
-    walk_on(tab)
-    follow_hint(tab)
-  }
+  for _ in 0..stops { follow_hint(tab) }
 
   tab.click("Walk on")
   wait(8800ms)
@@ -94,13 +93,7 @@ test "what the last release saved still counts, and The Skeptic leads to the ope
   expect mark_on(tab, "The Coat") == feather
 
   tab.click("The Skeptic")
-  play_wager(tab, [
-    ["Gentle gust"],
-    ["Gentle warmth"],
-    ["Gentle gust", "Gentle shade"],
-    ["Gentle shade", "Gentle warmth"],
-    ["Gentle gust", "Gentle shade"],
-  ])
+  play_wager(tab, winning.skeptic_another_way)
   tab.click("Take the open road")
   expect opening(tab) == ["Road 1", barnabys_goal, "0 of 500 roads won, 0 with a feather"]
 }
@@ -115,9 +108,8 @@ test "roads 250, 251 and 500 are lost with no weather, and with gentle warmth al
   tab = open_game()
   go_to_road(tab, "{number}")
   expect opening(tab)[..2] == ["Road {number}", goal] and tab.count(css(".route li")) == stops + 1
-  ways: List<List<Text>> = [[], ["Gentle warmth"]]
-  for buttons in ways {
-    play_wager(tab, List.filled(stops, buttons))
+  for weather in [Weather {}, Weather { warmth: 1 }] {
+    play_wager(tab, List.filled(stops, weather))
     expect tab.is_visible("The wager is lost")
     tab.click("Try again")
   }
@@ -135,7 +127,7 @@ test "Next road goes round from 500, and neither a loss nor a second win changes
   expect opening(tab) == ["Road 3", "Get Wren to turn for home.", tally]
 
   go_to_road(tab, "1")
-  play_wager(tab, [[], [], [], []])
+  play_wager(tab, [Weather {}, Weather {}, Weather {}, Weather {}])
   expect tab.is_visible("The wager is lost")
   go_to_road(tab, "2")
   win_by_hints(tab, 4)
@@ -147,10 +139,7 @@ test "two tabs that win different roads at once each save their own win" {
   set_time_limit(120s)
   (first, second) = (open_game(address: "/?road=2"), open_game(address: "/?road=7"))
   for _ in 0..4 {
-    for tab in [first, second] {
-      walk_on(tab)
-      follow_hint(tab)
-    }
+    for tab in [first, second] { follow_hint(tab) }
   }
 
   for tab in [first, second] { tab.click("Walk on") }

@@ -1,7 +1,8 @@
 // Time stands still for a player who is reading the guide, or is in another tab.
 import random
 import test_tabs { BrowserTab, becomes_true, css, wait }
-import ./playing { click_each, is_saved, light_coat, open_game, play_stops }
+import ./playing { is_saved, make_weather, open_game, play_stops }
+import ./winning
 
 with test_tabs
 
@@ -21,7 +22,7 @@ test "the calm scene waits behind the guide, and in a hidden tab" {
   set_time_limit(120s)
   absence = each(Absence.guide, Absence.hidden_tab)
   tab = open_game()
-  play_stops(tab, light_coat)
+  play_stops(tab, winning.coat)
 
   tab.click("Walk on")
   wait(3s)
@@ -64,10 +65,10 @@ test "no beat ends while the player is away, and each still gets the time that i
   way = each(0..ways.size)
   (tab, absences) = (open_game(), ways[way])
   var rng = random.new(way)
-  for buttons in light_coat {
+  for weather in winning.coat {
     tab.click(css("#go-on"))
     interrupt(tab, 2400ms, absences, edit rng)
-    click_each(tab, buttons)
+    make_weather(tab, weather)
     tab.click("Let Barnaby choose")
     for length in [1500ms, 2500ms] { interrupt(tab, length, absences, edit rng) }
   }

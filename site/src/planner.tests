@@ -4,11 +4,12 @@ import ./roads/atlas
 import ./samples { grove, walker, watched_grove }
 import ./tales/all { wagers }
 import ./tales/coat
+import ./winning
 
 test "the coat comes off for four breaths" {
   plan = lightest_win(Journey(coat.tale)) else panic("the coat can be won")
   expect plan.breath == 4
-  expect plan.weathers[..2] == [Weather { warmth: 1 }, Weather { gust: 1 }]
+  expect plan.weathers[..2] == winning.coat[..2]
 }
 
 test "there's no plan once the wager is out of reach" {

@@ -1,5 +1,7 @@
+import ./hints { weather_in }
 import ./model { Walker }
 import ./roads/atlas { RoadNumber }
+import ./winning
 
 // Plays a stop that the traveler is walking to or waiting at, and sets off for the next.
 fn pass_stop(edit play: Play, weather: Weather) {
@@ -20,14 +22,8 @@ fn walked(chapter: Chapter, weathers: [Weather]) -> Play {
   play
 }
 
-const light_touch: List<Weather> = [
-  Weather { warmth: 1 },
-  Weather { gust: 1 },
-  Weather { shade: 2 },
-]
-
 test "a win is neither shown nor saved until each beat of the calm scene has ended" {
-  var play = walked(:tale(0), light_touch)
+  var play = walked(:tale(0), winning.coat)
   for expected in [Beat.walking, :lull, :acting, :explaining] {
     play.set_weather(:gust, 3)
     play.go_on()
@@ -40,7 +36,7 @@ test "a win is neither shown nor saved until each beat of the calm scene has end
 }
 
 test "the walk to the calm scene can be skipped, but none of the scene itself" {
-  var play = walked(:tale(0), light_touch)
+  var play = walked(:tale(0), winning.coat)
   for expected in [Beat.lull, :acting, :explaining, :judged] {
     play.skip()
     expect play.now == expected and not play.can_skip()
@@ -81,7 +77,7 @@ test "a skip gives just what waiting would have, and another straight after it d
 }
 
 test "a calm scene that's stepped out of has to be played again from its start" {
-  var play = walked(:tale(0), light_touch)
+  var play = walked(:tale(0), winning.coat)
   for _ in 0..3 { play.end_beat() }
 
   play.step_back()
@@ -91,7 +87,7 @@ test "a calm scene that's stepped out of has to be played again from its start" 
 }
 
 test "a journey that's left at any beat of the calm scene comes back at the stop before it" {
-  var play = walked(:tale(0), light_touch)
+  var play = walked(:tale(0), winning.coat)
   for _ in 0..4 {
     back = Play.resume(:tale(0), play.weather_to_keep())
     expect back.now == :settled and back.position() == 2 and back.trip.breath() == 4
@@ -100,13 +96,13 @@ test "a journey that's left at any beat of the calm scene comes back at the stop
 
   expect play.now == :judged and play.weather_to_keep().is_empty()
   play.step_back()
-  expect play.weather_to_keep() == light_touch[..2]
+  expect play.weather_to_keep() == winning.coat[..2]
 }
 
 test "a kept journey with no stops, or with one too many, gives the opening" {
   expect Play.resume(:tale(0), []) == Play(:tale(0))
-  expect Play.resume(:tale(0), light_touch + [Weather {}]) == Play(:tale(0))
-  expect Play.resume(:tale(1), light_touch + [Weather {}]).now == :settled
+  expect Play.resume(:tale(0), winning.coat + [Weather {}]) == Play(:tale(0))
+  expect Play.resume(:tale(1), winning.coat + [Weather {}]).now == :settled
 }
 
 test "a win on a road is that road's, and its journey comes back on that road" {
@@ -116,17 +112,6 @@ test "a win on a road is that road's, and its journey comes back on that road" {
   for _ in 0..4 { play.end_beat() }
 
   expect play.win() == some(Win("Road 37", atlas.par(37)))
-}
-
-fn weather_in(hint: Str) -> Weather {
-  var weather = Weather {}
-  for i, word in ["gentle", "firm", "fierce"] {
-    for element in Element.all {
-      if hint.contains("{word} {element.name}") { weather.set(element, i + 1) }
-    }
-  }
-
-  weather
 }
 
 type Move = follow_hint | blunder(Weather) | step_back

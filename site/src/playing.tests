@@ -1,8 +1,10 @@
 // Steps that the page's tests share.
 import json { Json }
 import test_tabs { BrowserTab, css, open_blank_tab, open_tab, wait }
+import ./hints { weather_in }
 import ./roads/atlas { RoadNumber }
 import ./tales/all { wagers }
+import ./weather { Element, Weather }
 
 // Every frame has to be run, so the tests get by on few.
 pub fn open_game(address: Str = "/", browser: Str = "tab") -> BrowserTab {
@@ -33,31 +35,42 @@ pub fn walk_on(tab: BrowserTab) {
   wait(2500ms)
 }
 
-// Presses some of the weather's buttons, and waits until the scene is over.
-pub fn play_stop(tab: BrowserTab, buttons: [Text]) {
-  click_each(tab, buttons)
+// Presses the button for each element that has any strength, and leaves the other dials alone.
+pub fn make_weather(tab: BrowserTab, weather: Weather) {
+  for element in Element.all {
+    for i, word in ["Gentle", "Firm", "Fierce"] {
+      if weather.strength(element) == i + 1 { tab.click("{word} {element.name}") }
+    }
+  }
+}
+
+// Lets the traveler choose, and waits until the scene is over.
+pub fn play_stop(tab: BrowserTab, weather: Weather) {
+  make_weather(tab, weather)
   tab.click(css("#go-on"))
   wait(4100ms)
 }
 
-// Plays a stop with the weather that its hint names.
-pub fn follow_hint(tab: BrowserTab) {
-  tab.click("Hint")
-  hint = tab.texts(css(".hint"))[0]
-  for strength in ["Gentle", "Firm", "Fierce"] {
-    for element in ["gust", "shade", "warmth"] {
-      if hint.contains("{strength.lower_ascii()} {element}") { tab.click("{strength} {element}") }
-    }
+// Walks on to each stop, and plays it.
+pub fn play_stops(tab: BrowserTab, weathers: [Weather]) {
+  for weather in weathers {
+    walk_on(tab)
+    play_stop(tab, weather)
   }
-
-  play_stop(tab, [])
 }
 
-pub fn play_stops(tab: BrowserTab, stops: [List<Text>]) {
-  for buttons in stops {
-    walk_on(tab)
-    play_stop(tab, buttons)
-  }
+// Walks on to the next stop, and plays it with the weather that its hint names.
+pub fn follow_hint(tab: BrowserTab) {
+  walk_on(tab)
+  tab.click("Hint")
+  play_stop(tab, weather_in(tab.texts(css(".hint"))[0]))
+}
+
+// Plays the stops that are left, and then the calm scene, as far as the verdict.
+pub fn play_wager(tab: BrowserTab, weathers: [Weather]) {
+  play_stops(tab, weathers)
+  walk_on(tab)
+  wait(6600ms)
 }
 
 // The stop or the opening that's shown, the breath, and what the main button offers.
@@ -88,15 +101,6 @@ pub fn is_in_sight(tab: BrowserTab, target: Str, window_height: Int) -> Bool {
   bottom = min(tab.bounding_box(css("footer")).y, F64(window_height))
   top <= box.y + 1 and box.y + box.height - 1 <= bottom
 }
-
-// Plays a whole wager from its prologue to its verdict.
-pub fn play_wager(tab: BrowserTab, stops: [List<Text>]) {
-  play_stops(tab, stops)
-  walk_on(tab)
-  wait(6600ms)
-}
-
-pub const light_coat: List<List<Text>> = [["Gentle warmth"], ["Gentle gust"], ["Firm shade"]]
 
 data Saved { title: Text, breath: Int }
 Saved is Json

@@ -1,6 +1,7 @@
 // Reads back the balance, the ledger and the beliefs, against answers that were worked out by hand.
 import test_tabs { BrowserTab, css, wait }
 import ./playing { belief, open_game, play_stop, play_stops, walk_on }
+import ./weather { Weather }
 
 with test_tabs
 
@@ -23,7 +24,7 @@ test "the balance follows the dials" {
 
 test "the ledger shows how plain each cause was, and what became of it" {
   tab = open_game()
-  play_stops(tab, [["Gentle warmth"], ["Gentle gust", "Gentle shade", "Firm warmth"]])
+  play_stops(tab, [Weather { warmth: 1 }, Weather { gust: 1, shade: 1, warmth: 2 }])
   expect tab.texts(css(".cause")) == ["Own character", "The gust", "The shade", "The warmth"]
   expect tab.texts(css(".finding")) == [
     "Noticed, but passed over",
@@ -50,10 +51,10 @@ test "a belief moves once the scene is over, and only if the traveler took the c
   wait(2s)
   expect belief(tab) == some("Undecided") and tab.count(css(".scale .habit, .scale .change")) == 0
 
-  play_stops(tab, [["Fierce gust"]])
+  play_stops(tab, [Weather { gust: 3 }])
   expect belief(tab) == some("Undecided")
 
-  play_stops(tab, [["Firm shade", "Gentle warmth"]])
+  play_stops(tab, [Weather { shade: 2, warmth: 1 }])
   expect belief(tab) == some("Easygoing, 1 of 3") and tab.count(css(".scale .change")) == 1
 }
 
@@ -61,8 +62,8 @@ test "the goal counts the steps of belief that are still needed" {
   tab = open_game()
   walk_on(tab)
   expect tab.texts(css(".aim small")) == ["2 steps of belief to go"]
-  play_stop(tab, ["Gentle warmth"])
+  play_stop(tab, Weather { warmth: 1 })
   expect tab.texts(css(".aim small")) == ["1 step of belief to go"]
-  play_stops(tab, [["Gentle gust"]])
+  play_stops(tab, [Weather { gust: 1 }])
   expect tab.texts(css(".aim small")) == ["Enough belief, if it holds"]
 }

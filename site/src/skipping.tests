@@ -1,8 +1,10 @@
 // The player can skip any wait but the calm scene.
 import test_tabs { css, wait }
 import ./playing {
-  at_hayfield, belief, click_each, dials, go_to_road, is_saved, light_coat, open_game, whereabouts,
+  at_hayfield, belief, click_each, dials, go_to_road, is_saved, make_weather, open_game,
+  whereabouts,
 }
+import ./winning
 
 with test_tabs
 
@@ -98,9 +100,9 @@ test "a player who skips all that they can still sees the whole calm scene, and 
   set_time_limit(120s)
   tab = open_game()
   tab.click("Take the wager")
-  for buttons in light_coat {
+  for weather in winning.coat {
     tab.click("Skip")
-    click_each(tab, buttons)
+    make_weather(tab, weather)
     click_each(tab, ["Let Barnaby choose", "Skip", "Walk on"])
   }
 

@@ -1,5 +1,7 @@
 import test_tabs { BrowserTab, TestColor, css, wait }
-import ./playing { click_each, dials, light_coat, open_game, play_stop, play_stops, walk_on }
+import ./playing { click_each, dials, open_game, play_stop, play_stops, walk_on }
+import ./weather { Weather }
+import ./winning
 
 with test_tabs
 
@@ -25,7 +27,7 @@ test "shade darkens the picture, and warmth turns it golden" {
 // Dusk eases in frame by frame, so this waits for it to settle and takes a whole number of frames.
 fn sky_in_last_act(tab: BrowserTab, keys: [Text]) -> TestColor {
   wait(20400ms)
-  play_stop(tab, [])
+  play_stop(tab, Weather {})
   walk_on(tab)
   for key in keys { tab.press(key) }
 
@@ -37,7 +39,7 @@ test "the last scene's sky is the same, whatever was blowing before it or is pre
   set_time_limit(120s)
   tab = open_game()
   tab.set_reduced_motion(true)
-  play_stops(tab, light_coat[..2])
+  play_stops(tab, winning.coat[..2])
 
   walk_on(tab)
   calm = sky_in_last_act(tab, [])
@@ -82,17 +84,18 @@ fn is_ringed(tab: BrowserTab, from_left: Bool, down: F64) -> Bool {
 
 test "the picture rings the face that was blamed, and no other" {
   tab = open_game()
-  play_stops(tab, [["Gentle gust", "Fierce warmth"]])
+  play_stops(tab, [Weather { gust: 1, warmth: 3 }])
   wait(1s)
   expect is_ringed(tab, false, 82) and not is_ringed(tab, true, 88)
 
   tab.click("Step back")
-  play_stop(tab, ["Firm gust", "Gentle warmth"])
+  play_stop(tab, Weather { gust: 2, warmth: 1 })
   wait(1s)
   expect is_ringed(tab, true, 88) and not is_ringed(tab, false, 82)
 
   tab.click("Step back")
-  play_stop(tab, ["No gust"])
+  tab.click("No gust")
+  play_stop(tab, Weather {})
   wait(1s)
   expect not is_ringed(tab, true, 88) and not is_ringed(tab, false, 82)
 }
@@ -117,7 +120,7 @@ test "the picture follows Barnaby to the bridge with his coat open, and back aga
   walk_on(tab)
   expect not shows_shirt(tab) and not shows_river(tab)
 
-  play_stop(tab, ["Gentle warmth"])
+  play_stop(tab, Weather { warmth: 1 })
   walk_on(tab)
   expect shows_shirt(tab) and shows_river(tab)
 

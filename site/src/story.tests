@@ -1,6 +1,7 @@
 // A new stop's words come into sight, wherever the page had been scrolled.
 import test_tabs { BrowserTab, css, wait }
 import ./playing { is_in_sight, open_game, play_stop, walk_on }
+import ./weather { Weather }
 
 with test_tabs
 
@@ -14,7 +15,7 @@ test "on a phone, the landlady comes into sight, and the end of the walk doesn't
   for _ in 0..3 {
     walk_on(tab)
     scroll_page(tab, 2000)
-    play_stop(tab, ["Gentle gust", "Gentle warmth"])
+    play_stop(tab, Weather { gust: 1, warmth: 1 })
   }
 
   for scrolls_away in [false, true] {

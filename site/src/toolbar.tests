@@ -1,7 +1,9 @@
 import test_tabs { css, wait }
 import ./playing {
-  belief, dials, follow_hint, light_coat, open_game, play_stop, play_stops, play_wager, walk_on,
+  belief, dials, follow_hint, open_game, play_stop, play_stops, play_wager, walk_on,
 }
+import ./weather { Weather }
+import ./winning
 
 with test_tabs
 
@@ -9,7 +11,7 @@ test "stepping back restores the stop, with its dials as they were left" {
   tab = open_game()
   walk_on(tab)
   expect tab.is_disabled("Step back")
-  play_stop(tab, ["Gentle gust"])
+  play_stop(tab, Weather { gust: 1 })
   walk_on(tab)
   tab.click("Fierce shade")
   tab.click("Step back")
@@ -37,7 +39,7 @@ test "stepping back or starting over in the middle of a scene stops it" {
 
 test "stepping back from the verdict goes to the last stop that had weather" {
   tab = open_game()
-  play_wager(tab, light_coat)
+  play_wager(tab, winning.coat)
   tab.click("Step back")
   expect tab.is_visible("The orchard") and tab.count(css(".verdict")) == 0
 }
@@ -47,7 +49,7 @@ test "a hint is for one stop, and says when there's no way left to win" {
   walk_on(tab)
   tab.click("Hint")
   expect tab.texts(css(".hint")) == ["Try gentle warmth."]
-  play_stop(tab, [])
+  play_stop(tab, Weather {})
   walk_on(tab)
   expect tab.count(css(".hint")) == 0
   tab.click("Hint")
@@ -58,17 +60,12 @@ test "of two hints that are equally light, the one whose change lasts is given" 
   set_time_limit(120s)
   tab = open_game()
   tab.click("The Runaway")
-  stops: List<List<Text>> = [
-    ["Gentle gust"],
-    ["Gentle shade", "Gentle warmth"],
-    ["Gentle gust", "Gentle shade"],
-  ]
-  play_stops(tab, stops)
+  play_stops(tab, winning.runaway[..3])
 
   walk_on(tab)
   tab.click("Hint")
   expect tab.texts(css(".story h2, .hint")) == ["The county bridge", "Try gentle gust."]
-  play_stop(tab, ["Gentle gust"])
+  play_stop(tab, Weather { gust: 1 })
   expect tab.texts(css(".deed"))
     == ["She asks him to say that she’s all right, and has her scarf on."]
   expect tab.texts(css(".outcome"))
@@ -80,7 +77,7 @@ test "of two hints that are equally light, the one whose change lasts is given" 
 test "the road marks how each stop went" {
   tab = open_game()
   expect tab.texts(css(".route li")) == ["Hayfield", "Old bridge", "Orchard", "Peg and Pint"]
-  play_wager(tab, [["Gentle warmth"], ["Fierce gust"], []])
+  play_wager(tab, [Weather { warmth: 1 }, Weather { gust: 3 }, Weather {}])
   marks = ["changed", "disowned", "hardened", "hardened"]
   for i, mark in marks {
     expect tab.count(css(".route li:nth-child({i + 1}).{mark}")) == 1
@@ -114,10 +111,7 @@ test "following the hints wins the hardest wager at par" {
   set_time_limit(120s)
   tab = open_game()
   tab.click("The Skeptic")
-  for _ in 0..5 {
-    walk_on(tab)
-    follow_hint(tab)
-  }
+  for _ in 0..5 { follow_hint(tab) }
 
   play_wager(tab, [])
   expect tab.texts(css(".score")) == ["8 breaths: the lightest touch there is."]

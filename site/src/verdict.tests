@@ -1,20 +1,15 @@
 import test_tabs { css, wait }
 import ./playing {
-  check_mark, feather, light_coat, mark_on, open_game, play_stop, play_stops, play_wager,
-  saved_wins, walk_on,
+  check_mark, feather, mark_on, open_game, play_stop, play_stops, play_wager, saved_wins, walk_on,
 }
+import ./weather { Weather }
+import ./winning
 
 with test_tabs
 
-const heavy_coat: List<List<Text>> = [
-  ["Gentle warmth"],
-  ["Firm gust"],
-  ["Firm shade", "Gentle warmth"],
-]
-
 test "a win is scored against par, and is remembered after a reload" {
   tab = open_game()
-  play_wager(tab, heavy_coat)
+  play_wager(tab, winning.coat_over_par)
   expect tab.texts(css(".score")) == ["6 breaths. It can be done in 4."]
   tab.reload()
   expect mark_on(tab, "The Coat") == check_mark and tab.count(css("nav svg")) == 1
@@ -25,12 +20,12 @@ test "a lighter win replaces a record, and a heavier one doesn't" {
   tab = open_game()
   tab.store(:local, "records", `{"least_breath":{"The Coat":5}}`)
   expect mark_on(tab, "The Coat") == check_mark
-  play_wager(tab, light_coat)
+  play_wager(tab, winning.coat)
   expect tab.texts(css(".score")) == ["4 breaths: the lightest touch there is."]
   expect mark_on(tab, "The Coat") == feather
 
   tab.click("Start over")
-  play_wager(tab, heavy_coat)
+  play_wager(tab, winning.coat_over_par)
   expect mark_on(tab, "The Coat") == feather
   expect saved_wins(tab) == [("The Coat", 4), ("The Coat", 6)]
 }
@@ -40,14 +35,8 @@ test "wins in two tabs at once are each saved under their own wager, beside the 
   (first, second) = (open_game(), open_game())
   first.store(:local, "records", `{"least_breath":{"The Miser":11}}`)
   second.click("The Runaway")
-  homeward: List<List<Text>> = [
-    ["Gentle gust"],
-    ["Gentle shade", "Gentle warmth"],
-    ["Gentle gust", "Gentle shade"],
-    ["Gentle gust"],
-  ]
-  play_stops(first, light_coat)
-  play_stops(second, homeward)
+  play_stops(first, winning.coat)
+  play_stops(second, winning.runaway)
   first.click("Walk on")
   second.click("Walk on")
   wait(10s)
@@ -60,7 +49,7 @@ test "wins in two tabs at once are each saved under their own wager, beside the 
 test "a win isn't lost to another tab's save of the same moment, or to a killed browser" {
   set_time_limit(120s)
   tab = open_game()
-  play_wager(tab, light_coat)
+  play_wager(tab, winning.coat)
   for left_behind in [some(`{"least_breath":{"The Miser":11}}`), none] {
     tab.store(:local, "records", left_behind)
     tab.reload()
@@ -70,7 +59,7 @@ test "a win isn't lost to another tab's save of the same moment, or to a killed 
 
 test "a loss leaves no record, and the traveler's account has one reason for each act" {
   tab = open_game()
-  play_wager(tab, [["Gentle warmth"], ["Fierce gust"], []])
+  play_wager(tab, [Weather { warmth: 1 }, Weather { gust: 3 }, Weather {}])
   expect tab.count(css("nav svg")) == 0
   expect tab.texts(css(".score")) == ["Barnaby reached the calm 2 steps of belief short."]
   expect tab.texts(css(".memoir li")) == [
@@ -85,7 +74,7 @@ test "the traveler's account follows the fork that was taken" {
   set_time_limit(120s)
   tab = open_game()
   tab.click("The Runaway")
-  play_wager(tab, [["Gentle gust"], [], [], []])
+  play_wager(tab, [Weather { gust: 1 }, Weather {}, Weather {}, Weather {}])
   expect tab.texts(css(".memoir li"))[1] == "I can look after myself."
 }
 
@@ -97,7 +86,7 @@ test "the breath that's shown counts the dials once, before and after they're us
   tab.click("Let Barnaby choose")
   expect tab.texts(css(".breath")) == ["Breath 2, par 4"]
   tab.click("Step back")
-  play_stop(tab, ["Gentle warmth"])
+  play_stop(tab, Weather { warmth: 1 })
   walk_on(tab)
   tab.click("Firm gust")
   expect tab.texts(css(".breath")) == ["Breath 3, par 4"]
@@ -107,13 +96,13 @@ test "a win that there's no room for is reported, and is saved with the next" {
   set_time_limit(120s)
   tab = open_game()
   tab.set_storage_full(true)
-  play_wager(tab, light_coat)
+  play_wager(tab, winning.coat)
   expect tab.screen().contains("couldn't be saved") and saved_wins(tab).is_empty()
   expect mark_on(tab, "The Coat") == feather
 
   tab.set_storage_full(false)
   tab.click("Start over")
-  play_wager(tab, heavy_coat)
+  play_wager(tab, winning.coat_over_par)
   expect saved_wins(tab) == [("The Coat", 4), ("The Coat", 6)]
 }
 
@@ -130,16 +119,11 @@ test "losing a wager doesn't take away the feather that it had" {
   set_time_limit(120s)
   tab = open_game()
   tab.click("The Miser")
-  play_wager(tab, [
-    ["Gentle gust", "Gentle warmth"],
-    ["Gentle gust", "Firm shade"],
-    ["Gentle gust", "Gentle warmth"],
-    ["Gentle gust"],
-  ])
+  play_wager(tab, winning.miser)
   expect tab.texts(css(".score")) == ["8 breaths: the lightest touch there is."]
 
   tab.click("Start over")
-  play_wager(tab, [[], [], [], []])
+  play_wager(tab, [Weather {}, Weather {}, Weather {}, Weather {}])
   expect tab.is_visible("The wager is lost")
   expect mark_on(tab, "The Miser") == feather
   tab.reload()

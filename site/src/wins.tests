@@ -2,20 +2,14 @@ import random
 import test_tabs { BrowserTab, css, wait }
 import ./journey { Journey }
 import ./planner
-import ./playing {
-  feather, go_to_road, is_saved, light_coat, mark_on, open_game, play_wager, store_win,
-}
+import ./playing { feather, go_to_road, is_saved, mark_on, open_game, play_wager, store_win }
 import ./roads/atlas
 import ./tales/all { wagers }
 import ./wager { Wager }
-import ./weather { Element, Weather }
-import ./wording
+import ./weather { Weather }
+import ./winning
 
 with test_tabs
-
-fn buttons_for(weather: Weather) -> List<Text> {
-  Element.all.map(element => "{wording.strength_name(weather.strength(element))} {element.name}")
-}
 
 // Each wager's lightest win, the next lightest, and the heaviest that there could be.
 fn earlier_wins() -> List<(Text, Int)> {
@@ -41,7 +35,7 @@ test "no saved win is lost when any wager is lost, won, stepped back, started ov
       go_to_road(tab, "2")
     }
 
-    play_wager(tab, List.filled(wager.road.size, List<Text>()))
+    play_wager(tab, List.filled(wager.road.size, Weather {}))
     expect tab.is_visible("The wager is lost") and lost_wins(tab).is_empty()
 
     tab.click("Step back")
@@ -49,7 +43,7 @@ test "no saved win is lost when any wager is lost, won, stepped back, started ov
     expect lost_wins(tab).is_empty()
 
     plan = planner.lightest_win(Journey(wager)) else panic("every wager can be won")
-    play_wager(tab, plan.weathers.map(buttons_for))
+    play_wager(tab, plan.weathers)
     expect tab.is_visible("The wager is won")
     tab.click(css("#go-on"))
     tab.reload()
@@ -61,13 +55,13 @@ test "wins that there was no room for are saved once there is, with nothing to p
   set_time_limit(120s)
   tab = open_game()
   tab.set_storage_full(true)
-  play_wager(tab, light_coat)
+  play_wager(tab, winning.coat)
   tab.click("The Open Road")
   play_wager(tab, [
-    ["Gentle gust", "Gentle warmth"],
-    ["Gentle gust", "Gentle warmth"],
-    ["Gentle shade"],
-    ["Gentle gust"],
+    Weather { gust: 1, warmth: 1 },
+    Weather { gust: 1, warmth: 1 },
+    Weather { shade: 1 },
+    Weather { gust: 1 },
   ])
   expect tab.screen().contains("couldn't be saved")
 

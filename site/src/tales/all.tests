@@ -2,6 +2,7 @@ import ../journey { Journey, Verdict }
 import ../planner
 import ../reasons { Cause }
 import ../weather { Element, Weather }
+import ../winning
 
 fn walk(wager: Wager, weathers: [Weather]) -> Journey {
   var journey = Journey(wager)
@@ -11,38 +12,8 @@ fn walk(wager: Wager, weathers: [Weather]) -> Journey {
   journey
 }
 
-// These were worked out by hand, in the order of the wagers.
-const lightest_wins: List<List<Weather>> = [
-  [Weather { warmth: 1 }, Weather { gust: 1 }, Weather { shade: 2 }],
-  [
-    Weather { gust: 1, warmth: 1 },
-    Weather { gust: 1, shade: 2 },
-    Weather { gust: 1, warmth: 1 },
-    Weather { gust: 1 },
-  ],
-  [
-    Weather { gust: 1 },
-    Weather { shade: 1, warmth: 1 },
-    Weather { gust: 1, shade: 1 },
-    Weather { gust: 1 },
-  ],
-  [
-    Weather { warmth: 3 },
-    Weather { gust: 2 },
-    Weather {},
-    Weather { gust: 1, shade: 2 },
-    Weather { shade: 1, warmth: 1 },
-  ],
-  [
-    Weather { gust: 1 },
-    Weather { shade: 1 },
-    Weather { gust: 1, shade: 1 },
-    Weather { warmth: 2 },
-    Weather { gust: 1, shade: 1 },
-  ],
-]
-
 test "each wager can be won at par, and the planner finds nothing lighter" {
+  lightest_wins = [winning.coat, winning.miser, winning.runaway, winning.duelist, winning.skeptic]
   expect lightest_wins.size == wagers.size
   for i, wager in wagers {
     journey = walk(wager, lightest_wins[i])
@@ -87,13 +58,13 @@ test "the duelist is lost unless he's given an excuse at the forge" (weather: We
 }
 
 test "at the forge, the skeptic is still watching for the warmth that she noticed at the mill" {
-  between = [Weather { shade: 1 }, Weather { gust: 1, shade: 1 }, Weather { warmth: 2 }]
+  between = winning.skeptic[1..4]
   expect walk(skeptic.tale, [Weather { gust: 1 }] + between).scenes[3].reason == :character
   expect walk(skeptic.tale, [Weather { warmth: 1 }] + between).scenes[3].reason == :weather(:warmth)
 }
 
 test "the skeptic goes back on a change that she blames, even one that she was ready to make" {
-  to_bridge = lightest_wins[4][..4]
+  to_bridge = winning.skeptic[..4]
   for (weather, blamed) in [
     (Weather { gust: 3, shade: 1 }, Cause.weather(:gust)),
     (Weather {}, Cause.rival),
