@@ -1,8 +1,8 @@
 // Plays the numbered roads on the page.
 import test_tabs { BrowserTab, css, wait }
 import ./playing {
-  check_mark, feather, follow_hint, go_to_road, is_saved, mark_on, open_game, play_wager,
-  saved_wins, store_win, whereabouts,
+  check_mark, feather, follow_hint, go_to_road, is_saved, mark_on, open_game, play_wager, store_win,
+  whereabouts,
 }
 import ./roads/atlas
 import ./weather { Weather }
@@ -79,7 +79,7 @@ test "winning the last road that's left offers to play it again" {
   ]
 }
 
-test "what the last release saved still counts, and The Skeptic leads to the open road" {
+test "what was saved before there were roads still counts, and The Skeptic leads to the open road" {
   set_time_limit(120s)
   tab = open_game()
   tab.store_file("wins/The Coat/4", `{"title":"The Coat","breath":4}`)
@@ -133,21 +133,6 @@ test "Next road goes round from 500, and neither a loss nor a second win changes
   win_by_hints(tab, 4)
   tab.reload()
   expect opening(tab) == ["Road 2", crakes_goal, "Your best win here: 5 breaths", tally]
-}
-
-test "two tabs that win different roads at once each save their own win" {
-  set_time_limit(120s)
-  (first, second) = (open_game(address: "/?road=2"), open_game(address: "/?road=7"))
-  for _ in 0..4 {
-    for tab in [first, second] { follow_hint(tab) }
-  }
-
-  for tab in [first, second] { tab.click("Walk on") }
-
-  wait(10s)
-  expect saved_wins(first, roads: [2, 7]) == [("Road 2", 5), ("Road 7", 7)]
-  first.click("Next road")
-  expect opening(first)[2] == "2 of 500 roads won, 2 with a feather"
 }
 
 test "How to play explains the roads" {

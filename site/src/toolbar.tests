@@ -117,3 +117,17 @@ test "following the hints wins the hardest wager at par" {
   expect tab.texts(css(".score")) == ["8 breaths: the lightest touch there is."]
   expect tab.is_visible("Take the open road")
 }
+
+test "the breath that's shown counts the dials once, before and after they're used" {
+  tab = open_game()
+  walk_on(tab)
+  tab.click("Firm warmth")
+  expect tab.texts(css(".breath")) == ["Breath 2, par 4"]
+  tab.click("Let Barnaby choose")
+  expect tab.texts(css(".breath")) == ["Breath 2, par 4"]
+  tab.click("Step back")
+  play_stop(tab, Weather { warmth: 1 })
+  walk_on(tab)
+  tab.click("Firm gust")
+  expect tab.texts(css(".breath")) == ["Breath 3, par 4"]
+}

@@ -1,8 +1,12 @@
+// No win is ever lost, whatever the player does, and even if storage is full for a while.
 import random
 import test_tabs { BrowserTab, css, wait }
 import ./journey { Journey }
 import ./planner
-import ./playing { feather, go_to_road, is_saved, mark_on, open_game, play_wager, store_win }
+import ./playing {
+  check_mark, feather, follow_hint, go_to_road, is_saved, mark_on, open_game, play_stops,
+  play_wager, saved_wins, store_win, walk_on,
+}
 import ./roads/atlas
 import ./tales/all { wagers }
 import ./wager { Wager }
@@ -10,6 +14,95 @@ import ./weather { Weather }
 import ./winning
 
 with test_tabs
+
+test "a win is scored against par, and is remembered after a reload" {
+  tab = open_game()
+  play_wager(tab, winning.coat_over_par)
+  expect tab.texts(css(".score")) == ["6 breaths. It can be done in 4."]
+  tab.reload()
+  expect mark_on(tab, "The Coat") == check_mark and tab.count(css("nav svg")) == 1
+}
+
+test "a lighter win replaces a record, and a heavier one doesn't" {
+  set_time_limit(120s)
+  tab = open_game()
+  tab.store(:local, "records", `{"least_breath":{"The Coat":5}}`)
+  expect mark_on(tab, "The Coat") == check_mark
+  play_wager(tab, winning.coat)
+  expect tab.texts(css(".score")) == ["4 breaths: the lightest touch there is."]
+  expect mark_on(tab, "The Coat") == feather
+
+  tab.click("Start over")
+  play_wager(tab, winning.coat_over_par)
+  expect mark_on(tab, "The Coat") == feather
+  expect saved_wins(tab) == [("The Coat", 4), ("The Coat", 6)]
+}
+
+test "losing a wager doesn't take away the feather that it had" {
+  set_time_limit(120s)
+  tab = open_game()
+  tab.click("The Miser")
+  play_wager(tab, winning.miser)
+  expect tab.texts(css(".score")) == ["8 breaths: the lightest touch there is."]
+
+  tab.click("Start over")
+  play_wager(tab, [Weather {}, Weather {}, Weather {}, Weather {}])
+  expect tab.is_visible("The wager is lost")
+  expect mark_on(tab, "The Miser") == feather
+  tab.reload()
+  expect mark_on(tab, "The Miser") == feather
+}
+
+test "wins in two tabs at once are each saved under their own wager, beside the older records" {
+  set_time_limit(120s)
+  (first, second) = (open_game(), open_game())
+  first.store(:local, "records", `{"least_breath":{"The Miser":11}}`)
+  second.click("The Runaway")
+  play_stops(first, winning.coat)
+  play_stops(second, winning.runaway)
+  first.click("Walk on")
+  second.click("Walk on")
+  wait(10s)
+  expect saved_wins(second) == [("The Coat", 4), ("The Runaway", 6)]
+  expect second.stored(:local, "records") == some(`{"least_breath":{"The Miser":11}}`)
+  expect first.count(css("nav svg")) == 3 and second.count(css("nav svg")) == 3
+}
+
+test "two tabs that win different roads at once each save their own win" {
+  set_time_limit(120s)
+  (first, second) = (open_game(address: "/?road=2"), open_game(address: "/?road=7"))
+  for _ in 0..4 {
+    for tab in [first, second] { follow_hint(tab) }
+  }
+
+  for tab in [first, second] { tab.click("Walk on") }
+
+  wait(10s)
+  expect saved_wins(first, roads: [2, 7]) == [("Road 2", 5), ("Road 7", 7)]
+  first.click("Next road")
+  expect first.texts(css(".best, .tally")) == ["2 of 500 roads won, 2 with a feather"]
+}
+
+// Local storage has no lock and is written to disk late, so either can undo a save that's in it.
+test "a win isn't lost to another tab's save of the same moment, or to a killed browser" {
+  set_time_limit(120s)
+  tab = open_game()
+  play_wager(tab, winning.coat)
+  for left_behind in [some(`{"least_breath":{"The Miser":11}}`), none] {
+    tab.store(:local, "records", left_behind)
+    tab.reload()
+    expect mark_on(tab, "The Coat") == feather
+  }
+}
+
+test "records that can't be read don't stop the game" {
+  tab = open_game()
+  tab.store(:local, "records", "not json")
+  tab.store_file("wins/The Coat/4", "not json".bytes)
+  tab.reload()
+  walk_on(tab)
+  expect tab.is_visible("Let Barnaby choose")
+}
 
 // Each wager's lightest win, the next lightest, and the heaviest that there could be.
 fn earlier_wins() -> List<(Text, Int)> {
@@ -49,6 +142,20 @@ test "no saved win is lost when any wager is lost, won, stepped back, started ov
     tab.reload()
     expect lost_wins(tab).is_empty() and tab.count(css("nav svg")) == wagers.size
   }
+}
+
+test "a win that there's no room for is reported, shows its feather, and isn't lost to a later one" {
+  set_time_limit(120s)
+  tab = open_game()
+  tab.set_storage_full(true)
+  play_wager(tab, winning.coat)
+  expect tab.screen().contains("couldn't be saved") and saved_wins(tab).is_empty()
+  expect mark_on(tab, "The Coat") == feather
+
+  tab.set_storage_full(false)
+  tab.click("Start over")
+  play_wager(tab, winning.coat_over_par)
+  expect saved_wins(tab) == [("The Coat", 4), ("The Coat", 6)]
 }
 
 test "wins that there was no room for are saved once there is, with nothing to press" {
