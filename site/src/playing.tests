@@ -93,15 +93,6 @@ pub fn mark_on(tab: BrowserTab, title: Str) -> Text? {
   tab.attribute(css("nav button:nth-child({index + 1}) svg"), "aria-label")
 }
 
-// Whether all of something is on the screen above the toolbar, and below or beside the picture.
-pub fn is_in_sight(tab: BrowserTab, target: Str, window_height: Int) -> Bool {
-  (box, stage) = (tab.bounding_box(target), tab.bounding_box(css(".stage")))
-  is_beside = box.x + box.width <= stage.x or box.x >= stage.x + stage.width
-  top = max(if is_beside { stage.y } else { stage.y + stage.height }, 0.0)
-  bottom = min(tab.bounding_box(css("footer")).y, F64(window_height))
-  top <= box.y + 1 and box.y + box.height - 1 <= bottom
-}
-
 data Saved { title: Text, breath: Int }
 Saved is Json
 

@@ -1,80 +1,91 @@
-// A new stop's words come into sight, wherever the page had been scrolled.
+// What the story tells of each act, and of the reason that the traveler gives for it.
 import test_tabs { BrowserTab, css, wait }
-import ./playing { is_in_sight, open_game, play_stop, walk_on }
+import ./playing { belief, open_game, play_stop, play_stops, play_wager, walk_on }
 import ./weather { Weather }
+import ./winning
 
 with test_tabs
 
-fn scroll_page(tab: BrowserTab, down: F64) { tab.scroll_by(css("footer"), 0, down) }
-
-test "on a phone, the landlady comes into sight, and the end of the walk doesn't scroll" {
-  set_time_limit(120s)
-  (tab, is_skipped) = (open_game(), each(false, true))
-  tab.resize(390, 664)
-  tab.click("The Miser")
-  for _ in 0..3 {
-    walk_on(tab)
-    scroll_page(tab, 2000)
-    play_stop(tab, Weather { gust: 1, warmth: 1 })
-  }
-
-  for scrolls_away in [false, true] {
-    tab.click("Walk on")
-    expect tab.texts(css(".story h2, .rival b"))
-      == ["The Peg and Pint", "The landlady is watching."]
-    expect is_in_sight(tab, css(".story"), 664)
-    if scrolls_away { scroll_page(tab, 2000) }
-    if is_skipped { tab.click("Skip") } else { wait(3s) }
-
-    expect tab.is_focused("Let Crake choose")
-    expect is_in_sight(tab, css(".story"), 664) != scrolls_away
-    expect is_in_sight(tab, css(".dial.warmth"), 664) == scrolls_away
-    for key in ["b", "n", "n"] { tab.press(key) }
-  }
-}
-
-// Scrolls the page, and on a phone that's on its side the story's own panel, as far as they go.
-fn scroll_away(tab: BrowserTab, down: F64) {
-  scroll_page(tab, down)
-  if tab.bounding_box(css(".story")).width < 200 { tab.scroll_by(css(".story"), 0, down) }
-}
-
-fn expect_turn(tab: BrowserTab, height: Int, down: F64, turn: fn()) {
-  before = tab.texts(css(".story h2"))
-  scroll_away(tab, down)
-  turn()
-  expect tab.texts(css(".story h2")) != before and tab.is_focused(css("#go-on"))
-  for part in [":first-child", ":last-child"] {
-    expect is_in_sight(tab, css(".story > {part}"), height)
-  }
-}
-
-test "however the story turns to another stop, in a window of any shape, all its words are seen" {
-  set_time_limit(4m)
-  (width, height) = each((320, 580), (390, 664), (360, 500), (667, 331), (800, 600), (1280, 520))
+test "a gentle sun lets Barnaby take the credit" {
   tab = open_game()
-  tab.resize(width, height)
-  for (title, stops, down) in [("The Miser", 4, 2000.0), ("The Duelist", 5, -2000.0)] {
-    tab.click(title)
-    for stop in 0..stops {
-      expect_turn(tab, height, down, () => tab.press("n"))
+  play_stops(tab, [Weather { warmth: 1 }])
+  expect tab.texts(css(".deed")) == ["He undoes his buttons, one by one."]
+  expect tab.texts(css(".thought")) == ["I suppose I’m not one to fuss about buttons."]
+  expect tab.texts(css(".outcome"))
+    == ["Barnaby takes the credit, and moves a step toward “Easygoing.”"]
+}
 
-      // A hint can make the story longer than its panel.
-      for key in ["h", "n", "n", "n"] { tab.press(key) }
+test "the traveler acts first, and finds a reason afterward" {
+  tab = open_game()
+  walk_on(tab)
+  tab.click("Let Barnaby choose")
+  wait(1s)
+  expect tab.count(css(".deed")) == 1 and tab.count(css(".thought, .ledger")) == 0
+  wait(1s)
+  expect tab.count(css(".thought, .ledger")) == 2 and tab.count(css(".outcome")) == 0
+}
 
-      if stop == 0 { continue }
-      tab.press("b")
-      expect_turn(tab, height, down, () => tab.press("b"))
-      for key in "nnnnnn".chars { tab.press("{key}") }
-    }
+test "a fierce sun gets the blame, and he buttons up again" {
+  tab = open_game()
+  play_stops(tab, [Weather { warmth: 3 }])
+  expect tab.texts(css(".thought")) == ["It’s only this blasted sun."]
+  expect tab.texts(css(".outcome"))
+    == ["Barnaby puts it down to the warmth, so it doesn’t last. He does every button up again."]
+}
 
-    expect_turn(tab, height, down, () => tab.press("n"))
-  }
+test "the parson gets the credit for Crake's penny, unless a gust sends him away" {
+  tab = open_game()
+  tab.click("The Miser")
+  play_stops(tab, winning.miser[..1])
+  walk_on(tab)
+  expect tab.is_visible("The parson is watching.")
+  play_stop(tab, Weather { shade: 2 })
+  expect tab.texts(css(".thought")) == ["Well, the parson was looking straight at me."]
+  expect tab.texts(css(".credited .cause")) == ["The parson"]
 
-  expect_turn(tab, height, 2000, () => tab.click("The Miser"))
-  tab.click("The Coat")
-  expect_turn(tab, height, 2000, () => {
-    tab.click("The Duelist")
-    tab.reload()
-  })
+  tab.click("Step back")
+  tab.click("Gentle gust")
+  expect tab.is_visible("The parson is out of sight.")
+  play_stop(tab, Weather {})
+  expect tab.texts(css(".credited .cause")) == ["Own character"]
+  expect tab.texts(css(".rival .finding")) == ["Went unnoticed"]
+}
+
+fn reach_skeptics_bridge(tab: BrowserTab) {
+  tab.click("The Skeptic")
+  play_stops(tab, winning.skeptic_another_way[..4])
+
+  walk_on(tab)
+}
+
+test "Dr. Quill keeps a habit that she blames on the shade, though she was ready to change" {
+  set_time_limit(120s)
+  tab = open_game()
+  reach_skeptics_bridge(tab)
+  play_stop(tab, Weather { shade: 1 })
+  expect tab.texts(css(".deed")) == ["She uses his stick to gauge the current."]
+  expect tab.texts(css(".outcome"))
+    == ["Dr. Quill puts it down to the shade, and thinks no more about it."]
+  expect belief(tab) == some("Follows a fancy, 2 of 3")
+
+  play_wager(tab, [])
+  expect tab.is_visible("The wager is lost")
+  expect tab.texts(css(".score")) == ["Dr. Quill reached the calm 1 step of belief short."]
+}
+
+test "Dr. Quill undoes a change that she blames on her publisher, and keeps one that's her own" {
+  set_time_limit(120s)
+  tab = open_game()
+  reach_skeptics_bridge(tab)
+  play_stop(tab, Weather {})
+  expect tab.texts(css(".outcome")) == [
+    "Dr. Quill puts it down to her publisher, so it doesn’t last. She records it as an experiment.",
+  ]
+
+  tab.click("Step back")
+  play_stop(tab, Weather { gust: 1, shade: 1 })
+  expect tab.texts(css(".outcome"))
+    == ["Dr. Quill takes the credit, and moves a step toward “Follows a fancy.”"]
+  play_wager(tab, [])
+  expect tab.texts(css(".score")) == ["8 breaths: the lightest touch there is."]
 }

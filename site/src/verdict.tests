@@ -1,8 +1,40 @@
-import test_tabs { css }
-import ./playing { open_game, play_wager }
+import test_tabs { css, wait }
+import ./playing { open_game, play_stop, play_wager, walk_on }
 import ./weather { Weather }
+import ./winning
 
 with test_tabs
+
+test "the verdict waits for the whole of a calm scene, which has no dials" {
+  tab = open_game()
+  for weather in winning.coat {
+    walk_on(tab)
+    expect tab.count(css(".dial")) == 3
+    play_stop(tab, weather)
+  }
+
+  tab.click("Walk on")
+  for second in 0..8 {
+    expect tab.count(css(".dial")) == 0 and tab.count(css(".verdict")) == 0
+
+    // Any sooner, this would skip the walk.
+    if second >= 3 { tab.press("enter") }
+    wait(1s)
+  }
+
+  wait(1s)
+  expect tab.is_visible("The wager is won")
+}
+
+test "force loses the wager, which can be tried again" {
+  set_time_limit(120s)
+  tab = open_game()
+  play_wager(tab, [Weather { warmth: 3 }, Weather { warmth: 3 }, Weather { warmth: 3 }])
+  expect tab.is_visible("The wager is lost")
+  tab.click("Try again")
+  play_wager(tab, winning.coat)
+  expect tab.is_visible("The wager is won")
+}
 
 test "a loss leaves no record, and the traveler's account has one reason for each act" {
   tab = open_game()
