@@ -81,6 +81,14 @@ test "a road that's opened by its address is remembered, and each tab's address 
   expect second.address() == "/?road=37"
 }
 
+test "an address is cut down to its road's number, and to nothing for one of the five wagers" {
+  tab = open_game(address: "/?from=letter&road=037")
+  expect tab.texts(css(".count, .title")) == ["The Open Road", "Road 37"]
+  expect tab.address() == "/?road=37"
+  tab.click("The Coat")
+  expect tab.texts(css(".count, .title")) == ["Wager 1 of 5", "The Coat"] and tab.address() == "/"
+}
+
 test "with a bad number in the address, the page opens as usual and says so" {
   set_time_limit(120s)
   for bad in ["501", "0", "", "2.5", "news"] {

@@ -51,6 +51,12 @@ test "the last scene's sky is the same, whatever was blowing before it or is pre
   expect sky_in_last_act(tab, ["s", "s", "w"]) == calm
 }
 
+fn press_picture(tab: BrowserTab, x: F64, y: F64) {
+  tab.point_at(css(".overlay"), x, y)
+  tab.pointer_down()
+  tab.pointer_up()
+}
+
 test "pressing a face in the sky stirs its element, and pressing the road does nothing" {
   tab = open_game()
   walk_on(tab)
@@ -62,12 +68,22 @@ test "pressing a face in the sky stirs its element, and pressing the road does n
     (box.width - 88 * unit, 82 * unit),
     (300.0, box.height - 60),
   ] {
-    tab.point_at(css(".overlay"), x, y)
-    tab.pointer_down()
-    tab.pointer_up()
+    press_picture(tab, x, y)
   }
 
   expect dials(tab) == ["Gentle", "None", "Firm"]
+}
+
+test "the cloud's face turns the shade up a notch at a time, and then back to none" {
+  tab = open_game()
+  walk_on(tab)
+  box = tab.bounding_box(css("canvas"))
+  unit = box.height / 420
+  for (shade, breath) in [("Gentle", 1), ("Firm", 2), ("Fierce", 3), ("None", 0)] {
+    press_picture(tab, box.width - 263 * unit, 66 * unit)
+    expect dials(tab) == ["None", shade, "None"]
+    expect tab.texts(css(".breath")) == ["Breath {breath}, par 4"]
+  }
 }
 
 // Whether the ring of blame is round the face that's so many units from an edge of the picture.

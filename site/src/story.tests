@@ -51,6 +51,45 @@ test "the parson gets the credit for Crake's penny, unless a gust sends him away
   expect tab.texts(css(".rival .finding")) == ["Went unnoticed"]
 }
 
+test "a belief that can go no further is said to stay as it is" {
+  tab = open_game()
+  tab.click("The Miser")
+  for outcome in [
+    "Crake takes the credit, and moves a step toward “Tight-fisted.”",
+    "Crake takes the credit, and is as sure as ever of “Tight-fisted.”",
+  ] {
+    play_stops(tab, [Weather {}])
+    expect tab.texts(css(".aim small, .outcome")) == ["4 steps of belief to go", outcome]
+    expect belief(tab) == some("Tight-fisted, 3 of 3")
+  }
+}
+
+test "Wren's story says where two beliefs count, and that she's alone at the last stop" {
+  set_time_limit(120s)
+  tab = open_game()
+  tab.click("The Runaway")
+  expect tab.texts(css(".count")) == ["Wager 3 of 5"]
+
+  both = "Two beliefs count here: “Misses home” and “Likes company.”"
+  told: List<List<Text>> = [
+    ["The crossroads"],
+    ["The Peg and Pint"],
+    ["The orchard", both],
+    ["The county bridge", both],
+  ]
+  for i, weather in winning.runaway {
+    walk_on(tab)
+    expect tab.texts(css(".story h2, .helped")) == told[i]
+    expect tab.count(css(".hands-off")) == 0 and not tab.is_disabled("Hint")
+    play_stop(tab, weather)
+  }
+
+  tab.click("Walk on")
+  expect tab.texts(css(".story h2, .hands-off"))
+    == ["The last hilltop", "No more weather. Whatever Wren does now, Wren does alone."]
+  expect tab.is_disabled("Hint")
+}
+
 fn reach_skeptics_bridge(tab: BrowserTab) {
   tab.click("The Skeptic")
   play_stops(tab, winning.skeptic_another_way[..4])

@@ -56,6 +56,16 @@ test "a hint is for one stop, and says when there's no way left to win" {
   expect tab.texts(css(".hint")) == ["The wager can’t be won from here. Step back, or start over."]
 }
 
+test "a hint can be to make no weather, and the map marks just the stop that it's for" {
+  tab = open_game()
+  tab.click("The Duelist")
+  play_stops(tab, winning.duelist[..2])
+  walk_on(tab)
+  tab.click("Hint")
+  expect tab.texts(css(".hint, .breath")) == ["Leave the weather alone here.", "Breath 5, par 10"]
+  expect tab.texts(css(".route [aria-current]")) == ["Peg and Pint"]
+}
+
 test "of two hints that are equally light, the one whose change lasts is given" {
   set_time_limit(120s)
   tab = open_game()

@@ -1,5 +1,5 @@
-import test_tabs { css, wait }
-import ./playing { open_game, play_stop, play_wager, walk_on }
+import test_tabs { BrowserTab, css, wait }
+import ./playing { feather, mark_on, open_game, play_stop, play_wager, walk_on }
 import ./weather { Weather }
 import ./winning
 
@@ -24,6 +24,39 @@ test "the verdict waits for the whole of a calm scene, which has no dials" {
 
   wait(1s)
   expect tab.is_visible("The wager is won")
+}
+
+// The verdict's icon has no label, so it's known by its outline.
+const check_outline: Text? = "M20 6 9 17l-5-5"
+
+fn outline(tab: BrowserTab, within: Str) -> Text? { tab.attribute(css("{within} svg path"), "d") }
+
+test "a win has its moral, with a check mark over par and a feather at par" {
+  set_time_limit(120s)
+  tab = open_game()
+  play_wager(tab, winning.coat_over_par)
+  expect tab.texts(css(".verdict p")) == [
+    "Barnaby leaves the coat on its peg all summer. He tells everyone that he never felt the cold.",
+    "6 breaths. It can be done in 4.",
+  ]
+  expect outline(tab, ".score") == check_outline
+
+  tab.click("Start over")
+  play_wager(tab, winning.coat)
+  expect tab.texts(css(".score")) == ["4 breaths: the lightest touch there is."]
+  expect outline(tab, ".score") != check_outline
+  expect outline(tab, ".score") == outline(tab, "nav") and mark_on(tab, "The Coat") == feather
+}
+
+test "a loss has its regret and the steps that were missing, with no mark" {
+  tab = open_game()
+  play_wager(tab, [Weather {}, Weather {}, Weather {}])
+  expect tab.texts(css(".verdict p, #go-on")) == [
+    "Barnaby sleeps in the coat. All he learned today is that the weather can’t be trusted.",
+    "Barnaby reached the calm 4 steps of belief short.",
+    "Try again",
+  ]
+  expect tab.count(css(".verdict svg")) == 0
 }
 
 test "force loses the wager, which can be tried again" {
