@@ -105,7 +105,7 @@ pub fn Journey.verdict(self) -> Verdict? {
   }
 
   // With no onlooker at the last stop, a win is a change that they keep as their own idea.
-  claim if result == some(:won) and @wager.last_stop.rival is none {
+  claim if result == some(:won) and @wager.last_stop.onlooker is none {
     last = @scenes[@wager.road.size]
     last.reason == :character and last.kept == :change
   }

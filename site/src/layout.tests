@@ -188,7 +188,7 @@ test "on a phone, the landlady comes into sight, and the end of the walk doesn't
 
   for scrolls_away in [false, true] {
     tab.click("Walk on")
-    expect tab.texts(css(".story h2, .rival b"))
+    expect tab.texts(css(".story h2, .onlooker b"))
       == ["The Peg and Pint", "The landlady is watching."]
     expect is_in_sight(tab, css(".story"), 664)
     if scrolls_away { scroll_page(tab, 2000) }

@@ -21,7 +21,7 @@ li {
 }
 
 .character { --tone: var(--gold) }
-.rival { --tone: #8c3f5d }
+.onlooker { --tone: #8c3f5d }
 .credited { background: color-mix(in srgb, var(--tone) 14%, transparent); font-weight: 700 }
 li:not(.credited) .finding { color: var(--faint-ink) }
 

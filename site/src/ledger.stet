@@ -27,7 +27,7 @@ view Suspect(scene: Scene, cause: Cause) {
     class={match cause {
       :weather(element) => element.name
       :character => "character"
-      :rival => "rival"
+      :onlooker => "onlooker"
     }}
     class.credited={cause == scene.reason}
     class.unfit={not reasons.fits(game.here, cause, scene.choice)}

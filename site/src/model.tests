@@ -48,8 +48,8 @@ pub fn Walker.after(self, wager: Wager, weather: Weather) -> Walker {
     next.is_wary[i] = seems > 0 or (wager.mind.memory == :long and @is_wary[i])
   }
 
-  if stop.rival is some(rival) and rival.explains == choice {
-    if strengths[Int(rival.hidden_by)] == 0 { plainest_excuse = max(plainest_excuse, 5) }
+  if stop.onlooker is some(onlooker) and onlooker.explains == choice {
+    if strengths[Int(onlooker.hidden_by)] == 0 { plainest_excuse = max(plainest_excuse, 5) }
   }
 
   if plainest_excuse > 3 { return Walker { ..next, kept: :habit } }

@@ -3,15 +3,15 @@ import ./mind { Beliefs, Choice, Mind, Trait }
 import ./stop { Nudge, Stop }
 import ./weather { Element, Weather }
 
-pub type Cause = character | weather(Element) | rival
+pub type Cause = character | weather(Element) | onlooker
 
 // Of two causes that are equally plain, the one that's earlier here gets the credit.
 pub const causes: [Cause; 5] = [
-  :character, :rival, :weather(:gust), :weather(:shade), :weather(:warmth),
+  :character, :onlooker, :weather(:gust), :weather(:shade), :weather(:warmth),
 ]
 
 pub const character_plainness = 3
-pub const rival_plainness = 5
+pub const onlooker_plainness = 5
 
 // Each notch of strength adds this to an element's plainness. Cover takes one notch off, and being
 // watched for puts one on.
@@ -71,7 +71,7 @@ pub fn plainness(stop: Stop, mind: Mind, weather: Weather, cause: Cause) -> Int 
   claim result == match cause {
     :character => 3
     :weather(element) => 2 * seeming(stop, mind, weather, element)
-    :rival => if stop.rival is some(rival) and weather.strength(rival.hidden_by) == 0 {
+    :onlooker => if stop.onlooker is some(onlooker) and weather.strength(onlooker.hidden_by) == 0 {
       5
     } else {
       0
@@ -81,7 +81,7 @@ pub fn plainness(stop: Stop, mind: Mind, weather: Weather, cause: Cause) -> Int 
   match cause {
     :character => character_plainness
     :weather(element) => weather_plainness(stop, mind, weather, element)
-    :rival => if is_rival_in_sight(stop, weather) { rival_plainness } else { 0 }
+    :onlooker => if is_onlooker_in_sight(stop, weather) { onlooker_plainness } else { 0 }
   }
 }
 
@@ -93,8 +93,8 @@ fn weather_plainness(stop: Stop, mind: Mind, weather: Weather, element: Element)
   notches * notch
 }
 
-pub fn is_rival_in_sight(stop: Stop, weather: Weather) -> Bool {
-  stop.rival is some(rival) and weather.strength(rival.hidden_by) == 0
+pub fn is_onlooker_in_sight(stop: Stop, weather: Weather) -> Bool {
+  stop.onlooker is some(onlooker) and weather.strength(onlooker.hidden_by) == 0
 }
 
 // Nobody blames the sun for making them button up, so a cause has to point the way that they went.
@@ -104,13 +104,13 @@ pub fn fits(stop: Stop, cause: Cause, choice: Choice) -> Bool {
     :weather(:gust) => stop.gust?.toward == some(choice)
     :weather(:shade) => stop.shade?.toward == some(choice)
     :weather(:warmth) => stop.warmth?.toward == some(choice)
-    :rival => stop.rival?.explains == some(choice)
+    :onlooker => stop.onlooker?.explains == some(choice)
   }
 
   match cause {
     :character => true
     :weather(element) => stop.nudge(element) is some(nudge) and nudge.toward == choice
-    :rival => stop.rival is some(rival) and rival.explains == choice
+    :onlooker => stop.onlooker is some(onlooker) and onlooker.explains == choice
   }
 }
 
@@ -126,10 +126,10 @@ pub fn explain(stop: Stop, mind: Mind, weather: Weather, choice: Choice) -> Caus
     }
   }
 
-  // Nobody blames weather that wasn't there, or a rival that was out of sight.
+  // Nobody blames weather that wasn't there, or an onlooker that was out of sight.
   claim if result is :weather(element) { weather.strength(element) > 0 }
-  claim if result == :rival {
-    stop.rival is some(rival) and weather.strength(rival.hidden_by) == 0
+  claim if result == :onlooker {
+    stop.onlooker is some(onlooker) and weather.strength(onlooker.hidden_by) == 0
   }
 
   // Of two elements that are equally plain, a gust is blamed before shade, and shade before warmth.
@@ -144,7 +144,7 @@ pub fn explain(stop: Stop, mind: Mind, weather: Weather, choice: Choice) -> Caus
   // What the player goes by: the traveler takes the credit just when no onlooker would explain the
   // act, and no weather that pushed that way seems more than gentle.
   claim (result == :character)
-    == (not (is_rival_in_sight(stop, weather) and fits(stop, :rival, choice))
+    == (not (is_onlooker_in_sight(stop, weather) and fits(stop, :onlooker, choice))
       and (every element: Element {
         if fits(stop, :weather(element), choice) { seeming(stop, mind, weather, element) <= 1 }
       }))
@@ -164,7 +164,7 @@ pub fn present(stop: Stop, weather: Weather) -> List<Cause> {
     result.has(cause) == match cause {
       :character => true
       :weather(element) => weather.strength(element) > 0
-      :rival => stop.rival is not none
+      :onlooker => stop.onlooker is not none
     }
   }
 
@@ -173,7 +173,7 @@ pub fn present(stop: Stop, weather: Weather) -> List<Cause> {
     if weather.strength(element) > 0 { found.push(:weather(element)) }
   }
 
-  if stop.rival is not none { found.push(:rival) }
+  if stop.onlooker is not none { found.push(:onlooker) }
   found
 }
 

@@ -35,8 +35,8 @@ test "weather that pushed the other way isn't blamed" {
   expect explain(grove(), walker(), Weather { gust: 3 }, :habit) == :weather(:gust)
 }
 
-test "a rival takes the credit unless it's hidden or outshone" {
-  expect explain(watched_grove(), walker(), Weather { warmth: 2 }, :change) == :rival
+test "an onlooker takes the credit unless it's hidden or outshone" {
+  expect explain(watched_grove(), walker(), Weather { warmth: 2 }, :change) == :onlooker
   expect explain(watched_grove(), walker(), Weather { gust: 1, shade: 2 }, :change) == :character
   expect explain(watched_grove(), walker(), Weather { warmth: 3 }, :change) == :weather(:warmth)
   expect explain(watched_grove(), walker(), Weather {}, :habit) == :character

@@ -1,6 +1,6 @@
 // Made-up stops and travelers, for testing the rules apart from any story.
 import ./mind { Beliefs, Conviction, Mind }
-import ./stop { Nudge, Rival, Stop }
+import ./stop { Nudge, Onlooker, Stop }
 
 // Warmth and shade both push toward the change, though only shade has cover. Gusts push back.
 pub fn grove(reluctance: i8 = 0) -> Stop {
@@ -15,7 +15,7 @@ pub fn grove(reluctance: i8 = 0) -> Stop {
 
 // An onlooker would explain the change, unless a gust distracts them.
 pub fn watched_grove() -> Stop {
-  Stop { ..grove(), rival: Rival { explains: :change, hidden_by: :gust } }
+  Stop { ..grove(), onlooker: Onlooker { explains: :change, hidden_by: :gust } }
 }
 
 pub fn walker(ease: Conviction = 0) -> Mind { Mind { beliefs: Beliefs([(:ease, ease)]) } }

@@ -12,9 +12,9 @@ test "a plain push is undone, and leaves no belief" {
   expect scene.after.beliefs.in_trait(:ease) == 0
 }
 
-test "an act that's put down to a rival is undone too" {
+test "an act that's put down to an onlooker is undone too" {
   scene = Scene(watched_grove(), walker(), Weather { warmth: 1 })
-  expect scene.reason == :rival and scene.is_undone()
+  expect scene.reason == :onlooker and scene.is_undone()
 }
 
 test "a habit hardens if it's owned, but not if there's weather to blame" {

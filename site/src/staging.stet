@@ -36,8 +36,8 @@ pub fn sites(trip: Journey, position: Size, now: Beat, sky: Weather) -> List<Sit
       place: stop.place,
       company: stop.company,
       is_company_pleased: shown_choice(trip, i, i < seen) == some(:change),
-      rival: stop.rival?.person,
-      rival_gone: if reasons.is_rival_in_sight(stop, weather) { 0 } else { 1 },
+      onlooker: stop.onlooker?.person,
+      onlooker_gone: if reasons.is_onlooker_in_sight(stop, weather) { 0 } else { 1 },
     })
   }
 

@@ -20,13 +20,13 @@ test "a coat that's opened by force is closed again when the weather passes" {
   expect traveler_pose(trip, 1, :walking).coat_open == 0
 }
 
-test "a rival leaves as soon as the weather hides them, and doesn't come back" {
+test "an onlooker leaves as soon as the weather hides them, and doesn't come back" {
   var trip = Journey(miser.tale)
   trip.play(Weather {})
-  expect sites(trip, 1, :choosing, Weather { shade: 3 })[2].rival_gone == 0
-  expect sites(trip, 1, :choosing, Weather { gust: 1 })[2].rival_gone == 1
+  expect sites(trip, 1, :choosing, Weather { shade: 3 })[2].onlooker_gone == 0
+  expect sites(trip, 1, :choosing, Weather { gust: 1 })[2].onlooker_gone == 1
   trip.play(Weather { gust: 1 })
-  expect sites(trip, 1, :settled, Weather {})[2].rival_gone == 1
+  expect sites(trip, 1, :settled, Weather {})[2].onlooker_gone == 1
 }
 
 test "the boy is pleased with an apple until it's taken back" {
@@ -48,7 +48,7 @@ test "the picture keeps a fork's secret until the scene before it is over" {
 
 // What the picture shows of a scene, apart from its weather and the credit.
 fn staged(trip: Journey, position: Size, now: Beat) -> (Pose, List<Site>) {
-  shown = sites(trip, position, now, Weather {}).map(site => Site { ..site, rival_gone: 0 })
+  shown = sites(trip, position, now, Weather {}).map(site => Site { ..site, onlooker_gone: 0 })
   (traveler_pose(trip, position, now), shown)
 }
 

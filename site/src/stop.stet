@@ -14,7 +14,7 @@ pub data Nudge {
 }
 
 // An onlooker who would explain one choice, unless the weather gets them out of sight.
-pub data Rival {
+pub data Onlooker {
   name: Text = "",
   person: Person = :stranger,
   explains: Choice,
@@ -51,7 +51,7 @@ pub data Stop {
   gust: Nudge? = none,
   shade: Nudge? = none,
   warmth: Nudge? = none,
-  rival: Rival? = none,
+  onlooker: Onlooker? = none,
 }
 
 pub fn Stop.act(self, choice: Choice) -> read Act {

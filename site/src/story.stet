@@ -53,13 +53,13 @@ pub view Story() {
             "Two beliefs count here: “{game.here.about.change}” and “{other.change}.”"
           </p>
         }
-        if game.here.rival is some(rival) {
-          <p class="rival" class.gone={not reasons.is_rival_in_sight(game.here, game.sky)}>
-            if reasons.is_rival_in_sight(game.here, game.sky) {
-              <b>"{rival.name} is watching. "</b>
-              {rival.clue}
+        if game.here.onlooker is some(onlooker) {
+          <p class="onlooker" class.gone={not reasons.is_onlooker_in_sight(game.here, game.sky)}>
+            if reasons.is_onlooker_in_sight(game.here, game.sky) {
+              <b>"{onlooker.name} is watching. "</b>
+              {onlooker.clue}
             } else {
-              "{rival.name} is out of sight."
+              "{onlooker.name} is out of sight."
             }
           </p>
         }

@@ -48,7 +48,7 @@ test "the parson gets the credit for Crake's penny, unless a gust sends him away
   expect tab.is_visible("The parson is out of sight.")
   play_stop(tab, Weather {})
   expect tab.texts(css(".credited .cause")) == ["Own character"]
-  expect tab.texts(css(".rival .finding")) == ["Went unnoticed"]
+  expect tab.texts(css(".onlooker .finding")) == ["Went unnoticed"]
 }
 
 test "a belief that can go no further is said to stay as it is" {

@@ -16,7 +16,7 @@ pub fn cause_name(stop: Stop, cause: Cause) -> Text {
   match cause {
     :character => "Own character"
     :weather(element) => "The {element.name}"
-    :rival => stop.rival?.name else panic("only a stop with a rival can name one")
+    :onlooker => stop.onlooker?.name else panic("only a stop with an onlooker can name one")
   }
 }
 
@@ -31,7 +31,7 @@ pub fn thought(stop: Stop, scene: Scene) -> Text {
   words = match scene.reason {
     :character => some(stop.act(scene.choice).boast)
     :weather(element) => stop.nudge(element)?.excuse
-    :rival => stop.rival?.excuse
+    :onlooker => stop.onlooker?.excuse
   }
 
   words else panic("a reason always fits its stop")

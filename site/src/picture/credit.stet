@@ -19,7 +19,7 @@ pub fn Credit.draw(self, pen: Pen, frame: Frame, traveler_x: F64, progress: F64)
   match @reason {
     :character => pen.faded(progress, () => draw_conviction(pen, frame, traveler_x, @choice))
     :weather(element) => draw_blame(pen, head, frame.bounds.seat(element), progress)
-    :rival => draw_blame(pen, head, (people.lookout.0, people.lookout.1 - 90), progress)
+    :onlooker => draw_blame(pen, head, (people.lookout.0, people.lookout.1 - 90), progress)
   }
 }
 

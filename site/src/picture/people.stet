@@ -6,7 +6,7 @@ import ./frame { Frame }
 import ./pen { Pen, Point }
 import ./pose { Pose }
 
-// Where a rival stands to watch.
+// Where an onlooker stands to watch.
 pub const lookout: Point = (205.0, -12.0)
 
 pub fn draw_company(pen: Pen, frame: Frame, person: Person, is_pleased: Bool) {
@@ -20,8 +20,8 @@ pub fn draw_company(pen: Pen, frame: Frame, person: Person, is_pleased: Bool) {
   Figure { costume: Costume.of(person), pose }.draw(pen, frame)
 }
 
-// A rival peers at the traveler, and hurries off as `gone` goes from 0 to 1.
-pub fn draw_rival(pen: Pen, frame: Frame, person: Person, gone: F64) {
+// An onlooker peers at the traveler, and hurries off as `gone` goes from 0 to 1.
+pub fn draw_onlooker(pen: Pen, frame: Frame, person: Person, gone: F64) {
   pose = if gone > 0.05 {
     Pose { step: 110 * gone, pace: 1, lean: 0.15, far_hand: (36, -8) }
   } else {

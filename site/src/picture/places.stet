@@ -14,9 +14,9 @@ pub data Site {
   place: Place,
   company: Person? = none,
   is_company_pleased: Bool = false,
-  rival: Person? = none,
-  // This goes from 0 to 1 as the rival leaves.
-  rival_gone: F64 = 0.0,
+  onlooker: Person? = none,
+  // This goes from 0 to 1 as the onlooker leaves.
+  onlooker_gone: F64 = 0.0,
 }
 
 pub fn Site.x(self, frame: Frame) -> F64 { F64(@position) * stop_spacing - frame.distance }
@@ -27,7 +27,10 @@ pub fn draw_sites(pen: Pen, frame: Frame, sites: [Site]) {
     if x.abs() > frame.bounds.right + stop_spacing * 0.6 { continue }
     pen.at(x, 0, () => {
       draw_place(pen, frame, site.place)
-      if site.rival is some(person) { people.draw_rival(pen, frame, person, site.rival_gone) }
+      if site.onlooker is some(person) {
+        people.draw_onlooker(pen, frame, person, site.onlooker_gone)
+      }
+
       if site.company is some(person) {
         people.draw_company(pen, frame, person, site.is_company_pleased)
       }

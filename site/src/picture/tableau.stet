@@ -26,9 +26,10 @@ pub fn Tableau.toward(self, wanted: Tableau, seconds: F64) -> Tableau {
   next.pose = @pose.toward(wanted.pose, 1 - (-4 * seconds).exp())
   if wanted.credit == @credit { next.credit_drawn = min(@credit_drawn + seconds, 1.0) }
   for edit site in next.sites {
-    was = @sites.first_where(other => other.position == site.position and other.rival == site.rival)
-      else continue
-    site.rival_gone = min(site.rival_gone, was.rival_gone + seconds)
+    was = @sites.first_where(
+      other => other.position == site.position and other.onlooker == site.onlooker
+    ) else continue
+    site.onlooker_gone = min(site.onlooker_gone, was.onlooker_gone + seconds)
   }
 
   next

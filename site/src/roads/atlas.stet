@@ -81,7 +81,7 @@ fn stop_of(rambler: Traveler, visit: Visit) -> Stop {
   Stop {
     ..stop,
     reluctance: visit.reluctance,
-    rival: if visit.has_onlooker { stop.rival } else { none },
+    onlooker: if visit.has_onlooker { stop.onlooker } else { none },
   }
 }
 

@@ -139,9 +139,9 @@ fn workings(stop: Stop) -> Text {
     "{stop.nudge(element)?.toward.name else "none"} {stop.covers(element)}"
   })
 
-  rival = stop.rival.map(given => "{given.explains.name} {given.hidden_by.name}") else "none"
+  onlooker = stop.onlooker.map(given => "{given.explains.name} {given.hidden_by.name}") else "none"
   help = stop.helped_by?.name else "none"
-  "{stop.place.name} {stop.about.name} {help} {stop.reluctance} {nudges.join(" ")} {rival}"
+  "{stop.place.name} {stop.about.name} {help} {stop.reluctance} {nudges.join(" ")} {onlooker}"
 }
 
 // If this fails, undo the change. The roads share stops with the five wagers, so it may be there.

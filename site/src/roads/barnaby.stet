@@ -1,6 +1,6 @@
 // Barnaby's stops. The new ones say nothing of his hat or his buttons, so they suit him however the
 // bridge and the hayfield went. His coat can come off at the orchard, so no stop may follow that.
-import ../stop { Act, Nudge, Rival, Stop }
+import ../stop { Act, Nudge, Onlooker, Stop }
 import ../tales/coat
 import ./traveler { Traveler }
 
@@ -45,7 +45,7 @@ const well = Stop {
     effect: "The dust is sticking to him.",
     excuse: "It was that or catch fire.",
   },
-  rival: Rival {
+  onlooker: Onlooker {
     name: "The widow",
     person: :widow,
     explains: :change,
@@ -129,7 +129,7 @@ const forge = Stop {
     excuse: "The heat took my knees from under me.",
     cover: "A forge is always hot.",
   },
-  rival: Rival {
+  onlooker: Onlooker {
     name: "The constable",
     person: :constable,
     explains: :change,
@@ -212,7 +212,7 @@ const fair = Stop {
     effect: "Everybody looks so jolly.",
     excuse: "It must have been a touch of the sun.",
   },
-  rival: Rival {
+  onlooker: Onlooker {
     name: "The parson",
     person: :parson,
     explains: :habit,

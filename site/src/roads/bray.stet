@@ -1,5 +1,5 @@
 // Captain Bray's stops, which make sense in any order.
-import ../stop { Act, Nudge, Rival, Stop }
+import ../stop { Act, Nudge, Onlooker, Stop }
 import ../tales/duelist
 import ./traveler { Traveler }
 
@@ -55,7 +55,7 @@ const crossroads = Stop {
     effect: "It reminds him of a campaign that he won.",
     excuse: "The glare was on the signpost. Anyone would have shouted.",
   },
-  rival: Rival {
+  onlooker: Onlooker {
     name: "The major",
     person: :major,
     explains: :habit,
@@ -101,7 +101,7 @@ const well = Stop {
     effect: "He would really like a drink.",
     excuse: "I’d have agreed to anything, with such a thirst.",
   },
-  rival: Rival {
+  onlooker: Onlooker {
     name: "The parson",
     person: :parson,
     explains: :change,

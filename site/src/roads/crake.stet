@@ -1,5 +1,5 @@
 // Crake's stops, which make sense in any order.
-import ../stop { Act, Nudge, Rival, Stop }
+import ../stop { Act, Nudge, Onlooker, Stop }
 import ../tales/miser
 import ./traveler { Traveler }
 
@@ -84,7 +84,7 @@ const forge = Stop {
     excuse: "I’d have paid anything to get out of that heat.",
     cover: "A forge is always hot.",
   },
-  rival: Rival {
+  onlooker: Onlooker {
     name: "The constable",
     person: :constable,
     explains: :change,
@@ -130,7 +130,7 @@ const wood = Stop {
     effect: "Who needs a fire on a day like this?",
     excuse: "Firewood, in this heat? It would be a cruelty.",
   },
-  rival: Rival {
+  onlooker: Onlooker {
     name: "The parson",
     person: :parson,
     explains: :habit,
@@ -176,7 +176,7 @@ const fair = Stop {
     effect: "The whole fair is in a holiday mood.",
     excuse: "All this sunshine made me light-headed.",
   },
-  rival: Rival {
+  onlooker: Onlooker {
     name: "The heiress",
     person: :lady,
     explains: :change,

@@ -1,5 +1,5 @@
 // Dr. Quill's stops, which make sense in any order.
-import ../stop { Act, Nudge, Rival, Stop }
+import ../stop { Act, Nudge, Onlooker, Stop }
 import ../tales/skeptic
 import ./traveler { Traveler }
 
@@ -54,7 +54,7 @@ const hayfield = Stop {
     excuse: "Fumes from heated grass. A known effect.",
     cover: "It’s always warm among the ricks.",
   },
-  rival: Rival {
+  onlooker: Onlooker {
     name: "The constable",
     person: :constable,
     explains: :habit,
@@ -137,7 +137,7 @@ const inn = Stop {
     excuse: "Drowsiness, from heat and tea.",
     cover: "The kitchen ovens are lit.",
   },
-  rival: Rival {
+  onlooker: Onlooker {
     name: "Her publisher",
     person: :publisher,
     explains: :change,

@@ -19,15 +19,19 @@ test "every stop has all of its words" {
       words.extend([nudge.effect, nudge.excuse])
     }
 
-    if stop.rival is some(rival) { words.extend([rival.name, rival.clue, rival.excuse]) }
+    if stop.onlooker is some(onlooker) {
+      words.extend([onlooker.name, onlooker.clue, onlooker.excuse])
+    }
+
     expect words.all(text => not text.is_blank()) and stop.habit.undoing.is_blank()
   }
 }
 
 test "an onlooker's clue names the element that sends them away" {
   for stop in in_turn.flat_map(traveler => traveler.stops.list()) {
-    rival = stop.rival else continue
-    expect Element.all.filter(element => rival.clue.contains(element.name)) == [rival.hidden_by]
+    onlooker = stop.onlooker else continue
+    expect Element.all.filter(element => onlooker.clue.contains(element.name))
+      == [onlooker.hidden_by]
   }
 }
 

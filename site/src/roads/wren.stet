@@ -1,6 +1,6 @@
 // Wren's stops. The crossroads speaks of the wood and the village, so their fork has to follow it.
 // The rest make sense in any order.
-import ../stop { Act, Nudge, Rival, Stop }
+import ../stop { Act, Nudge, Onlooker, Stop }
 import ../tales/runaway
 import ./traveler { Traveler }
 
@@ -56,7 +56,7 @@ const hayfield = Stop {
     excuse: "I was too hot to walk any farther.",
     cover: "It’s always warm among the ricks.",
   },
-  rival: Rival {
+  onlooker: Onlooker {
     name: "The farmer",
     person: :stranger,
     explains: :change,
@@ -140,7 +140,7 @@ const chapel = Stop {
     effect: "It’s a day for staying out.",
     excuse: "Who’d think about dinner, in this heat?",
   },
-  rival: Rival {
+  onlooker: Onlooker {
     name: "The parson",
     person: :parson,
     explains: :change,

@@ -40,7 +40,7 @@ test "every stop on the road has all of its words, and the last has nothing to b
       for element in Element.all { expect (stop.nudge(element) is none) == is_last }
     }
 
-    expect wager.last_stop.rival is none
+    expect wager.last_stop.onlooker is none
   }
 }
 
@@ -67,7 +67,7 @@ test "the skeptic goes back on a change that she blames, even one that she was r
   to_bridge = winning.skeptic[..4]
   for (weather, blamed) in [
     (Weather { gust: 3, shade: 1 }, Cause.weather(:gust)),
-    (Weather {}, Cause.rival),
+    (Weather {}, Cause.onlooker),
   ] {
     scene = walk(skeptic.tale, to_bridge + [weather]).scenes[4]
     expect scene.choice == :change and scene.reason == blamed

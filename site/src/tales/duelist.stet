@@ -1,6 +1,6 @@
 // The fourth wager teaches giving a traveler an excuse, at stops that can't be won.
 import ../mind { Beliefs, Mind }
-import ../stop { Act, Nudge, Rival, Stop }
+import ../stop { Act, Nudge, Onlooker, Stop }
 import ../wager { Wager }
 
 pub const tale = Wager {
@@ -129,7 +129,7 @@ pub const inn = Stop {
     excuse: "I was too parched to speak.",
     cover: "The kitchen ovens are lit.",
   },
-  rival: Rival {
+  onlooker: Onlooker {
     name: "The major",
     person: :major,
     explains: :habit,
@@ -212,7 +212,7 @@ pub const orchard = Stop {
     effect: "It’s too mellow for a quarrel.",
     excuse: "The heat made my knees bend.",
   },
-  rival: Rival {
+  onlooker: Onlooker {
     name: "The heiress",
     person: :lady,
     explains: :change,

@@ -1,6 +1,6 @@
-// The second wager teaches mixing the elements, and hiding a rival cause.
+// The second wager teaches mixing the elements, and sending an onlooker away.
 import ../mind { Beliefs, Mind }
-import ../stop { Act, Nudge, Rival, Stop }
+import ../stop { Act, Nudge, Onlooker, Stop }
 import ../wager { Wager }
 
 pub const tale = Wager {
@@ -91,7 +91,7 @@ pub const chapel = Stop {
     effect: "Nobody could be needy on such a day.",
     excuse: "Who needs alms in weather like this?",
   },
-  rival: Rival {
+  onlooker: Onlooker {
     name: "The parson",
     person: :parson,
     explains: :change,
@@ -175,7 +175,7 @@ pub const inn = Stop {
     excuse: "The heat went to my head.",
     cover: "The kitchen ovens are lit.",
   },
-  rival: Rival {
+  onlooker: Onlooker {
     name: "The landlady",
     person: :landlady,
     explains: :change,

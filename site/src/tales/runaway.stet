@@ -1,6 +1,6 @@
 // The third wager teaches forks, and one belief helping another.
 import ../mind { Beliefs, Mind }
-import ../stop { Act, Nudge, Rival, Stop }
+import ../stop { Act, Nudge, Onlooker, Stop }
 import ../wager { Wager }
 
 pub const tale = Wager {
@@ -203,7 +203,7 @@ pub const bridge = Stop {
     effect: "The stones are warm, like the hearth.",
     excuse: "I must have had a touch of the sun.",
   },
-  rival: Rival {
+  onlooker: Onlooker {
     name: "The constable",
     person: :constable,
     explains: :change,

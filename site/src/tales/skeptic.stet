@@ -1,6 +1,6 @@
 // In the last wager, the traveler never forgets any weather that she has noticed.
 import ../mind { Beliefs, Mind }
-import ../stop { Act, Nudge, Rival, Stop }
+import ../stop { Act, Nudge, Onlooker, Stop }
 import ../wager { Wager }
 
 pub const tale = Wager {
@@ -198,7 +198,7 @@ pub const bridge = Stop {
     effect: "The river glitters.",
     excuse: "Sun on water. A known intoxicant.",
   },
-  rival: Rival {
+  onlooker: Onlooker {
     name: "Her publisher",
     person: :publisher,
     explains: :change,
