@@ -12,7 +12,7 @@ const refusal = "Choose a road from 1 to 500."
 fn alerts(tab: BrowserTab) -> List<Text> { tab.texts(css("#refusal p")) }
 
 // The road, its journey, its dials and the address.
-fn standing(tab: BrowserTab) -> List<Text> {
+fn shown(tab: BrowserTab) -> List<Text> {
   tab.texts(css(".story, .road-number, .breath, #go-on")) + dials(tab) + [tab.address()]
 }
 
@@ -24,7 +24,7 @@ test "anything but a road's number is refused, and changes nothing" {
   play_stops(tab, [Weather { shade: 1 }])
   walk_on(tab)
   tab.click("Firm gust")
-  before = standing(tab)
+  before = shown(tab)
   expect before.has("Road 7") and before.has("Firm") and before.has("/?road=7")
 
   // The letters of "news" and "ghb" are also the game's keys.
@@ -32,13 +32,13 @@ test "anything but a road's number is refused, and changes nothing" {
     tab.type("Road number", typed)
     expect alerts(tab).is_empty()
     tab.click("Go to road")
-    expect alerts(tab) == [refusal] and standing(tab) == before
+    expect alerts(tab) == [refusal] and shown(tab) == before
   }
 
   go_to_road(tab, "7")
-  expect alerts(tab).is_empty() and standing(tab) == before
+  expect alerts(tab).is_empty() and shown(tab) == before
   tab.click("The Open Road")
-  expect standing(tab) == before
+  expect shown(tab) == before
 }
 
 test "a traveler's roads and wager each keep their own journey, and an address outranks the rest" {
@@ -128,12 +128,12 @@ test "after Back within the page, the road stays as it is, and the address names
   tab = open_road_5_twice()
   go_to_road(tab, "9")
   play_stops(tab, [Weather { gust: 1 }])
-  before = standing(tab)
+  before = shown(tab)
   expect before.has("Road 9") and before.has("Walk on") and before.has("/?road=9")
   tab.back()
-  expect standing(tab) == before
+  expect shown(tab) == before
   tab.reload()
-  expect standing(tab) == before
+  expect shown(tab) == before
 }
 
 test "after Back within the page, one of the five wagers stays open, under no road's address" {

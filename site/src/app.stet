@@ -83,7 +83,7 @@ view Workings() {
   } else if game.verdict is not none {
     <Verdict/>
   } else if game.is_last_stop {
-    <HandsOff traveler={game.trip.wager.traveler}/>
+    <HandsOff traveler={game.journey.wager.traveler}/>
   } else if game.now.shows_reason() and game.played is some(scene) {
     <Ledger scene={scene}/>
   } else {

@@ -5,7 +5,7 @@ import ./wording
 
 pub view Beliefs() {
   <section class="beliefs" aria-label="Beliefs">
-    for about in game.trip.wager.traits() { <Belief about={about}/> }
+    for about in game.journey.wager.traits() { <Belief about={about}/> }
   </section>
 }
 

@@ -6,12 +6,12 @@ import ./wording
 
 pub view Bubbles() {
   if game.now == :prologue {
-    <p class="speech wind"><b>"The wind"</b>{game.trip.wager.challenge}</p>
-    <p class="speech sun"><b>"The sun"</b>{game.trip.wager.advice}</p>
+    <p class="speech wind"><b>"The wind"</b>{game.journey.wager.challenge}</p>
+    <p class="speech sun"><b>"The sun"</b>{game.journey.wager.advice}</p>
   } else if not game.is_last_stop {
     <p class="aim">
-      {game.trip.wager.goal}
-      <small>{wording.progress(game.trip.wager.steps_to_go(game.shown_mind.beliefs))}</small>
+      {game.journey.wager.goal}
+      <small>{wording.belief_to_go(game.journey.wager.steps_to_go(game.shown_mind.beliefs))}</small>
     </p>
   }
   <div class="mind" role="status">
@@ -20,7 +20,7 @@ pub view Bubbles() {
     } else if game.now == :lull {
       <p class="hush">"The weather holds its breath."</p>
     } else if game.now.shows_reason() and game.played is some(scene) {
-      <p class="bubble thought {wording.mark(scene)}">{wording.thought(game.here, scene)}</p>
+      <p class="bubble thought {wording.scene_class(scene)}">{wording.thought(game.here, scene)}</p>
     }
   </div>
 }

@@ -9,7 +9,9 @@ pub view Chapters() {
     for i, wager in wagers key i {
       <Entry is_open={game.chapter == :tale(i)} on.choose={game.open_chapter(:tale(i))}>
         {wager.title}
-        if wins.tally.best(wager.title) is some(breath) { <Mark breath={breath} par={wager.par}/> }
+        if wins.records.best(wager.title) is some(breath) {
+          <Mark breath={breath} par={wager.par}/>
+        }
       </Entry>
     }
     <Entry is_open={game.chapter is :road(_)} on.choose={game.take_open_road()}>

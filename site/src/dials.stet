@@ -45,7 +45,7 @@ view Dial(element: Element) {
         }
         if game.shown_mind.watching.has(element) {
           <span class="tag watched">
-            <b>"Seems a notch stronger. "</b>"{game.trip.wager.traveler} noticed it before."
+            <b>"Seems a notch stronger. "</b>"{game.journey.wager.traveler} noticed it before."
           </span>
         }
       </p>

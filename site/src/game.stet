@@ -21,25 +21,25 @@ pub var is_ready = false
 pub var skips = 0
 
 pub live chapter = @state.chapter
-pub live trip = @state.trip
+pub live journey = @state.journey
 pub live now = @state.now
 pub live sky = @state.sky
 pub live hint = @state.hint
 pub live verdict = @state.verdict()
 pub live position = @state.position()
-pub live here = @trip.stop_at(@position)
-pub live is_last_stop = @position == @trip.wager.road.size
-pub live played: Scene? = @trip.scenes.get(@position)
+pub live here = @journey.stop_at(@position)
+pub live is_last_stop = @position == @journey.wager.road.size
+pub live played: Scene? = @journey.scenes.get(@position)
 pub live can_set_weather = @state.can_set_weather()
 pub live can_skip = @state.can_skip()
-pub live breath = @trip.breath() + (if @now.follows_act() { 0 } else { @sky.breath() })
-pub live can_step_back = not @trip.scenes.is_empty()
+pub live breath = @journey.breath() + (if @now.follows_act() { 0 } else { @sky.breath() })
+pub live can_step_back = not @journey.scenes.is_empty()
 live is_player_here = tab.visible and not @shows_guide
 
 // A scene is worked out all at once, but its effect on the traveler isn't shown until it ends.
 pub live shown_mind = match @played {
   some(scene) if not @now.shows_outcome() => scene.before
-  else => @trip.mind()
+  else => @journey.mind()
 }
 
 // This runs just once, so another tab can't change what's on this one's screen.
@@ -110,7 +110,7 @@ pub fn stir(element: Element) {
 
 // This isn't a live value, since the compiler can't tell that one that reads the wins never saves
 // one, as app.stet claims.
-pub fn earned_next() -> Chapter? { @state.earned_next(wins.tally, journeys.last_road) }
+pub fn earned_next() -> Chapter? { @state.earned_next(wins.records, journeys.last_road) }
 
 // All that decides what the main button does. Two presses do the same if their offers are equal.
 pub data Offer {

@@ -52,29 +52,29 @@ fn remembered(key: Str) -> Chapter? {
   if are_found() { Chapter.titled(try @opened.all.get(key)) } else { none }
 }
 
-pub fn weather_of(wager: Chapter) -> List<Weather> {
+pub fn weather_of(chapter: Chapter) -> List<Weather> {
   if are_found() {
-    @kept.all.get(wager.title())?.weathers else []
+    @kept.all.get(chapter.title())?.weathers else []
   } else {
-    @own_journeys.get(wager) else []
+    @own_journeys.get(chapter) else []
   }
 }
 
-pub fn note_open(wager: Chapter) {
-  if are_found() { write_open(wager) } else if wager is :road(number) { @own_road = number }
+pub fn note_open(chapter: Chapter) {
+  if are_found() { write_open(chapter) } else if chapter is :road(number) { @own_road = number }
 }
 
-pub fn keep(wager: Chapter, weathers: [Weather]) {
-  if are_found() { write_journey(wager.title(), weathers) }
-  if @search == :refused { @own_journeys[wager] = weathers }
+pub fn keep(chapter: Chapter, weathers: [Weather]) {
+  if are_found() { write_journey(chapter.title(), weathers) }
+  if @search == :refused { @own_journeys[chapter] = weathers }
 
   // Another tab may have opened another wager since this one was opened.
-  note_open(wager)
+  note_open(chapter)
 }
 
-fn write_open(wager: Chapter) {
-  @opened.set("wager", wager.title())
-  if wager is :road(_) { @opened.set("road", wager.title()) }
+fn write_open(chapter: Chapter) {
+  @opened.set("wager", chapter.title())
+  if chapter is :road(_) { @opened.set("road", chapter.title()) }
 }
 
 // Removing a journey that has ended works even when storage is full.

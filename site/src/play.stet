@@ -12,37 +12,37 @@ import ./wording
 
 pub type Play {
   pub readonly chapter: Chapter,
-  pub readonly trip: Journey,
+  pub readonly journey: Journey,
   pub readonly now: Beat = :prologue,
   // The weather that the player has called up for this stop.
   pub readonly sky: Weather = Weather {},
   pub readonly hint: Text? = none,
 }
-  claim identical(@trip.wager, @chapter.wager())
+  claim identical(@journey.wager, @chapter.wager())
   // The beat agrees with how far the journey has got.
   claim match @now {
-    :prologue => @trip.scenes.size == 0
-    :walking => @trip.scenes.size <= @trip.wager.road.size
-    :choosing => @trip.scenes.size < @trip.wager.road.size
-    :lull => @trip.scenes.size == @trip.wager.road.size
-    :acting | :explaining => @trip.scenes.size > 0
-    :settled => 0 < @trip.scenes.size <= @trip.wager.road.size
-    :judged => @trip.scenes.size == @trip.wager.road.size + 1
+    :prologue => @journey.scenes.size == 0
+    :walking => @journey.scenes.size <= @journey.wager.road.size
+    :choosing => @journey.scenes.size < @journey.wager.road.size
+    :lull => @journey.scenes.size == @journey.wager.road.size
+    :acting | :explaining => @journey.scenes.size > 0
+    :settled => 0 < @journey.scenes.size <= @journey.wager.road.size
+    :judged => @journey.scenes.size == @journey.wager.road.size + 1
   }
   // The sky shows a scene's own weather while it plays, and is calm from the walk to the last stop
   // until the verdict.
   claim match @now {
     :choosing => true
-    :walking => @trip.scenes.size < @trip.wager.road.size or @sky == Weather {}
-    :acting | :explaining => @sky == @trip.scenes[@trip.scenes.size - 1].weather
+    :walking => @journey.scenes.size < @journey.wager.road.size or @sky == Weather {}
+    :acting | :explaining => @sky == @journey.scenes[@journey.scenes.size - 1].weather
     :prologue | :lull | :settled | :judged => @sky == Weather {}
   }
   // A hint goes when its stop is played.
   claim @hint is none
-    or (@now is :walking | :choosing and @trip.scenes.size < @trip.wager.road.size)
+    or (@now is :walking | :choosing and @journey.scenes.size < @journey.wager.road.size)
   // Only time can move the calm scene along. The player can just watch it, or leave.
   claim every method except [end_beat] {
-    if @trip.is_over() or (@now == :lull and old @now != :walking) { identical(self, old self) }
+    if @journey.is_over() or (@now == :lull and old @now != :walking) { identical(self, old self) }
   }
   // It begins only when the walk to it has ended or been skipped.
   claim every method except [end_beat, skip] {
@@ -52,7 +52,7 @@ pub type Play {
 pub fn Play.new(chapter: Chapter) -> Play {
   claim result.chapter == chapter and result.now == :prologue
 
-  Play { chapter, trip: Journey(chapter.wager()) }
+  Play { chapter, journey: Journey(chapter.wager()) }
 }
 
 // Plays a kept journey's weather again, and waits at the outcome of its last stop. A journey that
@@ -60,26 +60,26 @@ pub fn Play.new(chapter: Chapter) -> Play {
 pub fn Play.resume(chapter: Chapter, made: [Weather]) -> Play {
   claim result.chapter == chapter
   claim if 0 < made.size <= chapter.wager().road.size {
-    result.now == :settled and result.trip.scenes.map(scene => scene.weather) == made
+    result.now == :settled and result.journey.scenes.map(scene => scene.weather) == made
   } else {
     result.now == :prologue
   }
 
   // Nothing that's in storage can skip any of the calm scene.
-  claim result.trip.verdict() is none
+  claim result.journey.verdict() is none
 
-  var trip = Journey(chapter.wager())
-  if made.is_empty() or made.size > trip.wager.road.size { return Play { chapter, trip } }
-  for weather in made { trip.play(weather) }
+  var journey = Journey(chapter.wager())
+  if made.is_empty() or made.size > journey.wager.road.size { return Play { chapter, journey } }
+  for weather in made { journey.play(weather) }
 
-  Play { chapter, trip, now: :settled }
+  Play { chapter, journey, now: :settled }
 }
 
 // All that has to be kept of a journey: the weather at each stop where the player let the traveler
 // choose. A verdict leaves nothing to keep.
 pub fn Play.weather_to_keep(self) -> List<Weather> {
   if @now == :judged { return [] }
-  @trip.scenes[..min(@trip.scenes.size, @trip.wager.road.size)].map(scene => scene.weather)
+  @journey.scenes[..min(@journey.scenes.size, @journey.wager.road.size)].map(scene => scene.weather)
 }
 
 // Until its verdict, a journey comes back with every scene that was played before the calm one, and
@@ -89,53 +89,53 @@ pub proof fn comes_back_as_played(left: Play) {
   spec count = if left.now == :judged {
     0
   } else {
-    min(left.trip.scenes.size, left.trip.wager.road.size)
+    min(left.journey.scenes.size, left.journey.wager.road.size)
   }
 
-  claim back.trip.scenes == left.trip.scenes[..count]
+  claim back.journey.scenes == left.journey.scenes[..count]
   claim back.now == (if count == 0 { :prologue } else { :settled })
 
-  journey.weather_decides_all(left.trip, back.trip, count)
+  journey.weather_decides_all(left.journey, back.journey, count)
 }
 
 // The position on the road of the stop that's shown.
 pub fn Play.position(self) -> Size {
   claim result == match @now {
     :prologue => 0
-    :walking | :choosing => @trip.scenes.size
-    :acting | :explaining | :settled => @trip.scenes.size - 1
-    :lull | :judged => @trip.wager.road.size
+    :walking | :choosing => @journey.scenes.size
+    :acting | :explaining | :settled => @journey.scenes.size - 1
+    :lull | :judged => @journey.wager.road.size
   }
 
   // At the last stop the sky is calm, and the player can't change it.
-  claim if result == @trip.wager.road.size { @sky.is_calm() and not @can_set_weather() }
+  claim if result == @journey.wager.road.size { @sky.is_calm() and not @can_set_weather() }
 
-  @trip.scenes.size - (if @now.follows_act() { 1 } else { 0 })
+  @journey.scenes.size - (if @now.follows_act() { 1 } else { 0 })
 }
 
 pub fn Play.can_set_weather(self) -> Bool {
   claim if @now == :choosing { result }
   claim if result { @now is :walking | :choosing }
 
-  @now is :walking | :choosing and @trip.scenes.size < @trip.wager.road.size
+  @now is :walking | :choosing and @journey.scenes.size < @journey.wager.road.size
 }
 
 // The verdict that may be shown. A journey has one as soon as its last scene begins.
 pub fn Play.verdict(self) -> Verdict? {
   claim (result is not none) == (@now == :judged)
-  claim result is none or result == @trip.verdict()
+  claim result is none or result == @journey.verdict()
 
-  if @now == :judged { @trip.verdict() } else { none }
+  if @now == :judged { @journey.verdict() } else { none }
 }
 
 // The wager that a win leads on to, if there is one.
-pub fn Play.earned_next(self, won: Records, last_road: RoadNumber) -> Chapter? {
+pub fn Play.earned_next(self, records: Records, last_road: RoadNumber) -> Chapter? {
   claim if @verdict() != some(:won) { result is none }
   claim if @verdict() == some(:won) {
     match @chapter {
       :tale(4) => result == some(:road(last_road))
       :tale(index) => result is some(:tale(next)) and next == index + 1
-      :road(number) => match progress.next_unwon(won, number) {
+      :road(number) => match progress.next_unwon(records, number) {
         some(next) => result == some(:road(next))
         none => result is none
       }
@@ -145,45 +145,45 @@ pub fn Play.earned_next(self, won: Records, last_road: RoadNumber) -> Chapter? {
   if @verdict() != some(:won) { return none }
   match @chapter {
     :tale(index) => if index + 1 < wagers.size { :tale(index + 1) } else { :road(last_road) }
-    :road(number) => :road(try progress.next_unwon(won, number))
+    :road(number) => :road(try progress.next_unwon(records, number))
   }
 }
 
 // The win that's there to be saved.
 pub fn Play.win(self) -> Win? {
-  claim (result is not none) == (@now == :judged and @trip.verdict() == some(:won))
+  claim (result is not none) == (@now == :judged and @journey.verdict() == some(:won))
   claim if result is some(win) {
-    win.title == @chapter.title() and win.breath == @trip.breath()
+    win.title == @chapter.title() and win.breath == @journey.breath()
   }
 
-  if @verdict() == some(:won) { Win(@trip.wager.title, @trip.breath()) } else { none }
+  if @verdict() == some(:won) { Win(@journey.wager.title, @journey.breath()) } else { none }
 }
 
 // Moves on from a beat whose time is up.
 pub fn Play.end_beat(edit self) {
-  spec is_at_end = old @trip.scenes.size >= old @trip.wager.road.size
+  spec is_at_end = old @journey.scenes.size >= old @journey.wager.road.size
   claim @now == match old @now {
     :walking => if is_at_end { :lull } else { :choosing }
     :lull => :acting
     :acting => :explaining
-    :explaining => if old @trip.is_over() { :judged } else { :settled }
+    :explaining => if old @journey.is_over() { :judged } else { :settled }
     else => old @now
   }
 
   claim @chapter == old @chapter and @position() == (old self).position()
-  claim @trip.scenes[..old @trip.scenes.size] == old @trip.scenes
+  claim @journey.scenes[..old @journey.scenes.size] == old @journey.scenes
   claim if old @now == :walking { @sky == old @sky and @hint == old @hint }
 
   match @now {
     :walking => @now = if @can_set_weather() { :choosing } else { :lull }
     :lull => {
-      @trip.play(@sky)
+      @journey.play(@sky)
       @now = :acting
     }
     :acting => @now = :explaining
     :explaining => {
       @sky = Weather {}
-      @now = if @trip.is_over() { :judged } else { :settled }
+      @now = if @journey.is_over() { :judged } else { :settled }
     }
     else => return
   }
@@ -192,14 +192,15 @@ pub fn Play.end_beat(edit self) {
 // A wager is judged after a full scene of calm weather, so no beat of that scene can be skipped.
 pub fn Play.can_skip(self) -> Bool {
   claim result
-    == (@now == :walking or (@now is :acting | :explaining and @position() < @trip.wager.road.size))
+    == (@now == :walking
+      or (@now is :acting | :explaining and @position() < @journey.wager.road.size))
 
-  @now is :walking | :acting | :explaining and not @trip.is_over()
+  @now is :walking | :acting | :explaining and not @journey.is_over()
 }
 
 // Ends the walk, or the act and its explanation, as if their time were up.
 pub fn Play.skip(edit self) {
-  spec is_at_end = (old self).position() == old @trip.wager.road.size
+  spec is_at_end = (old self).position() == old @journey.wager.road.size
   claim match old @now {
     :walking => identical(self, Play { ..old self, now: if is_at_end { :lull } else { :choosing } })
     :acting | :explaining if not is_at_end =>
@@ -208,7 +209,7 @@ pub fn Play.skip(edit self) {
   }
 
   // A skip plays no stop, takes no breath, stays at its stop, and brings no verdict.
-  claim identical(@trip, old @trip) and @position() == (old self).position()
+  claim identical(@journey, old @journey) and @position() == (old self).position()
   claim @verdict() == (old self).verdict()
 
   if not @can_skip() { return }
@@ -254,7 +255,7 @@ pub fn Play.go_on(edit self) {
     :choosing => @now == :acting
       and @chapter == old @chapter
       and @sky == old @sky
-      and @trip.scenes[..@trip.scenes.size - 1] == old @trip.scenes
+      and @journey.scenes[..@journey.scenes.size - 1] == old @journey.scenes
     :judged => @now == :prologue and @chapter == old @chapter
     else => identical(self, old self)
   }
@@ -262,7 +263,7 @@ pub fn Play.go_on(edit self) {
   match @now {
     :prologue | :settled => @now = :walking
     :choosing => {
-      @trip.play(@sky)
+      @journey.play(@sky)
       @hint = none
       @now = :acting
     }
@@ -273,21 +274,21 @@ pub fn Play.go_on(edit self) {
 
 // Takes back the last weather that the player made, and leaves it on the dials to be changed.
 pub fn Play.step_back(edit self) {
-  spec made = (old @trip.scenes)[..min(old @trip.scenes.size, old @trip.wager.road.size)]
+  spec made = (old @journey.scenes)[..min(old @journey.scenes.size, old @journey.wager.road.size)]
   claim if made.last() is some(last) {
     @now == :choosing
       and @chapter == old @chapter
       and @hint is none
       and @sky == last.weather
-      and @trip.scenes == made[..made.size - 1]
+      and @journey.scenes == made[..made.size - 1]
   } else {
     identical(self, old self)
   }
 
-  if @trip.scenes.is_empty() { return }
-  last = min(@trip.scenes.size, @trip.wager.road.size) - 1
-  @sky = @trip.scenes[last].weather
-  @trip.rewind(last)
+  if @journey.scenes.is_empty() { return }
+  last = min(@journey.scenes.size, @journey.wager.road.size) - 1
+  @sky = @journey.scenes[last].weather
+  @journey.rewind(last)
   @hint = none
   @now = :choosing
 }
@@ -297,6 +298,6 @@ pub fn Play.ask_for_hint(edit self) {
   claim (@hint is not none) == @can_set_weather()
 
   if @can_set_weather() {
-    @hint = wording.hint(planner.lightest_win(@trip).map(plan => plan.weathers[0]))
+    @hint = wording.hint(planner.lightest_win(@journey).map(plan => plan.weathers[0]))
   }
 }

@@ -83,14 +83,14 @@ test "a calm scene that's stepped out of has to be played again from its start" 
   play.step_back()
   play.end_beat()
   expect play.now == :choosing and play.position() == 2 and play.sky == Weather { shade: 2 }
-  expect play.verdict() is none and play.trip.verdict() is none
+  expect play.verdict() is none and play.journey.verdict() is none
 }
 
 test "a journey that's left at any beat of the calm scene comes back at the stop before it" {
   var play = walked(:tale(0), winning.coat)
   for _ in 0..4 {
     back = Play.resume(:tale(0), play.weather_to_keep())
-    expect back.now == :settled and back.position() == 2 and back.trip.breath() == 4
+    expect back.now == :settled and back.position() == 2 and back.journey.breath() == 4
     play.end_beat()
   }
 
@@ -108,7 +108,7 @@ test "a kept journey with no stops, or with one too many, gives the opening" {
 test "a win on a road is that road's, and its journey comes back on that road" {
   plan = planner.lightest_win(Journey(atlas.road(37))) else panic("every road can be won")
   var play = walked(:road(37), plan.weathers)
-  expect Play.resume(:road(37), play.weather_to_keep()).trip == play.trip
+  expect Play.resume(:road(37), play.weather_to_keep()).journey == play.journey
   for _ in 0..4 { play.end_beat() }
 
   expect play.win() == some(Win("Road 37", atlas.par(37)))
@@ -147,6 +147,6 @@ test "after any blunders, the words of the hints lead to the lightest win that's
     for _ in 0..4 { play.end_beat() }
 
     expect play.verdict() == some(if model.walk(wager, made).wins(wager) { :won } else { :lost })
-    expect play.trip.breath() == made.sum(model.notches)
+    expect play.journey.breath() == made.sum(model.notches)
   }
 }

@@ -9,9 +9,9 @@ import ./staging
 import ./weather { Element }
 
 live wanted = Tableau {
-  traveler: game.trip.wager.person,
-  pose: staging.traveler_pose(game.trip, game.position, game.now),
-  sites: staging.sites(game.trip, game.position, game.now, game.sky),
+  traveler: game.journey.wager.person,
+  pose: staging.traveler_pose(game.journey, game.position, game.now),
+  sites: staging.sites(game.journey, game.position, game.now, game.sky),
   credit: staging.credit_for(game.played, game.now),
   is_sky_asleep: game.is_last_stop,
 }
@@ -22,7 +22,7 @@ pub view Stage(children: view()) {
   <div class="stage">
     <canvas
       role="img"
-      aria-label="{game.trip.wager.traveler} on a country road, under the wind, a cloud and the sun"
+      aria-label="{game.journey.wager.traveler} on a country road, under the wind, a cloud and the sun"
       on.mount={await animate(element)}
     ></canvas>
     // Pressing a face is a shortcut for its dial, which is there for the keyboard.
@@ -100,7 +100,7 @@ fn destination() -> F64 {
 }
 
 fn wanted_air() -> Air {
-  day_gone = F64(game.position) / F64(game.trip.wager.road.size)
+  day_gone = F64(game.position) / F64(game.journey.wager.road.size)
   Air.of(game.sky, day_gone.powi(3))
 }
 

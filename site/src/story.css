@@ -8,7 +8,7 @@ h2 { font-size: 1.3rem }
 .onlooker { background: #f3dde4; color: #6d2543 }
 .onlooker.gone { background: #e2eed3; color: #31521f }
 .helped { color: var(--faint-ink); font-size: 0.85rem; font-style: italic }
-.standing { color: var(--faint-ink); font-size: 0.9rem }
+.road-record { color: var(--faint-ink); font-size: 0.9rem }
 .best { display: flex; align-items: center; gap: 0.4rem; color: var(--gold-ink); font-weight: 700 }
 .outcome { font-weight: 600 }
 
@@ -26,6 +26,6 @@ h2 { font-size: 1.3rem }
   .story { gap: 0.3rem; font-size: 0.82rem; line-height: 1.2 }
   h2, .goal { font-size: 1rem }
   .title { font-size: 1.3rem }
-  .count, .standing, .hint, .onlooker, .helped { font-size: 0.75rem }
+  .count, .road-record, .hint, .onlooker, .helped { font-size: 0.75rem }
   #go-on { flex: 0 0 10.5rem }
 }

@@ -22,7 +22,7 @@ task show_new_stop {
 
 pub view Story() {
   <section id="story" class="story" aria-label="The story" aria-live="polite">
-    wager = game.trip.wager
+    wager = game.journey.wager
     if game.now == :prologue {
       <p class="count">
         if game.chapter is :tale(index) {
@@ -33,7 +33,7 @@ pub view Story() {
       </p>
       <h2 class="title">{wager.title}</h2>
       <p class="goal">{wager.goal}</p>
-      if game.chapter is :road(_) { <Standing/> }
+      if game.chapter is :road(_) { <RoadRecord/> }
       <p class="banter"><b>"The wind: "</b>{wager.challenge}</p>
       <p class="banter"><b>"The sun: "</b>{wager.advice}</p>
       <p>
@@ -70,14 +70,14 @@ pub view Story() {
 }
 
 // The best win on this road, and how many roads have been won.
-view Standing() {
-  tally = progress.tally(wins.tally)
+view RoadRecord() {
+  tally = progress.tally(wins.records)
 
-  <div class="standing">
-    if wins.tally.best(game.trip.wager.title) is some(breath) {
+  <div class="road-record">
+    if wins.records.best(game.journey.wager.title) is some(breath) {
       <p class="best">
         "Your best win here: {breath.with_noun("breath", "breaths")}"
-        <Mark breath={breath} par={game.trip.wager.par}/>
+        <Mark breath={breath} par={game.journey.wager.par}/>
       </p>
     }
     <p class="tally">"{tally.won} of {road_count} roads won, {tally.feathers} with a feather"</p>
@@ -88,7 +88,7 @@ view Standing() {
 pub view MainButton() {
   label = match game.now {
     :prologue => "Take the wager"
-    :choosing => "Let {game.trip.wager.traveler} choose"
+    :choosing => "Let {game.journey.wager.traveler} choose"
     :walking | :lull | :acting | :explaining => if game.can_skip { "Skip" } else { "Watching…" }
     :settled => "Walk on"
     :judged => match game.earned_next() {

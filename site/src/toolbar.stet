@@ -25,9 +25,9 @@ pub view Toolbar() {
   />
   <Route/>
   <div class="figures">
-    if game.chapter is :road(_) { <p class="road-number">{game.trip.wager.title}</p> }
+    if game.chapter is :road(_) { <p class="road-number">{game.journey.wager.title}</p> }
     <p class="breath" data-tip="Each notch of weather takes one breath.">
-      "Breath " <b>{game.breath}</b> ", par {game.trip.wager.par}"
+      "Breath " <b>{game.breath}</b> ", par {game.journey.wager.par}"
     </p>
   </div>
   <MainButton/>
@@ -53,9 +53,9 @@ view Tool(label: Str, icon: icons.Drawing, is_off: Bool, on.use) {
 view Route() {
   <ol class="route" aria-label="The road">
     seen = game.now.scenes_seen(game.position)
-    for i, stop in game.trip.itinerary(seen) key i {
+    for i, stop in game.journey.itinerary(seen) key i {
       <li
-        class={if i < seen { wording.mark(game.trip.scenes[i]) } else { "ahead" }}
+        class={if i < seen { wording.scene_class(game.journey.scenes[i]) } else { "ahead" }}
         aria-current={
           if i == game.position and game.now != :prologue { some("step") } else { none }
         }

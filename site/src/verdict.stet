@@ -4,7 +4,7 @@ import ./game
 import ./wording
 
 pub view Verdict() {
-  wager = game.trip.wager
+  wager = game.journey.wager
   is_won = game.verdict == some(:won)
 
   <section class="verdict" class.won={is_won}>
@@ -17,10 +17,12 @@ pub view Verdict() {
       </p>
       <p class="score">
         if is_won {
-          <Icon name={if game.trip.breath() == wager.par { icons.feather } else { icons.check }}/>
-          {wording.score(game.trip.breath(), wager.par)}
+          <Icon
+            name={if game.journey.breath() == wager.par { icons.feather } else { icons.check }}
+          />
+          {wording.score(game.journey.breath(), wager.par)}
         } else {
-          short = wager.steps_to_go(game.trip.scenes[wager.road.size].before.beliefs)
+          short = wager.steps_to_go(game.journey.scenes[wager.road.size].before.beliefs)
           "{wager.traveler} reached the calm {short.with_noun("step", "steps")} of belief short."
         }
       </p>
@@ -31,10 +33,12 @@ pub view Verdict() {
 
 view Memoir() {
   <div class="memoir">
-    <h3>"The day, as {game.trip.wager.traveler} tells it"</h3>
+    <h3>"The day, as {game.journey.wager.traveler} tells it"</h3>
     <ol>
-      for i, scene in game.trip.scenes key i {
-        <li class={wording.mark(scene)}>{wording.thought(game.trip.stop_at(i), scene)}</li>
+      for i, scene in game.journey.scenes key i {
+        <li class={wording.scene_class(scene)}>
+          {wording.thought(game.journey.stop_at(i), scene)}
+        </li>
       }
     </ol>
   </div>

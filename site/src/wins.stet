@@ -8,7 +8,7 @@ live saved = storage.records<Win>("wins")
 // Earlier releases saved their records here. They still count, but nothing is added to them.
 live earlier = storage.slot("records", Records())
 
-pub live tally = @earlier.value.with_wins(@saved.all.values())
+pub live records = @earlier.value.with_wins(@saved.all.values())
 
 pub live has_failed = @saved.has_failed
 

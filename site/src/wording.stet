@@ -94,12 +94,12 @@ pub fn score(breath: Int, par: Int) -> Text {
 }
 
 // A class that says what a scene did to the traveler.
-pub fn mark(scene: Scene) -> Literal {
+pub fn scene_class(scene: Scene) -> Literal {
   if scene.reason != :character { return "disowned" }
   if scene.choice == :change { "changed" } else { "hardened" }
 }
 
-pub fn progress(steps_to_go: Int) -> Text {
+pub fn belief_to_go(steps_to_go: Int) -> Text {
   if steps_to_go == 0 {
     "Enough belief, if it holds"
   } else {

@@ -12,8 +12,7 @@ import ../mind { Beliefs, Conviction, Mind, Trait }
 import ../stop { Stop }
 import ../tales/all { wagers }
 import ../wager { Leg, Wager }
-import ./traveler { Traveler, stop_count }
-import ./travelers
+import ./travelers { Traveler, stop_count }
 
 pub const road_count = 500
 
@@ -56,28 +55,28 @@ pub fn road(number: RoadNumber) -> Wager {
   claim result.goal == tale.goal and identical(result.last_stop, tale.last_stop)
   claim result.mind.memory == tale.mind.memory and result.mind.watching.is_empty()
 
-  (rambler, layout) = (traveler_on(number), layouts[number - 1])
+  (traveler, layout) = (traveler_on(number), layouts[number - 1])
   Wager {
-    ..rambler.tale,
+    ..traveler.tale,
     title: title(number),
-    challenge: rambler.challenge,
-    advice: rambler.advice,
+    challenge: traveler.challenge,
+    advice: traveler.advice,
     par: layout.par,
-    mind: Mind { beliefs: layout.beliefs, memory: rambler.tale.mind.memory },
-    road: layout.legs.map(stretch => leg_of(rambler, stretch)),
+    mind: Mind { beliefs: layout.beliefs, memory: traveler.tale.mind.memory },
+    road: layout.legs.map(stretch => leg_of(traveler, stretch)),
   }
 }
 
-fn leg_of(rambler: Traveler, stretch: Stretch) -> Leg {
+fn leg_of(traveler: Traveler, stretch: Stretch) -> Leg {
   match stretch {
-    :single(only) => :single(stop_of(rambler, only))
+    :single(only) => :single(stop_of(traveler, only))
     :fork(after_habit, after_change) =>
-      :fork(stop_of(rambler, after_habit), stop_of(rambler, after_change))
+      :fork(stop_of(traveler, after_habit), stop_of(traveler, after_change))
   }
 }
 
-fn stop_of(rambler: Traveler, visit: Visit) -> Stop {
-  stop = rambler.stops[visit.stop]
+fn stop_of(traveler: Traveler, visit: Visit) -> Stop {
+  stop = traveler.stops[visit.stop]
   Stop {
     ..stop,
     reluctance: visit.reluctance,
@@ -109,10 +108,10 @@ fn read_layout(number: RoadNumber) -> Layout? {
   Layout { par: try score.strip_prefix("par ")?.to_int(), beliefs: Beliefs(convictions), legs }
 }
 
-fn read_visit(rambler: Traveler, words: Str) -> Visit? {
+fn read_visit(traveler: Traveler, words: Str) -> Visit? {
   (place, reluctance) = (words.strip_suffix(" onlooker") else words).cut(' ')
   Visit {
-    stop: try rambler.stops.find_where(stop => stop.place.name == place),
+    stop: try traveler.stops.find_where(stop => stop.place.name == place),
     reluctance: try i8.of(try reluctance?.to_int()),
     has_onlooker: words.ends_with(" onlooker"),
   }

@@ -89,9 +89,9 @@ test "no journey meets a stop twice, and no two roads have the same stops in the
 
 test "each stop is on at least ten roads" {
   roads = numbers.map(road)
-  for rambler in travelers.in_turn {
-    theirs = roads.filter(wager => wager.person == rambler.tale.person)
-    for stop in rambler.stops {
+  for traveler in travelers.in_turn {
+    theirs = roads.filter(wager => wager.person == traveler.tale.person)
+    for stop in traveler.stops {
       expect theirs.count(wager => wager.stops().any(other => other.name == stop.name)) >= 10
     }
   }

@@ -1,10 +1,11 @@
-// Barnaby's stops. The new ones say nothing of his hat or his buttons, so they suit him however the
-// bridge and the hayfield went. His coat can come off at the orchard, so no stop may follow that.
+// Barnaby's stops. Those that aren't in The Coat say nothing of his hat or his buttons, so they
+// suit him however the bridge and the hayfield went. His coat can come off at the orchard, so no
+// stop may follow that.
 import ../stop { Act, Nudge, Onlooker, Stop }
 import ../tales/coat
-import ./traveler { Traveler }
+import ./travelers { Traveler }
 
-pub const rambler = Traveler {
+pub const traveler = Traveler {
   tale: coat.tale,
   challenge: "Here’s Barnaby again, dressed for January. He wears that coat to bed, you know.",
   advice: "Then we’ll loosen the man first, and the coat will follow.",

@@ -1,9 +1,9 @@
 // Captain Bray's stops, which make sense in any order.
 import ../stop { Act, Nudge, Onlooker, Stop }
 import ../tales/duelist
-import ./traveler { Traveler }
+import ./travelers { Traveler }
 
-pub const rambler = Traveler {
+pub const traveler = Traveler {
   tale: duelist.tale,
   challenge: "The Captain has called out Lieutenant Finch again. It’s about the same horse.",
   advice: "Let him be wrong in small ways first. Where he can’t be stopped, give him something to blame.",

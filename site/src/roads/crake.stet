@@ -1,9 +1,9 @@
 // Crake's stops, which make sense in any order.
 import ../stop { Act, Nudge, Onlooker, Stop }
 import ../tales/miser
-import ./traveler { Traveler }
+import ./travelers { Traveler }
 
-pub const rambler = Traveler {
+pub const traveler = Traveler {
   tale: miser.tale,
   challenge: "Silas Crake is out walking, to save wear on his chair. He has a whole loaf in that pocket.",
   advice: "A farthing here and a farthing there. He mustn’t notice that it’s adding up.",

@@ -1,9 +1,9 @@
 // Dr. Quill's stops, which make sense in any order.
 import ../stop { Act, Nudge, Onlooker, Stop }
 import ../tales/skeptic
-import ./traveler { Traveler }
+import ./travelers { Traveler }
 
-pub const rambler = Traveler {
+pub const traveler = Traveler {
   tale: skeptic.tale,
   challenge: "Dr. Quill is checking her figures on another road. She has brought a fresh notebook, and it has a page for each of us.",
   advice: "She forgets nothing that she notices, so don’t spend early what you’ll need late.",

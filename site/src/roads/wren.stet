@@ -2,9 +2,9 @@
 // The rest make sense in any order.
 import ../stop { Act, Nudge, Onlooker, Stop }
 import ../tales/runaway
-import ./traveler { Traveler }
+import ./travelers { Traveler }
 
-pub const rambler = Traveler {
+pub const traveler = Traveler {
   tale: runaway.tale,
   challenge: "Wren has run away again, and by a new road. This time it’s forever, she says. She has packed a sandwich.",
   advice: "Let her meet a kind face or two. It’s easier to miss home once you’ve stopped hating everybody.",
