@@ -1,6 +1,6 @@
 // The row of wagers to choose from.
-import icons { Icon }
 import ./game
+import ./mark { Mark }
 import ./tales/all { wagers }
 import ./wins
 
@@ -31,12 +31,4 @@ view Entry(is_open: Bool, children: view(), on.choose) {
   >
     children()
   </button>
-}
-
-pub view Mark(breath: Int, par: Int) {
-  if breath <= par {
-    <Icon name={icons.feather} aria-label="won with the lightest touch"/>
-  } else {
-    <Icon name={icons.check} aria-label="won"/>
-  }
 }

@@ -13,6 +13,9 @@ pub fn Win.new(take title: Text, breath: Int) -> Win {
 // Only equal wins share a key, so no tab's save can replace a different win.
 pub fn Win.key(self) -> Text { "{@title}/{@breath}" }
 
+// No win can be lighter than par, but a record in storage might be.
+pub fn earns_feather(breath: Int, par: Int) -> Bool { breath <= par }
+
 // The least breath that each wager has been won with, by its title.
 pub type Records { least_breath: Map<Text, Int> = Map() }
 pub Records is Json

@@ -1,7 +1,7 @@
 // The words of the tale, and the button that moves it on.
 import ./beat
-import ./chapters { Mark }
 import ./game
+import ./mark { Mark }
 import ./press
 import ./reasons
 import ./roads/atlas { road_count }

@@ -1,6 +1,7 @@
 // How a wager ended, and the story that the traveler now tells about the day.
 import icons { Icon }
 import ./game
+import ./mark
 import ./wording
 
 pub view Verdict() {
@@ -17,9 +18,7 @@ pub view Verdict() {
       </p>
       <p class="score">
         if is_won {
-          <Icon
-            name={if game.journey.breath() == wager.par { icons.feather } else { icons.check }}
-          />
+          <Icon name={mark.icon(game.journey.breath(), wager.par)}/>
           {wording.score(game.journey.breath(), wager.par)}
         } else {
           short = wager.steps_to_go(game.journey.scenes[wager.road.size].before.beliefs)

@@ -1,6 +1,7 @@
 // Puts a scene into words.
 import ./mind { Conviction, Trait }
 import ./reasons { Cause }
+import ./records
 import ./scene { Scene }
 import ./stop { Stop }
 import ./weather { Element, Strength, Weather }
@@ -86,7 +87,7 @@ pub fn hint(best: Weather?) -> Text {
 
 pub fn score(breath: Int, par: Int) -> Text {
   spent = breath.with_noun("breath", "breaths")
-  if breath == par {
+  if records.earns_feather(breath, par) {
     "{spent}: the lightest touch there is."
   } else {
     "{spent}. It can be done in {par}."

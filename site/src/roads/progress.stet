@@ -1,5 +1,5 @@
 // How far a player has got along the open road.
-import ../records { Records }
+import ../records { Records, earns_feather }
 import ./atlas { RoadNumber, road_count }
 
 spec fn has_won(records: Records, number: Int) -> Bool { records.best("Road {number}") is not none }
@@ -38,7 +38,7 @@ pub fn tally(records: Records) -> Tally {
   Tally {
     won: atlas.numbers.count(number => records.best(atlas.title(number)) is not none),
     feathers: atlas.numbers.count(number => {
-      records.best(atlas.title(number)) is some(breath) and breath <= atlas.par(number)
+      records.best(atlas.title(number)) is some(breath) and earns_feather(breath, atlas.par(number))
     }),
   }
 }

@@ -14,6 +14,10 @@ test "the next road skips those that are won, and goes round from 500 to 1" {
   expect next_unwon(won_at_par(atlas.numbers), 7) is none
 }
 
+test "a record that's under par counts as a feather" {
+  expect tally(Records().with_wins([Win("Road 1", atlas.par(1) - 1)])).feathers == 1
+}
+
 test "the tally counts each road once, a feather only at par, and none of the five wagers" {
   others = [
     Win("Road 1", 20),
