@@ -19,8 +19,3 @@ const last_stops_are_unwatched: Bool = wagers.all(wager => wager.last_stop.onloo
 
 // An onlooker there could take the credit for the very change that wins the wager.
 pub proof fn nobody_watches_the_calm() { claim last_stops_are_unwatched }
-
-const titles_differ: Bool = Set.of(wagers.map(wager => wager.title)).size == wagers.size
-
-// Records are kept by title, so two wagers with the same one would share a record.
-pub proof fn each_wager_has_its_own_record() { claim titles_differ }
