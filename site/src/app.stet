@@ -12,6 +12,7 @@ import ./guide { Guide, HandsOff, Primer }
 import ./journeys
 import ./ledger { Ledger }
 import ./looking { Looking }
+import ./pauses
 import ./play { Play }
 import ./records { Win }
 import ./signpost { Signpost }
@@ -57,7 +58,7 @@ view Game() {
         class="ghost icon"
         aria-label="How to play"
         data-tip="How to play"
-        on.click={game.open_guide()}
+        on.click={pauses.open_guide()}
       >
         <Icon name={icons.book_open}/>
       </button>
@@ -72,7 +73,7 @@ view Game() {
     </div>
     <footer><Toolbar/></footer>
     <Tooltips/>
-    if game.shows_guide { <Guide on.close={game.close_guide()}/> }
+    if pauses.shows_guide { <Guide on.close={pauses.close_guide()}/> }
   </main>
 }
 

@@ -1,18 +1,16 @@
 // Keeps the state of play, and lets time pass. The rules are in play.stet.
-import tab
 import ./address
 import ./beat { Beat }
 import ./chapter { Chapter }
 import ./journeys
+import ./pauses
 import ./play { Play }
-import ./roads/atlas
+import ./refusal
 import ./scene { Scene }
 import ./weather { Element, Strength, fiercest }
 import ./wins
 
 var state = Play(address.road() else :tale(0))
-pub var is_number_refused = address.has_bad_number()
-pub var shows_guide = false
 
 // Until the first wager has been opened, the state is only a stand-in, and no control is drawn.
 pub var is_ready = false
@@ -34,7 +32,6 @@ pub live can_set_weather = @state.can_set_weather()
 pub live can_skip = @state.can_skip()
 pub live breath = @journey.breath() + (if @now.follows_act() { 0 } else { @sky.breath() })
 pub live can_step_back = not @journey.scenes.is_empty()
-live is_player_here = tab.visible and not @shows_guide
 
 // A scene is worked out all at once, but its effect on the traveler isn't shown until it ends.
 pub live shown_mind = match @played {
@@ -71,7 +68,7 @@ task keep_address {
 
 // A beat that's interrupted starts again when the player is back.
 task keep_time {
-  run while @is_player_here
+  run while pauses.is_player_here
   restart on @now, @position
 
   // The end of a beat writes nothing else, so it has no way to remove a win.
@@ -85,7 +82,7 @@ task keep_time {
 
 // Nothing tells a page when there's room again.
 task keep_wins {
-  run while @is_player_here and wins.has_failed
+  run while pauses.is_player_here and wins.has_failed
 
   claim never uses Storage.set except [wins.try_again]
 
@@ -135,7 +132,7 @@ pub fn offer() -> Offer {
 }
 
 pub fn go_on() {
-  forget_refusal()
+  refusal.forget()
   if @can_skip { return skip() }
   if earned_next() is some(next) { return open_chapter(next) }
   was_choosing = @now == :choosing
@@ -155,7 +152,7 @@ pub fn start_over() {
 
 // The wager that's already open is left as it is.
 pub fn open_chapter(wanted: Chapter) {
-  forget_refusal()
+  refusal.forget()
   if wanted == @chapter { return }
   resume(wanted)
   journeys.note_open(wanted)
@@ -166,28 +163,11 @@ pub fn take_open_road() {
   open_chapter(:road(@chapter.road_number() else journeys.last_road))
 }
 
-// Returns false if that isn't a road's number.
-pub fn go_to_road(typed: Str) -> Bool {
-  number = atlas.read_number(typed) else {
-    @is_number_refused = true
-    return false
-  }
-
-  open_chapter(:road(number))
-  true
-}
-
-pub fn forget_refusal() { @is_number_refused = false }
-
 pub fn step_back() {
   if not @can_step_back { return }
   @state.step_back()
   keep_journey()
 }
-
-pub fn open_guide() { @shows_guide = true }
-
-pub fn close_guide() { @shows_guide = false }
 
 pub fn ask_for_hint() {
   @state.ask_for_hint()

@@ -1,12 +1,14 @@
 // The field in which to type a road's number.
 import ./game
+import ./refusal
 import ./roads/atlas { road_count }
 
 pub view Signpost() {
   var typed = ""
 
   fn set_out() {
-    if not game.go_to_road(@typed) { return }
+    number = atlas.read_number(@typed) else return refusal.show()
+    game.open_chapter(:road(number))
     @typed = ""
     Window.focus("go-on")
   }
@@ -19,11 +21,11 @@ pub view Signpost() {
       inputmode="numeric"
       autocomplete="off"
       value={edit @typed}
-      on.input={game.forget_refusal()}
+      on.input={refusal.forget()}
     />
     <button class="ghost" aria-label="Go to road">"Go"</button>
     <div id="refusal" role="alert">
-      if game.is_number_refused { <p>"Choose a road from 1 to {road_count}."</p> }
+      if refusal.is_shown { <p>"Choose a road from 1 to {road_count}."</p> }
     </div>
   </form>
 }
