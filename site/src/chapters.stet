@@ -1,5 +1,6 @@
 // The row of wagers to choose from.
 import ./game
+import ./main_button
 import ./mark { Mark }
 import ./tales/all { wagers }
 import ./wins
@@ -26,7 +27,7 @@ view Entry(is_open: Bool, children: view(), on.choose) {
     aria-current={is_open}
     on.click={
       on.choose()
-      Window.focus("go-on")
+      main_button.focus()
     }
   >
     children()

@@ -1,6 +1,7 @@
 // The keyboard's shortcuts.
 import widgets/shortcuts { Command }
 import ./game
+import ./main_button
 import ./weather { Element }
 
 pub type Order = stir(Element) | go_on | step_back | hint
@@ -25,7 +26,7 @@ pub fn hear(key: KeyEvent) {
 
   match @listener.press(key, all) else return {
     :stir(element) => game.stir(element)
-    :go_on => game.go_on()
+    :go_on => main_button.go_on()
     :step_back => game.step_back()
     :hint => game.ask_for_hint()
   }

@@ -3,6 +3,7 @@ import ./address
 import ./beat { Beat }
 import ./chapter { Chapter }
 import ./journeys
+import ./offer { Offer }
 import ./pauses
 import ./play { Play }
 import ./refusal
@@ -15,9 +16,6 @@ var state = Play(address.road() else :tale(0))
 // Until the first wager has been opened, the state is only a stand-in, and no control is drawn.
 pub var is_ready = false
 
-// The picture cuts whenever this goes up.
-pub var skips = 0
-
 pub live chapter = @state.chapter
 pub live journey = @state.journey
 pub live now = @state.now
@@ -29,7 +27,6 @@ pub live here = @journey.stop_at(@position)
 pub live is_last_stop = @position == @journey.wager.road.size
 pub live played: Scene? = @journey.scenes.get(@position)
 pub live can_set_weather = @state.can_set_weather()
-pub live can_skip = @state.can_skip()
 pub live breath = @journey.breath() + (if @now.follows_act() { 0 } else { @sky.breath() })
 pub live can_step_back = not @journey.scenes.is_empty()
 
@@ -107,43 +104,19 @@ pub fn stir(element: Element) {
 
 // This isn't a live value, since the compiler can't tell that one that reads the wins never saves
 // one, as app.stet claims.
-pub fn earned_next() -> Chapter? { @state.earned_next(wins.records, journeys.last_road) }
+pub fn offer() -> Offer { @state.offer(wins.records, journeys.last_road) }
 
-// All that decides what the main button does. Two presses do the same if their offers are equal.
-pub data Offer {
-  is_ready: Bool,
-  chapter: Chapter,
-  position: Size,
-  now: Beat,
-  is_skip: Bool,
-  next: Chapter?,
+pub fn walk_on() { @state.walk_on() }
+
+pub fn skip() { @state.skip() }
+
+pub fn let_choose() {
+  @state.let_choose()
+  keep_journey()
 }
 
-pub fn offer() -> Offer {
-  Offer {
-    is_ready: @is_ready,
-    chapter: @chapter,
-    position: @position,
-    // An act and its explanation are skipped as one.
-    now: if @now == :explaining { :acting } else { @now },
-    is_skip: @can_skip,
-    next: earned_next(),
-  }
-}
-
-pub fn go_on() {
-  refusal.forget()
-  if @can_skip { return skip() }
-  if earned_next() is some(next) { return open_chapter(next) }
-  was_choosing = @now == :choosing
-  @state.go_on()
-  if was_choosing { keep_journey() }
-}
-
-fn skip() {
-  @state.skip()
-  @skips += 1
-}
+// The verdict has already ended the kept journey, so any that's there now is another tab's.
+pub fn start_again() { @state.start_again() }
 
 pub fn start_over() {
   @state = Play(@chapter)

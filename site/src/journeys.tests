@@ -191,6 +191,17 @@ test "a tab with no stop played leaves another tab's journey alone, unless it st
   expect whereabouts(idle) == coat_opening
 }
 
+test "Try again leaves alone a journey that another tab has kept since the verdict" {
+  set_time_limit(120s)
+  (judged, busy) = (open_game(), open_game())
+  play_wager(judged, [Weather {}, Weather {}, Weather {}])
+  play_stops(busy, winning.coat[..1])
+  judged.click("Try again")
+  expect whereabouts(judged) == coat_opening
+  judged.reload()
+  expect whereabouts(judged) == ["The hayfield", "Breath 1, par 4", "Walk on"]
+}
+
 test "two wagers played at once are both kept, and a reload opens the one that was played last" {
   (first, second) = (open_game(), open_game())
   second.click("The Miser")

@@ -2,6 +2,7 @@
 import ./beat { Beat }
 import ./chapter { Chapter }
 import ./journey { Journey, Verdict }
+import ./offer { Offer }
 import ./planner
 import ./records { Records, Win }
 import ./roads/atlas { RoadNumber }
@@ -128,24 +129,45 @@ pub fn Play.verdict(self) -> Verdict? {
   if @now == :judged { @journey.verdict() } else { none }
 }
 
-// The wager that a win leads on to, if there is one.
-pub fn Play.earned_next(self, records: Records, last_road: RoadNumber) -> Chapter? {
-  claim if @verdict() != some(:won) { result is none }
+pub fn Play.offer(self, records: Records, last_road: RoadNumber) -> Offer {
+  // A skip is offered just when there's one to make, and nothing at all during the calm scene.
+  claim result.is_skip() == @can_skip()
+  claim result.is_watching()
+    == (@position() == @journey.wager.road.size and @now is :lull | :acting | :explaining)
+
+  // The player isn't asked to play a stop or to walk on until the story is waiting for that.
+  claim (result == :let_choose) == (@now == :choosing)
+  claim (result is :take_wager | :walk_on) == (@now is :prologue | :settled)
+
+  // Only a win leads on to another wager.
+  claim if @verdict() != some(:won) {
+    result is not :next_wager(_) | :take_open_road(_) | :next_road(_)
+  }
+
   claim if @verdict() == some(:won) {
     match @chapter {
-      :tale(4) => result == some(:road(last_road))
-      :tale(index) => result is some(:tale(next)) and next == index + 1
+      :tale(4) => result == :take_open_road(last_road)
+      :tale(index) => result is :next_wager(next) and next == index + 1
       :road(number) => match progress.next_unwon(records, number) {
-        some(next) => result == some(:road(next))
-        none => result is none
+        some(next) => result == :next_road(next)
+        none => result == :start_again
       }
     }
   }
 
-  if @verdict() != some(:won) { return none }
-  match @chapter {
-    :tale(index) => if index + 1 < wagers.size { :tale(index + 1) } else { :road(last_road) }
-    :road(number) => :road(try progress.next_unwon(records, number))
+  match @now {
+    :prologue => :take_wager
+    :walking => :skip_walk
+    :choosing => :let_choose
+    :lull => :watch_lull
+    :acting | :explaining => if @can_skip() { :skip_act } else { :watch_act }
+    :settled => :walk_on
+    :judged if @verdict() != some(:won) => :start_again
+    :judged => match @chapter {
+      :tale(index) if index + 1 < wagers.size => :next_wager(index + 1)
+      :tale(_) => :take_open_road(last_road)
+      :road(number) => :next_road(progress.next_unwon(records, number) else return :start_again)
+    }
   }
 }
 
@@ -248,28 +270,40 @@ pub fn Play.set_weather(edit self, element: Element, strength: Strength) {
   if @can_set_weather() { @sky.set(element, strength) }
 }
 
-// Does whatever the main button offers within this wager, once the story is waiting for the player.
-pub fn Play.go_on(edit self) {
+// Sets off for the next stop, from the opening or from an outcome.
+pub fn Play.walk_on(edit self) {
   claim match old @now {
     :prologue | :settled => identical(self, Play { ..old self, now: :walking })
+    else => identical(self, old self)
+  }
+
+  if @now is :prologue | :settled { @now = :walking }
+}
+
+// Plays the stop, with the weather that's on the dials.
+pub fn Play.let_choose(edit self) {
+  claim match old @now {
     :choosing => @now == :acting
       and @chapter == old @chapter
       and @sky == old @sky
       and @journey.scenes[..@journey.scenes.size - 1] == old @journey.scenes
+    else => identical(self, old self)
+  }
+
+  if @now != :choosing { return }
+  @journey.play(@sky)
+  @hint = none
+  @now = :acting
+}
+
+// Goes from the verdict back to the opening.
+pub fn Play.start_again(edit self) {
+  claim match old @now {
     :judged => @now == :prologue and @chapter == old @chapter
     else => identical(self, old self)
   }
 
-  match @now {
-    :prologue | :settled => @now = :walking
-    :choosing => {
-      @journey.play(@sky)
-      @hint = none
-      @now = :acting
-    }
-    :judged => self = Play(@chapter)
-    else => return
-  }
+  if @now == :judged { self = Play(@chapter) }
 }
 
 // Takes back the last weather that the player made, and leaves it on the dials to be changed.

@@ -8,15 +8,15 @@ fn pass_stop(edit play: Play, weather: Weather) {
   play.end_beat()
   for element in Element.all { play.set_weather(element, weather.strength(element)) }
 
-  play.go_on()
+  play.let_choose()
   play.end_beat()
   play.end_beat()
-  play.go_on()
+  play.walk_on()
 }
 
 fn walked(chapter: Chapter, weathers: [Weather]) -> Play {
   var play = Play(chapter)
-  play.go_on()
+  play.walk_on()
   for weather in weathers { pass_stop(edit play, weather) }
 
   play
@@ -26,7 +26,9 @@ test "a win is neither shown nor saved until each beat of the calm scene has end
   var play = walked(:tale(0), winning.coat)
   for expected in [Beat.walking, :lull, :acting, :explaining] {
     play.set_weather(:gust, 3)
-    play.go_on()
+    play.walk_on()
+    play.let_choose()
+    play.start_again()
     expect play.now == expected and play.sky.is_calm()
     expect play.verdict() is none and play.win() is none
     play.end_beat()
@@ -41,6 +43,22 @@ test "the walk to the calm scene can be skipped, but none of the scene itself" {
     play.skip()
     expect play.now == expected and not play.can_skip()
     play.end_beat()
+  }
+}
+
+test "each beat has its offer, from the walk to the last stop with weather until the next wager" {
+  var play = walked(:tale(0), winning.coat[..2])
+  play.set_weather(:shade, 2)
+  for expected in [
+    Offer.skip_walk, :let_choose, :skip_act, :skip_act, :walk_on, :skip_walk, :watch_lull,
+    :watch_act, :watch_act, :next_wager(1),
+  ] {
+    expect play.offer(Records(), 1) == expected
+    match expected {
+      :let_choose => play.let_choose()
+      :walk_on => play.walk_on()
+      else => play.end_beat()
+    }
   }
 }
 
@@ -69,8 +87,13 @@ test "a skip gives just what waiting would have, and another straight after it d
           expect hasty == patient
         }
 
-        hasty.go_on()
-        patient.go_on()
+        if is_walk {
+          hasty.let_choose()
+          patient.let_choose()
+        } else {
+          hasty.walk_on()
+          patient.walk_on()
+        }
       }
     }
   }

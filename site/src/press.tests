@@ -56,7 +56,7 @@ fn reach(tab: BrowserTab, point: Point) {
 }
 
 // The stop, whether it has been played, and the button.
-fn offer(tab: BrowserTab) -> List<Text> { tab.texts(css(".story h2, .deed, #go-on")) }
+fn shown(tab: BrowserTab) -> List<Text> { tab.texts(css(".story h2, .deed, #go-on")) }
 
 test "whatever happens while the button is held, it does what it first offered or nothing" {
   set_time_limit(4m)
@@ -64,17 +64,17 @@ test "whatever happens while the button is held, it does what it first offered o
   for point in Point.all {
     for (keys, pause) in [("", 0s), ("", 200ms), ("nn", 0s), ("nnnn", 0s), ("b", 0s)] {
       reach(tab, point)
-      first = offer(tab)
+      first = shown(tab)
       hold(tab, means)
       for key in keys.chars { tab.press("{key}") }
 
       wait(pause)
-      last = offer(tab)
+      last = shown(tab)
       let_go(tab, means)
       if last == first {
         expect tab.texts(css("#go-on")) == [point.next]
       } else {
-        expect offer(tab) == last
+        expect shown(tab) == last
       }
     }
   }
@@ -90,7 +90,7 @@ test "a press that has outlasted its offer isn't revived by another that begins 
       wait(200ms)
       hold(tab, late)
       let_go(tab, early)
-      expect offer(tab) == ["The hayfield", "Let Barnaby choose"]
+      expect shown(tab) == ["The hayfield", "Let Barnaby choose"]
       let_go(tab, late)
     }
   }
@@ -136,12 +136,12 @@ test "a key that's held down skips once, and doesn't go on to play the stop or t
   }
 }
 
-type Press = double_click | short_space | held(Means)
+type Way = double_click | short_space | held(Means)
 
 // A held press lasts until the wait is over, when the button offers something else.
-fn press_skip(tab: BrowserTab, press: Press, held_for: Duration = 5s) {
+fn press_skip(tab: BrowserTab, way: Way, held_for: Duration = 5s) {
   expect tab.texts(css("#go-on")) == ["Skip"]
-  match press {
+  match way {
     :double_click => tab.double_click("Skip")
     :short_space => tab.press("space")
     :held(means) => {
@@ -155,18 +155,18 @@ fn press_skip(tab: BrowserTab, press: Press, held_for: Duration = 5s) {
 
 test "a press that begins on Skip neither plays the stop nor walks on, but the next press does" {
   set_time_limit(120s)
-  press = each(Press.double_click, Press.short_space, Press.held(:mouse), Press.held(:space))
+  way = each(Way.double_click, Way.short_space, Way.held(:mouse), Way.held(:space))
   tab = open_game()
   tab.click("Take the wager")
-  press_skip(tab, press)
+  press_skip(tab, way)
   expect whereabouts(tab) == at_hayfield
 
   tab.click("Let Barnaby choose")
-  press_skip(tab, press)
+  press_skip(tab, way)
   expect whereabouts(tab) == ["The hayfield", "Breath 0, par 4", "Walk on"]
 
   tab.press("enter")
-  press_skip(tab, press)
+  press_skip(tab, way)
   tab.press("space")
   expect tab.count(css(".deed")) == 1
 }

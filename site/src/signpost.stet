@@ -1,5 +1,6 @@
 // The field in which to type a road's number.
 import ./game
+import ./main_button
 import ./refusal
 import ./roads/atlas { road_count }
 
@@ -10,7 +11,7 @@ pub view Signpost() {
     number = atlas.read_number(@typed) else return refusal.show()
     game.open_chapter(:road(number))
     @typed = ""
-    Window.focus("go-on")
+    main_button.focus()
   }
 
   <form class="signpost" on.submit={set_out()}>

@@ -16,6 +16,11 @@ live wanted = Tableau {
   is_sky_asleep: game.is_last_stop,
 }
 
+var is_cut_due = false
+
+// Has the next frame show just what's wanted, with nothing easing in.
+pub fn cut() { @is_cut_due = true }
+
 pub view Stage(children: view()) {
   var is_over_face = false
 
@@ -46,18 +51,17 @@ fn animate(canvas: HTMLCanvasElement) {
   pen = Pen { context: canvas.get_context("2d") else return }
   var moment = Frame { distance: destination() }
   var shown = @wanted
-  var skips_seen = game.skips
   var last_time = await Window.next_frame()
   loop {
     time = await Window.next_frame()
     seconds = (time - last_time) / 1000
     advance(edit moment, seconds)
     shown = shown.toward(wanted_at(moment.distance), seconds)
-    if skips_seen != game.skips {
+    if @is_cut_due {
       // Nothing is left easing in, so no weather lingers into the calm scene either.
       moment.air = wanted_air()
       shown = Tableau { ..@wanted, credit_drawn: 1 }
-      skips_seen = game.skips
+      @is_cut_due = false
     }
 
     last_time = time

@@ -12,14 +12,11 @@ h2 { font-size: 1.3rem }
 .best { display: flex; align-items: center; gap: 0.4rem; color: var(--gold-ink); font-weight: 700 }
 .outcome { font-weight: 600 }
 
-#go-on { min-width: 12.5rem; margin-left: auto; font-size: 1.05rem }
-
 /* A narrow picture has no room for the wind's and the sun's words, so they're told here. */
 .banter { display: none; font-style: italic }
 
 @media (max-width: 56rem), (max-height: 32rem) {
   .banter { display: block }
-  #go-on { flex: 1; min-width: 0; max-width: 16rem; padding-inline: 0.3rem; font-size: 0.9rem }
 }
 
 @media (min-width: 40rem) and (max-height: 32rem) {
@@ -27,5 +24,4 @@ h2 { font-size: 1.3rem }
   h2, .goal { font-size: 1rem }
   .title { font-size: 1.3rem }
   .count, .road-record, .hint, .onlooker, .helped { font-size: 0.75rem }
-  #go-on { flex: 0 0 10.5rem }
 }

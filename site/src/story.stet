@@ -1,8 +1,6 @@
-// The words of the tale, and the button that moves it on.
-import ./beat
+// The words that tell of the wager, and of each stop.
 import ./game
 import ./mark { Mark }
-import ./press
 import ./reasons
 import ./roads/atlas { road_count }
 import ./roads/progress
@@ -82,31 +80,4 @@ view RoadRecord() {
     }
     <p class="tally">"{tally.won} of {road_count} roads won, {tally.feathers} with a feather"</p>
   </div>
-}
-
-// One button stays in place through every beat, so that it keeps the keyboard's focus.
-pub view MainButton() {
-  label = match game.now {
-    :prologue => "Take the wager"
-    :choosing => "Let {game.journey.wager.traveler} choose"
-    :walking | :lull | :acting | :explaining => if game.can_skip { "Skip" } else { "Watching…" }
-    :settled => "Walk on"
-    :judged => match game.earned_next() {
-      some(:tale(_)) => "Next wager"
-      some(:road(_)) => if game.chapter is :road(_) { "Next road" } else { "Take the open road" }
-      none => if game.verdict == some(:won) { "Play again" } else { "Try again" }
-    }
-  }
-
-  <button
-    id="go-on"
-    class="primary"
-    autofocus
-    aria-disabled={beat.length(game.now) is not none and not game.can_skip}
-    on.keydown={press.key_down(event)}
-    on.keyup={press.key_up(event)}
-    on.click={press.click(event.click_count)}
-  >
-    {label}
-  </button>
 }

@@ -1,7 +1,7 @@
 // The bar along the bottom: ways to go back, the road so far, and the way on.
 import icons { Icon }
 import ./game
-import ./story { MainButton }
+import ./main_button { MainButton }
 import ./wording
 
 pub view Toolbar() {
@@ -42,7 +42,7 @@ view Tool(label: Str, icon: icons.Drawing, is_off: Bool, on.use) {
     disabled={is_off}
     on.click={
       on.use()
-      Window.focus("go-on")
+      main_button.focus()
     }
   >
     <Icon name={icon}/>
