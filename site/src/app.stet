@@ -37,15 +37,19 @@ claim never uses storage.records except [wins.saved, journeys.kept, journeys.ope
 // Nothing is saved in local storage, where another tab or a killed browser could undo it.
 claim never uses Storage.set except [Storage.set_file]
 
-// A page that hasn't found what's kept can't save over it.
-claim before journeys.write_journey(_, _) { journeys.are_found() returned true }
-claim before journeys.write_open(_) { journeys.are_found() returned true }
+// A page that hasn't found what's kept can't save over it, since no other has the browser's shelf.
+claim before journeys.write_journey(_, _) { journeys.journeys_shelf() returned :browser }
+claim before journeys.write_open(_, _) { journeys.last_open_shelf() returned :browser }
+
+// The search for what's kept ends in one place, which then opens the first wager.
+claim never uses journeys.end_search except [looking.stop_looking]
+claim never uses game.come_back except [looking.stop_looking]
 
 view Page() {
   // A control can keep a journey, but can't write or remove a win.
   claim never uses Storage.set except [journeys.write_journey, journeys.write_open]
 
-  if game.is_ready { <Game/> } else { <Looking/> }
+  if journeys.is_looking { <Looking/> } else { <Game/> }
 }
 
 view Game() {

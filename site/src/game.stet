@@ -11,10 +11,8 @@ import ./scene { Scene }
 import ./weather { Element, Strength, fiercest }
 import ./wins
 
+// Play starts from the address alone, and looking.stet then calls come_back to add what was kept.
 var state = Play(address.road() else :tale(0))
-
-// Until the first wager has been opened, the state is only a stand-in, and no control is drawn.
-pub var is_ready = false
 
 pub live chapter = @state.chapter
 pub live journey = @state.journey
@@ -34,23 +32,6 @@ pub live can_step_back = not @journey.scenes.is_empty()
 pub live shown_mind = match @played {
   some(scene) if not @now.shows_outcome() => scene.before
   else => @journey.mind()
-}
-
-// This runs just once, so another tab can't change what's on this one's screen.
-task come_back {
-  claim never uses Storage.set except [journeys.write_open]
-
-  await until not journeys.is_looking
-
-  // A road that the address asked for outranks the remembered wager.
-  if @chapter is :road(_) {
-    resume(@chapter)
-    journeys.note_open(@chapter)
-  } else {
-    resume(journeys.open_wager else :tale(0))
-  }
-
-  @is_ready = true
 }
 
 // Every page test checks this after each event, whatever has changed the wager or the address.
@@ -74,7 +55,7 @@ task keep_time {
   await sleep(beat.length(@now) else return)
   @state.end_beat()
   if @state.win() is some(win) { wins.save(win) }
-  if @verdict is not none { keep_journey() }
+  if @verdict is not none { note_played() }
 }
 
 // Nothing tells a page when there's room again.
@@ -89,11 +70,29 @@ task keep_wins {
   }
 }
 
+// This is called just once, so another tab can't change what's on this one's screen.
+pub fn come_back() {
+  claim never uses Storage.set except [journeys.write_open]
+
+  // A road that the address asked for outranks the remembered wager.
+  if @chapter is :road(_) {
+    resume(@chapter)
+    journeys.note_open(@chapter)
+  } else {
+    resume(journeys.last_wager)
+  }
+}
+
 fn resume(wanted: Chapter) { @state = Play.resume(wanted, journeys.weather_of(wanted)) }
 
-// This is only for when the player changes the journey. A tab that merely shows an older one, or
-// leaves it, mustn't save over another tab's.
-fn keep_journey() { journeys.keep(@chapter, @state.weather_to_keep()) }
+// Keeps the journey, and remembers its wager. This is only for when the player changes the journey.
+// A tab that merely shows an older one, or leaves it, mustn't save over another tab's.
+fn note_played() {
+  journeys.keep(@chapter, @state.weather_to_keep())
+
+  // Another tab may have opened another wager since this one was opened.
+  journeys.note_open(@chapter)
+}
 
 pub fn set_weather(element: Element, strength: Strength) { @state.set_weather(element, strength) }
 
@@ -112,7 +111,7 @@ pub fn skip() { @state.skip() }
 
 pub fn let_choose() {
   @state.let_choose()
-  keep_journey()
+  note_played()
 }
 
 // The verdict has already ended the kept journey, so any that's there now is another tab's.
@@ -120,7 +119,7 @@ pub fn start_again() { @state.start_again() }
 
 pub fn start_over() {
   @state = Play(@chapter)
-  keep_journey()
+  note_played()
 }
 
 // The wager that's already open is left as it is.
@@ -139,7 +138,7 @@ pub fn take_open_road() {
 pub fn step_back() {
   if not @can_step_back { return }
   @state.step_back()
-  keep_journey()
+  note_played()
 }
 
 pub fn ask_for_hint() {

@@ -3,6 +3,7 @@
 import browser
 import ./chapter { Chapter }
 import ./game
+import ./journeys
 import ./offer { Offer }
 
 // An offer only stands at the stop where it was made. There's none until a wager is shown.
@@ -10,7 +11,7 @@ data Press { offer: Offer?, chapter: Chapter, position: Size }
 
 fn press_now() -> Press {
   Press {
-    offer: if game.is_ready { game.offer() } else { none },
+    offer: if journeys.is_looking { none } else { game.offer() },
     chapter: game.chapter,
     position: game.position,
   }
