@@ -83,8 +83,8 @@ acts and then explains the act to himself. Weather that's too plain gets the bla
   road that's already open is left as it is. Anything else gets "Choose a road from 1 to 500." and
   changes nothing. That sentence stays until you type again, go on or open a wager.
 - The address names the open road, as in `?road=37`, and names none during the five wagers. Loading
-  it opens that road, whatever was remembered. With a bad number, the page opens as usual and shows
-  the same sentence.
+  it counts as opening that road, and outranks the remembered wager. With a bad number, the page
+  opens as usual and shows the same sentence.
 - Changing roads adds no step for Back. When Back or Forward stays within the page, the wager stays
   as it is, and the address is put right.
 
@@ -144,13 +144,13 @@ These hold for the five wagers and the five hundred roads, at every point of pla
   is the nearest higher one that isn't won, going round from 500 to 1.
 - A kept journey comes back with just the scenes that were played before the calm one. One that has
   had its verdict, or is too long for its road, gives the opening.
-- The travelers take turns as the rules say. Dr. Quill alone has a long memory, nobody sets out
-  watching for anything, and no onlooker waits at a last stop.
+- The travelers take turns, with the goal, memory and calm scene of their own wager. Dr. Quill alone
+  has a long memory, nobody sets out watching for anything, and no onlooker waits at a last stop.
 - A win has its wager's title, and no two of the 505 share one. The tally of roads won is the number
   that have a record.
-- Nothing writes a journey, or what was last open, until it has checked that the page may use the
-  browser's storage. Of the four states of storage, only "found" allows that. Which state the page
-  is in is only tested.
+- Nothing writes a journey, or what was last open, to the browser's storage without first checking
+  that it may. That the check passes only once storage has answered, and never after a refusal or
+  "Play without them", is only tested.
 - Only wins.stet and journeys.stet can reach the browser's storage.
 
 The proofs don't rule out a panic, since some indexes and sums are only checked at run time.

@@ -129,6 +129,7 @@ pub fn Play.verdict(self) -> Verdict? {
   if @now == :judged { @journey.verdict() } else { none }
 }
 
+// What the main button offers. The records and the last road only matter after a win.
 pub fn Play.offer(self, records: Records, last_road: RoadNumber) -> Offer {
   // A skip is offered just when there's one to make, and nothing at all during the calm scene.
   claim result.is_skip() == @can_skip()
